@@ -1,0 +1,106 @@
+// Cuts the stream of load samples into crossings, and follows the zero between them.
+
+import ./outcome { Reason }
+import ./site { Settings }
+import ./units { Millis, Reading }
+
+// A crossing is over once no animal has been felt for this long, so a bounce doesn't split it.
+const clear_ms = 500
+
+// A longer silence between two samples could hide a footfall.
+const max_gap_ms = 200
+
+// The zero moves a gram in this time, or 200 g a second. That's far faster than mud builds up, and
+// too slow for a gust or a resting hoof to matter.
+const ms_per_zero_gram = 5
+
+// One unbroken spell of load on the platform, however many animals made it.
+pub data Crossing {
+  number: Size,
+  // The first and last samples that didn't show an empty platform.
+  start: Millis,
+  end: Millis,
+  zero: Reading,
+  // The first thing that went wrong with the samples.
+  flaw: Reason? = none,
+}
+
+pub type Platform {
+  pub readonly settings: Settings,
+  pub readonly zero: Reading,
+  pub readonly last_sample: Millis? = none,
+  pub readonly current: Crossing? = none,
+  pub readonly crossings_begun: Size = 0,
+}
+
+pub fn Platform.new(settings: Settings, zero: Reading) -> Platform { Platform { settings, zero } }
+
+// Takes the next sample, and returns the crossing that it shows to be over.
+pub fn Platform.push(edit self, at: Millis, reading: Reading) -> Crossing? {
+  require at >= (@last_sample else 0)
+
+  previous = @recent_sample(at)
+  @last_sample = at
+  is_empty = @looks_empty(reading)
+
+  if not is_empty and @current is none { @begin_crossing(at) }
+
+  edit crossing = @current else {
+    if previous is some(since) { @zero = followed(@zero, reading, since, at) }
+    return none
+  }
+
+  if not is_empty { crossing.end = at }
+  crossing.observe(previous, reading, @settings)
+  if at - crossing.end >= clear_ms { @current.take() } else { none }
+}
+
+// Ends the stream of samples, and returns the crossing that this cuts short.
+pub fn Platform.interrupt(edit self) -> Crossing? {
+  @last_sample = none
+  var crossing = try @current.take()
+  if crossing.flaw is none { crossing.flaw = :interrupted }
+  crossing
+}
+
+// Returns the time of the last sample, or none if there's been a gap since.
+fn Platform.recent_sample(self, now: Millis) -> Millis? {
+  last = try @last_sample
+  if now - last <= max_gap_ms { last } else { none }
+}
+
+// A failed sensor can't show that the platform is empty, so it holds the zero as an animal does.
+fn Platform.looks_empty(self, reading: Reading) -> Bool {
+  is_in_range(reading, @settings) and Int(reading) - @zero < @settings.detect_grams
+}
+
+fn is_in_range(reading: Reading, settings: Settings) -> Bool {
+  settings.min_reading <= reading <= settings.max_reading
+}
+
+fn Platform.begin_crossing(edit self, at: Millis) {
+  @crossings_begun += 1
+  @current = Crossing { number: @crossings_begun, start: at, end: at, zero: @zero }
+}
+
+fn Crossing.observe(edit self, previous: Millis?, reading: Reading, settings: Settings) {
+  if @flaw is not none { return }
+
+  if not is_in_range(reading, settings) {
+    @flaw = :sensor_fault
+  } else if previous is none {
+    @flaw = :interrupted
+  } else if @end - @start > settings.max_crossing_ms {
+    @flaw = :too_long
+  }
+}
+
+// Moves the zero toward a reading of the empty platform. The step doesn't grow with the distance,
+// so the zero settles on the median of noisy readings.
+fn followed(zero: Reading, reading: Reading, since: Millis, now: Millis) -> Reading {
+  require since <= now
+
+  // Each time is divided by itself, or samples a millisecond apart would never add up to a gram.
+  step = now / ms_per_zero_gram - since / ms_per_zero_gram
+  i32(Int(reading).clamp(zero - step, zero + step))
+}

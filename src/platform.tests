@@ -1,0 +1,110 @@
+// A platform that has just seen one empty sample, at time 0.
+fn empty_platform(settings: Settings = Settings {}) -> Platform {
+  var platform = Platform.new(settings, 0)
+  _ = platform.push(0, 0)
+  platform
+}
+
+// Holds one reading for a while, and returns the crossings that ended.
+fn Platform.hold(edit self, reading: Reading, ms: Int, period: Int = 20) -> List<Crossing> {
+  var ended = List<Crossing>()
+  for _ in 0..ms / period {
+    if @push((@last_sample else 0) + period, reading) is some(crossing) { ended.push(crossing) }
+  }
+
+  ended
+}
+
+fn Platform.flaws_once_empty(edit self) -> List<Reason?> {
+  @hold(0, 1000).map(crossing => crossing.flaw)
+}
+
+test "a crossing runs from the first loaded sample to the last, and ends half a second later" {
+  var platform = empty_platform()
+  expect platform.hold(400_000, 2000).is_empty()
+  expect platform.hold(0, 480).is_empty()
+  expect platform.hold(0, 20) is [Crossing { number: 1, start: 20, end: 2000, flaw: none, .. }]
+  expect platform.current is none
+}
+
+test "an animal is detected from exactly the threshold" {
+  var platform = empty_platform()
+  reading = each(19_999, 20_000)
+  _ = platform.push(20, i32(reading))
+  expect (platform.current is not none) == (reading == 20_000)
+}
+
+test "a bounce neither splits a crossing nor moves the zero" {
+  var platform = empty_platform()
+  _ = platform.hold(400_000, 1000)
+  expect platform.hold(10_000, 480).is_empty()
+  _ = platform.hold(400_000, 1000)
+  expect platform.hold(10_000, 500).size == 1
+  expect platform.zero == 0
+}
+
+test "the zero follows mud on and off at 200 g a second, at any sample rate" {
+  var platform = empty_platform()
+  period = each(1, 8, 20, 100, 200)
+  _ = platform.hold(5000, 10_000, period)
+  expect platform.zero == 2000
+  _ = platform.hold(5000, 20_000, period)
+  expect platform.zero == 5000
+  _ = platform.hold(-1000, 10_000, period)
+  expect platform.zero == 3000
+}
+
+test "mud that builds up to a calf's weight is never a crossing" {
+  var platform = empty_platform()
+  for kilos in 1..=80 { _ = platform.hold(i32(kilos * 1000), 6000, 100) }
+  expect platform.zero == 80_000 and platform.crossings_begun == 0
+}
+
+test "the zero doesn't leap after a gap" {
+  var platform = empty_platform()
+  _ = platform.push(3_600_000, 15_000)
+  expect platform.zero == 0
+}
+
+test "an animal that camps for an hour is one crossing, and is never zeroed away" {
+  var platform = empty_platform()
+  expect platform.hold(30_000, 3_600_000, 200).is_empty()
+  expect platform.zero == 0
+  expect platform.flaws_once_empty() == [some(:too_long)]
+}
+
+test "a crossing may last exactly as long as the limit" {
+  var platform = empty_platform(Settings { max_crossing_ms: 1000 })
+  _ = platform.hold(400_000, 1020)
+  expect platform.flaws_once_empty() == [none]
+  _ = platform.hold(400_000, 1040)
+  expect platform.flaws_once_empty() == [some(:too_long)]
+}
+
+test "a reading out of range is a fault, and never becomes the zero" {
+  var platform = empty_platform()
+  _ = platform.hold(each(i32.min_value(), -50_001, 3_000_001, i32.max_value()), 5000)
+  expect platform.zero == 0
+  expect platform.flaws_once_empty() == [some(:sensor_fault)]
+}
+
+test "a gap before, during or after a crossing spoils it" {
+  var platform = empty_platform()
+  late = each(0..3)
+  readings: [Reading; 3] = [400_000, 400_000, 0]
+  for index, reading in readings {
+    period = if index == late { 201 } else { 200 }
+    _ = platform.hold(reading, period, period)
+  }
+
+  expect platform.flaws_once_empty() == [some(:interrupted)]
+}
+
+test "a crossing is spoiled if the samples begin or end in the middle of it" {
+  var platform = Platform.new(Settings {}, 0)
+  _ = platform.hold(400_000, 1000)
+  expect platform.flaws_once_empty() == [some(:interrupted)]
+  _ = platform.hold(400_000, 1000)
+  expect platform.interrupt() is some(Crossing { number: 2, flaw: some(:interrupted), .. })
+  expect platform.interrupt() is none
+}
