@@ -2,7 +2,8 @@
 
 import ./outcome { Reason }
 import ./site { Settings }
-import ./units { Millis, Reading }
+import ./trace { Trace, slot_ms }
+import ./units { Load, Millis, Reading }
 
 // A crossing is over once no animal has been felt for this long, so a bounce doesn't split it.
 const clear_ms = 500
@@ -21,9 +22,16 @@ pub data Crossing {
   start: Millis,
   end: Millis,
   zero: Reading,
-  // The first thing that went wrong with the samples.
+  // The first thing that went wrong with the samples. The trace stops growing there.
   flaw: Reason? = none,
-}
+  trace: Trace = Trace.new(),
+} where start <= end
+
+// The load in each slot from the crossing's start to its end.
+pub fn Crossing.loads(self) -> [Load] { @trace.slots.first_items((@end - @start) / slot_ms) }
+
+// The load in each slot of the empty platform afterward, once it has had time to stop ringing.
+pub fn Crossing.loads_after(self) -> [Load] { @trace.slots.last_items(clear_ms / 2 / slot_ms) }
 
 pub type Platform {
   pub readonly settings: Settings,
@@ -51,7 +59,10 @@ pub fn Platform.push(edit self, at: Millis, reading: Reading) -> Crossing? {
   }
 
   if not is_empty { crossing.end = at }
-  crossing.observe(previous, reading, @settings)
+  if crossing.flaw is none {
+    crossing.flaw = crossing.record(reading, previous.map(since => at - since), @settings)
+  }
+
   if at - crossing.end >= clear_ms { @current.take() } else { none }
 }
 
@@ -83,16 +94,14 @@ fn Platform.begin_crossing(edit self, at: Millis) {
   @current = Crossing { number: @crossings_begun, start: at, end: at, zero: @zero }
 }
 
-fn Crossing.observe(edit self, previous: Millis?, reading: Reading, settings: Settings) {
-  if @flaw is not none { return }
+// Adds a sample to the trace, or returns the flaw that it shows.
+fn Crossing.record(edit self, reading: Reading, elapsed_ms: Int?, settings: Settings) -> Reason? {
+  if not is_in_range(reading, settings) { return :sensor_fault }
+  ms = elapsed_ms else return :interrupted
+  if @end - @start > settings.max_crossing_ms { return :too_long }
 
-  if not is_in_range(reading, settings) {
-    @flaw = :sensor_fault
-  } else if previous is none {
-    @flaw = :interrupted
-  } else if @end - @start > settings.max_crossing_ms {
-    @flaw = :too_long
-  }
+  @trace.add(Int(reading) - @zero, ms)
+  none
 }
 
 // Moves the zero toward a reading of the empty platform. The step doesn't grow with the distance,

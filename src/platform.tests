@@ -108,3 +108,18 @@ test "a crossing is spoiled if the samples begin or end in the middle of it" {
   expect platform.interrupt() is some(Crossing { number: 2, flaw: some(:interrupted), .. })
   expect platform.interrupt() is none
 }
+
+test "a crossing's loads are measured from the zero, and so is what it leaves behind" {
+  var platform = Platform.new(Settings {}, 30_000)
+  _ = platform.push(0, 30_000)
+  _ = platform.hold(430_000, 1020)
+  [crossing] = platform.hold(32_000, 500) else panic("one crossing should have ended")
+  expect crossing.loads() == [400_000; 20]
+  expect crossing.loads_after() == [2000; 5]
+}
+
+test "the trace of a crossing that's too long stops growing" {
+  var platform = empty_platform(Settings { max_crossing_ms: 1000 })
+  _ = platform.hold(400_000, 60_000)
+  expect platform.current is some(crossing) and crossing.trace.slots.size == 20
+}
