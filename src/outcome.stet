@@ -8,3 +8,18 @@ pub type Reason =
   | interrupted
   // The platform stayed loaded for longer than `max_crossing_ms`.
   | too_long
+  // All four feet weren't aboard for long enough.
+  | too_quick
+  // The load swung or drifted too much while all four feet were aboard.
+  | unsteady
+  // The load didn't come and go two feet at a time, so it may never have been a whole animal.
+  | incomplete
+  // The empty platform afterward was too far from the zero that the crossing was measured from.
+  | zero_shifted
+
+// How far a weight can be trusted.
+pub type Grade =
+  // A long and level stretch, on a zero that held.
+  | good
+  // A short or rough stretch, or a zero that moved a little.
+  | fair

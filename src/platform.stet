@@ -1,5 +1,6 @@
 // Cuts the stream of load samples into crossings, and follows the zero between them.
 
+import ./loads { mean }
 import ./outcome { Reason }
 import ./site { Settings }
 import ./trace { Trace, slot_ms }
@@ -30,8 +31,15 @@ pub data Crossing {
 // The load in each slot from the crossing's start to its end.
 pub fn Crossing.loads(self) -> [Load] { @trace.slots.first_items((@end - @start) / slot_ms) }
 
-// The load in each slot of the empty platform afterward, once it has had time to stop ringing.
-pub fn Crossing.loads_after(self) -> [Load] { @trace.slots.last_items(clear_ms / 2 / slot_ms) }
+// The load on the empty platform afterward, once it has had time to stop ringing.
+pub fn Crossing.residue(self) -> Load {
+  settled = @trace.slots.last_items(clear_ms / 2 / slot_ms)
+  if settled.is_empty() {
+    panic("a crossing that ended without a flaw was traced until it cleared")
+  }
+
+  mean(settled)
+}
 
 pub type Platform {
   pub readonly settings: Settings,

@@ -115,7 +115,7 @@ test "a crossing's loads are measured from the zero, and so is what it leaves be
   _ = platform.hold(430_000, 1020)
   [crossing] = platform.hold(32_000, 500) else panic("one crossing should have ended")
   expect crossing.loads() == [400_000; 20]
-  expect crossing.loads_after() == [2000; 5]
+  expect crossing.residue() == 2000
 }
 
 test "the trace of a crossing that's too long stops growing" {

@@ -1,0 +1,113 @@
+// Reads a weight from the shape of a crossing's load. One animal makes three steps:
+//
+//              ______________
+//       ______/   all four   \______
+//     _/ front                 hind \_
+
+import ./loads { Percent, mean, moving_means, share, spread }
+import ./outcome { Grade, Reason }
+import ./trace { slot_ms }
+import ./units { Load }
+
+// Cattle sway about twice a second as they walk, so a mean over this long cancels most of that.
+// Such a mean is called a level.
+const sway_slots = 500 / slot_ms
+
+// All four feet are aboard above this share of the highest level. Three feet carry about 78%.
+const four_feet_percent = 85
+
+// The hind feet are still landing at the start of that stretch, and the front lifting at its end.
+const edge_slots = 100 / slot_ms
+
+// What the front or the hind feet may carry, as a share of the animal.
+const min_two_feet_percent = 35
+const max_two_feet_percent = 66
+
+// A pause on the way on or off lasts this long, and stays within this share of the animal.
+const pause_slots = 300 / slot_ms
+const pause_percent = 10
+
+pub data Measurement { grams: Load, grade: Grade }
+
+// A crossing's loads, cut around the stretch that has all four feet aboard.
+type Stages { boarding: [Load], aboard: [Load], leaving: [Load] } where aboard.size >= sway_slots
+
+// How long a stretch is, how many grams its loads swing and its levels drift, and how far off the
+// zero turned out to be.
+type Roughness { slots: Size, swing: Size, drift: Size, zero_shift: Size }
+
+// The most roughness that a grade allows. The shares are of the weight.
+table Tolerance | min_ms: Int | swing: Percent | drift: Percent | zero_shift: Percent {
+  good          | 1000        | 15             | 3              | 1
+  fair          | 500         | 25             | 6              | 3
+}
+
+// Weighs the animal that made `loads`. `residue` is what the empty platform read once it had gone.
+pub fn measure(loads: [Load], residue: Load) -> Measurement {
+  stages = find_stages(loads) else fail Reason.too_quick
+  levels = moving_means(stages.aboard, sway_slots)
+  grams = mean(levels)
+
+  if not (has_two_feet(stages.boarding, grams) and has_two_feet(stages.leaving, grams)) {
+    fail Reason.incomplete
+  }
+
+  roughness = Roughness {
+    slots: stages.aboard.size,
+    swing: spread(stages.aboard),
+    drift: spread(levels),
+    zero_shift: residue.abs(),
+  }
+
+  Measurement { grams, grade: roughness.grade(grams) }
+}
+
+// Returns none if the load wasn't near its highest for a whole sway.
+fn find_stages(loads: [Load]) -> Stages? {
+  if loads.size < sway_slots { return none }
+
+  threshold = share(try moving_means(loads, sway_slots).max(), four_feet_percent)
+  start = try loads.find_where(load => load >= threshold)
+  end = (try loads.find_last_where(load => load >= threshold)) + 1
+  if end - start < sway_slots + 2 * edge_slots { return none }
+
+  Stages {
+    boarding: loads[..start],
+    aboard: loads[start + edge_slots..end - edge_slots],
+    leaving: loads[end..],
+  }
+}
+
+// An animal that puts its front feet on and backs off also makes a level stretch, at half its
+// weight. Only a pause at about half the load, on each side, shows that the stretch had four feet.
+fn has_two_feet(side: [Load], grams: Load) -> Bool {
+  pauses(side, grams).any(pause => is_two_feet(pause, grams))
+}
+
+fn is_two_feet(load: Load, grams: Load) -> Bool {
+  share(grams, min_two_feet_percent) <= load <= share(grams, max_two_feet_percent)
+}
+
+// The load at each pause on one side of the stretch.
+fn pauses(side: [Load], grams: Load) -> List<Load> {
+  var found = List<Load>()
+  for end in pause_slots..=side.size {
+    run = side[end - pause_slots..end]
+    if spread(run) <= share(grams, pause_percent) { found.push(mean(run)) }
+  }
+
+  found
+}
+
+fn Roughness.grade(self, grams: Load) -> Grade {
+  if @excess(:fair, grams) is some(reason) { fail reason }
+  if @excess(:good, grams) is none { :good } else { :fair }
+}
+
+// Returns the first way in which a stretch is rougher than `tolerance` allows.
+fn Roughness.excess(self, tolerance: Tolerance, grams: Load) -> Reason? {
+  if @slots < tolerance.min_ms / slot_ms { return :too_quick }
+  if @swing > share(grams, tolerance.swing) { return :unsteady }
+  if @drift > share(grams, tolerance.drift) { return :unsteady }
+  if @zero_shift > share(grams, tolerance.zero_shift) { :zero_shifted } else { none }
+}
