@@ -10,6 +10,8 @@ pub type Reason =
   | too_long
   // All four feet weren't aboard for long enough.
   | too_quick
+  // The load shows more than one animal, or one that stepped back and forth.
+  | crowded
   // The load swung or drifted too much while all four feet were aboard.
   | unsteady
   // The load didn't come and go two feet at a time, so it may never have been a whole animal.

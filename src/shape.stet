@@ -27,6 +27,13 @@ const max_two_feet_percent = 66
 const pause_slots = 300 / slot_ms
 const pause_percent = 10
 
+// One animal's pauses on the same two feet agree to within this share of it. A smaller share
+// catches a few more calves, but begins to reject lone animals for their sway.
+const same_feet_percent = 10
+
+// Its front and hind feet add up to its weight, to within this share.
+const balance_percent = 6
+
 pub data Measurement { grams: Load, grade: Grade }
 
 // A crossing's loads, cut around the stretch that has all four feet aboard.
@@ -43,10 +50,12 @@ table Tolerance | min_ms: Int | swing: Percent | drift: Percent | zero_shift: Pe
 }
 
 // Weighs the animal that made `loads`. `residue` is what the empty platform read once it had gone.
-pub fn measure(loads: [Load], residue: Load) -> Measurement {
+pub fn measure(loads: [Load], residue: Load, max_animal_grams: i32) -> Measurement {
   stages = find_stages(loads) else fail Reason.too_quick
   levels = moving_means(stages.aboard, sway_slots)
   grams = mean(levels)
+
+  if grams > max_animal_grams or stages.shows_company(grams) { fail Reason.crowded }
 
   if not (has_two_feet(stages.boarding, grams) and has_two_feet(stages.leaving, grams)) {
     fail Reason.incomplete
@@ -76,6 +85,23 @@ fn find_stages(loads: [Load]) -> Stages? {
     aboard: loads[start + edge_slots..end - edge_slots],
     leaving: loads[end..],
   }
+}
+
+// A second animal, tagged or not, adds steps of its own to the first one's three.
+fn Stages.shows_company(self, grams: Load) -> Bool {
+  front = pauses(@boarding, grams)
+  hind = pauses(@leaving, grams)
+  has_extra_step(front, grams) or has_extra_step(hind, grams) or is_unbalanced(front, hind, grams)
+}
+
+fn has_extra_step(found: [Load], grams: Load) -> Bool {
+  found.any(pause => not is_two_feet(pause, grams))
+    or spread(found) > share(grams, same_feet_percent)
+}
+
+fn is_unbalanced(front: [Load], hind: [Load], grams: Load) -> Bool {
+  if front.is_empty() or hind.is_empty() { return false }
+  (mean(front) + mean(hind) - grams).abs() > share(grams, balance_percent)
 }
 
 // An animal that puts its front feet on and backs off also makes a level stretch, at half its

@@ -1,7 +1,11 @@
 import random
 import ./walks { Walk, loads_of }
 
-fn weigh(walks: [Walk], residue: Load = 0) -> Measurement { measure(loads_of(walks), residue) }
+const max_grams = 1_200_000
+
+fn weigh(walks: [Walk], residue: Load = 0) -> Measurement {
+  measure(loads_of(walks), residue, max_grams)
+}
 
 test "an animal that doesn't sway is weighed to the gram" {
   expect weigh([Walk { sway: 0.0 }]) == Measurement { grams: 450_000, grade: :good }
@@ -33,7 +37,7 @@ test "an animal that runs across is too quick" {
 }
 
 test "a knock is too quick" {
-  expect measure(List.filled(each(0, 1, 10, 13), Load(90_000)), 0) fails :too_quick
+  expect measure(List.filled(each(0, 1, 10, 13), Load(90_000)), 0, max_grams) fails :too_quick
 }
 
 test "an animal that bucks is unsteady" { expect weigh([Walk { sway: 0.14 }]) fails :unsteady }
@@ -41,15 +45,71 @@ test "an animal that bucks is unsteady" { expect weigh([Walk { sway: 0.14 }]) fa
 test "an animal that puts its front feet on and backs off isn't weighed" (seed: u32) {
   var rng = random.new(seed)
   front_half = Walk { ..Walk.random(edit rng), front_share: 1.0 }
-  expect weigh([front_half]) fails :incomplete
+  loads = loads_of([front_half]).filter(load => load > 0)
+  expect measure(loads, 0, max_grams) fails :incomplete
 }
 
 test "an animal that leaps on or off isn't weighed" {
   loads = loads_of([Walk {}])
-  expect measure(loads[24..], 0) fails :incomplete
-  expect measure(loads[..56], 0) fails :incomplete
+  expect measure(loads[24..], 0, max_grams) fails :incomplete
+  expect measure(loads[..56], 0, max_grams) fails :incomplete
 }
 
 test "a weight is refused if the zero turns out to be off by over 3% of it" {
   expect weigh([Walk { sway: 0.0 }], residue: each(13_501, -60_000)) fails :zero_shifted
+}
+
+fn is_rejected(walks: [Walk]) -> Bool {
+  _ = weigh(walks) catch _ { return true }
+  false
+}
+
+test "a second animal that follows nose to tail is crowded" {
+  follower = Walk { grams: each(300_000, 450_000), start: each(2000, 2700, 3300, 4200) }
+  if follower.grams == 450_000 and follower.start == 2700 {
+    // A twin whose feet land just as the leader's lift makes the very load of one slow animal.
+    expect (weigh([Walk {}, follower]).grams - 450_000).abs() < 1000
+  } else {
+    expect weigh([Walk {}, follower]) fails :crowded
+  }
+}
+
+test "a calf ahead of its mother or at her heel is crowded" {
+  calf = Walk { grams: 90_000, start: each(0, 1500, 4500, 6000) }
+  expect weigh([Walk { start: 3000 }, calf]) fails :crowded
+}
+
+test "two animals exactly in step only show by their weight" {
+  bull = Walk { grams: 600_000, sway: 0.0 }
+  expect weigh([bull, bull]).grams == max_grams
+  expect weigh([bull, Walk { ..bull, grams: 600_001 }]) fails :crowded
+}
+
+test "a follower that boards as the leader leaves is rejected, unless they weigh alike" (
+  seed: u32,
+) {
+  var rng = random.new(seed)
+  for _ in 0..20 {
+    leader = Walk.random(edit rng)
+    start = rng.between(leader.two_feet_ms + leader.four_feet_ms, leader.end() + 400)
+    pair = [leader, Walk { ..Walk.random(edit rng), start }]
+    found = weigh(pair) catch _ { continue }
+    expect pair.all(walk => (found.grams - walk.grams).abs() <= walk.grams / 20)
+  }
+}
+
+test "96% of calves are noticed, and the rest boarded in step with the cow" {
+  var rng = random.new(1), rejected = 0
+  for _ in 0..2000 {
+    cow = Walk.random(edit rng)
+    grams = cow.grams * rng.between(8, 40) / 100
+    start = rng.between(0, cow.end())
+    if is_rejected([cow, Walk { ..Walk.random(edit rng), grams, start }]) {
+      rejected += 1
+    } else {
+      expect min(start, (start - cow.two_feet_ms).abs()) < 1000
+    }
+  }
+
+  expect rejected >= 1920
 }

@@ -10,6 +10,8 @@ pub data Settings {
   max_reading: Reading = 3_000_000,
   // A load this far above the zero is an animal. Anything less is mud.
   detect_grams: i32 = 20_000,
+  // A heavier load has to be more than one animal. Set it just above your heaviest.
+  max_animal_grams: i32 = 1_200_000,
   // A crossing that lasts longer is rejected, which bounds the memory that one can take.
   max_crossing_ms: u32 = 120_000,
 }
