@@ -1,5 +1,11 @@
 // What the library says about a crossing.
 
+import ./units { Tag }
+
+pub type Verdict = weighed(Weight) | rejected(Reason)
+
+pub data Weight { tag: Tag, grams: i32, grade: Grade }
+
 // Why a crossing couldn't be used.
 pub type Reason =
   // A reading was outside the sensor's range.
@@ -18,6 +24,10 @@ pub type Reason =
   | incomplete
   // The empty platform afterward was too far from the zero that the crossing was measured from.
   | zero_shifted
+  // The crossing could be weighed, but no ear tag fits it.
+  | no_tag
+  // The crossing could be weighed, but more than one ear tag fits it.
+  | several_tags
 
 // How far a weight can be trusted.
 pub type Grade =

@@ -22,11 +22,16 @@ pub data Crossing {
   // The first and last samples that didn't show an empty platform.
   start: Millis,
   end: Millis,
+  // A tag read has to be later than this to fit.
+  tags_after: Int,
   zero: Reading,
   // The first thing that went wrong with the samples. The trace stops growing there.
   flaw: Reason? = none,
   trace: Trace = Trace.new(),
 } where start <= end
+
+// Whether a tag that was read at this time fits the crossing.
+pub fn Crossing.fits(self, at: Millis) -> Bool { @tags_after < at <= @end }
 
 // The load in each slot from the crossing's start to its end.
 pub fn Crossing.loads(self) -> [Load] { @trace.slots.first_items((@end - @start) / slot_ms) }
@@ -47,6 +52,7 @@ pub type Platform {
   pub readonly last_sample: Millis? = none,
   pub readonly current: Crossing? = none,
   pub readonly crossings_begun: Size = 0,
+  pub readonly previous_end: Millis? = none,
 }
 
 pub fn Platform.new(settings: Settings, zero: Reading) -> Platform { Platform { settings, zero } }
@@ -71,15 +77,28 @@ pub fn Platform.push(edit self, at: Millis, reading: Reading) -> Crossing? {
     crossing.flaw = crossing.record(reading, previous.map(since => at - since), @settings)
   }
 
-  if at - crossing.end >= clear_ms { @current.take() } else { none }
+  if at - crossing.end < clear_ms { return none }
+  @previous_end = crossing.end
+  @current.take()
 }
 
 // Ends the stream of samples, and returns the crossing that this cuts short.
 pub fn Platform.interrupt(edit self) -> Crossing? {
   @last_sample = none
+  @previous_end = none
   var crossing = try @current.take()
   if crossing.flaw is none { crossing.flaw = :interrupted }
   crossing
+}
+
+// Only a tag read after this time can name the weight of the current crossing or a later one.
+pub fn Platform.needs_tags_after(self) -> Int {
+  next = (@last_sample else 0) - @settings.tag_lead_ms - 1
+  if @current is some(crossing) and crossing.flaw is none {
+    min(crossing.tags_after, next)
+  } else {
+    next
+  }
 }
 
 // Returns the time of the last sample, or none if there's been a gap since.
@@ -98,8 +117,10 @@ fn is_in_range(reading: Reading, settings: Settings) -> Bool {
 }
 
 fn Platform.begin_crossing(edit self, at: Millis) {
+  // The lead stops at the crossing before, or its animal's tag could name this one's weight.
+  tags_after = max(at - @settings.tag_lead_ms - 1, @previous_end else -1)
   @crossings_begun += 1
-  @current = Crossing { number: @crossings_begun, start: at, end: at, zero: @zero }
+  @current = Crossing { number: @crossings_begun, start: at, end: at, tags_after, zero: @zero }
 }
 
 // Adds a sample to the trace, or returns the flaw that it shows.

@@ -123,3 +123,13 @@ test "the trace of a crossing that's too long stops growing" {
   _ = platform.hold(400_000, 60_000)
   expect platform.current is some(crossing) and crossing.trace.slots.size == 20
 }
+
+test "a tag fits from the lead until the end, but never back into the crossing before" {
+  var platform = empty_platform(Settings { tag_lead_ms: 1000 })
+  _ = platform.hold(0, 1980)
+  for (first, last) in [(1000, 2980), (2981, 4480)] {
+    _ = platform.hold(400_000, 1000)
+    [crossing] = platform.hold(0, 500) else panic("one crossing should have ended")
+    for at in 0..6000 { expect crossing.fits(at) == (first <= at <= last) }
+  }
+}

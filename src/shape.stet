@@ -34,7 +34,7 @@ const same_feet_percent = 10
 // Its front and hind feet add up to its weight, to within this share.
 const balance_percent = 6
 
-pub data Measurement { grams: Load, grade: Grade }
+pub data Measurement { grams: i32, grade: Grade }
 
 // A crossing's loads, cut around the stretch that has all four feet aboard.
 type Stages { boarding: [Load], aboard: [Load], leaving: [Load] } where aboard.size >= sway_slots
@@ -68,7 +68,8 @@ pub fn measure(loads: [Load], residue: Load, max_animal_grams: i32) -> Measureme
     zero_shift: residue.abs(),
   }
 
-  Measurement { grams, grade: roughness.grade(grams) }
+  grade = roughness.grade(grams)
+  Measurement { grams: i32(grams), grade }
 }
 
 // Returns none if the load wasn't near its highest for a whole sway.

@@ -14,4 +14,6 @@ pub data Settings {
   max_animal_grams: i32 = 1_200_000,
   // A crossing that lasts longer is rejected, which bounds the memory that one can take.
   max_crossing_ms: u32 = 120_000,
+  // The head goes before the feet, so a tag read this long before a crossing still fits it.
+  tag_lead_ms: u32 = 500,
 }
