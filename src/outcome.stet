@@ -1,6 +1,18 @@
 // What the library says about a crossing.
 
-import ./units { Tag }
+import ./units { Millis, Reading, Tag }
+
+// The one result of a crossing.
+pub data Outcome {
+  // Crossings are numbered from 1, so the far end of an uplink can tell if it has missed one.
+  number: Size,
+  // The times of the first and last samples that didn't show an empty platform.
+  start: Millis,
+  end: Millis,
+  // The zero that the crossing was measured from, in grams.
+  zero: Reading,
+  verdict: Verdict,
+}
 
 pub type Verdict = weighed(Weight) | rejected(Reason)
 

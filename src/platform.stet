@@ -33,6 +33,10 @@ pub data Crossing {
 // Whether a tag that was read at this time fits the crossing.
 pub fn Crossing.fits(self, at: Millis) -> Bool { @tags_after < at <= @end }
 
+pub fn Crossing.is_too_long(self, settings: Settings) -> Bool {
+  @end - @start > settings.max_crossing_ms
+}
+
 // The load in each slot from the crossing's start to its end.
 pub fn Crossing.loads(self) -> [Load] { @trace.slots.first_items((@end - @start) / slot_ms) }
 
@@ -109,11 +113,7 @@ fn Platform.recent_sample(self, now: Millis) -> Millis? {
 
 // A failed sensor can't show that the platform is empty, so it holds the zero as an animal does.
 fn Platform.looks_empty(self, reading: Reading) -> Bool {
-  is_in_range(reading, @settings) and Int(reading) - @zero < @settings.detect_grams
-}
-
-fn is_in_range(reading: Reading, settings: Settings) -> Bool {
-  settings.min_reading <= reading <= settings.max_reading
+  @settings.is_in_range(reading) and Int(reading) - @zero < @settings.detect_grams
 }
 
 fn Platform.begin_crossing(edit self, at: Millis) {
@@ -125,9 +125,9 @@ fn Platform.begin_crossing(edit self, at: Millis) {
 
 // Adds a sample to the trace, or returns the flaw that it shows.
 fn Crossing.record(edit self, reading: Reading, elapsed_ms: Int?, settings: Settings) -> Reason? {
-  if not is_in_range(reading, settings) { return :sensor_fault }
+  if not settings.is_in_range(reading) { return :sensor_fault }
   ms = elapsed_ms else return :interrupted
-  if @end - @start > settings.max_crossing_ms { return :too_long }
+  if @is_too_long(settings) { return :too_long }
 
   @trace.add(Int(reading) - @zero, ms)
   none

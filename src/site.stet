@@ -2,7 +2,7 @@
 
 import ./units { Reading }
 
-// Start from `Settings.standard`, and change what differs at your site.
+// Start from `standard_settings`, and change what differs at your site.
 pub data Settings {
   // A lower reading, in grams, means that the sensor has failed.
   min_reading: Reading = -50_000,
@@ -16,4 +16,22 @@ pub data Settings {
   max_crossing_ms: u32 = 120_000,
   // The head goes before the feet, so a tag read this long before a crossing still fits it.
   tag_lead_ms: u32 = 500,
+  // A result waits this long after its crossing's end, for tag reads that are still on their way.
+  tag_delay_ms: u32 = 2000,
+}
+
+pub type BadSettings =
+  // The zero is outside the sensor's range.
+  | zero_out_of_range
+  // `detect_grams` isn't above 0 and below `max_animal_grams`.
+  | bad_threshold
+
+// These aren't `where` rules, since a value that broke one would abort the host.
+pub fn Settings.check(self, zero: Reading) {
+  if not @is_in_range(zero) { fail BadSettings.zero_out_of_range }
+  if not 0 < @detect_grams < @max_animal_grams { fail BadSettings.bad_threshold }
+}
+
+pub fn Settings.is_in_range(self, reading: Reading) -> Bool {
+  @min_reading <= reading <= @max_reading
 }

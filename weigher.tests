@@ -1,0 +1,138 @@
+import ./src/outcome { Verdict, Weight }
+import ./src/walks { Walk }
+
+const daisy: Tag = 982_000_123_456_001
+const maisie: Tag = 982_000_123_456_002
+
+fn Weigher.now(self) -> Millis { @platform.last_sample else 0 }
+
+// Holds one reading for a while, at 50 samples a second.
+fn Weigher.hold(edit self, reading: Reading, ms: Int) {
+  for _ in 0..ms / 20 { _ = @push_sample(@now() + 20, reading) }
+}
+
+// Walks an animal over in 4060 ms, and reads the tags when it's halfway.
+fn Weigher.cross(edit self, tags: [Tag], grams: Int = 500_000, mud: Int = 0) {
+  walk = Walk { grams, start: @now(), sway: 0.0 }
+  while @now() < walk.end() {
+    at = @now() + 20
+    _ = @push_sample(at, i32(mud + walk.load_at(at)))
+    if at == walk.start + 2000 {
+      for tag in tags { @push_tag(at, tag) }
+    }
+  }
+}
+
+fn Weigher.verdicts(edit self) -> List<Verdict> {
+  var verdicts = List<Verdict>()
+  while @next_outcome() is some(outcome) { verdicts.push(outcome.verdict) }
+  verdicts
+}
+
+// A weigher that has seen an empty platform until the time 1000.
+fn started() -> Weigher {
+  var weigher = Weigher.new(standard_settings(), 0)
+  weigher.hold(0, 1000)
+  weigher
+}
+
+fn good(tag: Tag, grams: i32 = 500_000) -> Verdict { :weighed(Weight { tag, grams, grade: :good }) }
+
+test "a crossing's outcome is given once, when the tag delay has passed" {
+  var weigher = started()
+  weigher.cross([daisy])
+  weigher.hold(0, 1960)
+  expect weigher.next_outcome() is none
+  weigher.hold(0, 20)
+  verdict = good(daisy)
+  expect weigher.next_outcome() == Outcome { number: 1, start: 1020, end: 5020, zero: 0, verdict }
+  weigher.hold(0, 10_000)
+  weigher.flush()
+  expect weigher.next_outcome() is none
+}
+
+test "animals in a close line each get their own weight, or their own reason" {
+  var weigher = started()
+  line: List<(List<Tag>, Int)> = [([daisy], 500_000), ([], 600_000), ([maisie], 700_000)]
+  for (tags, grams) in line {
+    weigher.cross(tags, grams)
+    weigher.hold(0, 500)
+  }
+
+  weigher.hold(0, 2000)
+  expect weigher.verdicts() == [good(daisy, 500_000), :rejected(:no_tag), good(maisie, 700_000)]
+}
+
+test "mud isn't weighed with the animal" {
+  var weigher = started()
+  weigher.hold(15_000, 80_000)
+  weigher.cross([daisy], mud: 15_000)
+  weigher.hold(15_000, 3000)
+  expect weigher.zero() == 15_000 and weigher.verdicts() == [good(daisy)]
+}
+
+test "a read may come long before its samples" {
+  var weigher = started()
+  weigher.push_tag(62_000, daisy)
+  weigher.hold(0, 60_000)
+  weigher.cross([])
+  weigher.hold(0, 3000)
+  expect weigher.verdicts() == [good(daisy)]
+}
+
+test "a second tag that comes late still counts, until the crossing is judged" {
+  var weigher = started()
+  weigher.cross([daisy])
+  weigher.hold(0, 1900)
+  weigher.push_tag(1500, maisie)
+  weigher.hold(0, 1000)
+  expect weigher.verdicts() == [:rejected(:several_tags)]
+  expect weigher.push_tag(1500, maisie) fails :too_late
+}
+
+test "a bad time is refused, and a repeated one isn't" {
+  var weigher = started()
+  expect weigher.push_sample(-1, 0) fails :negative
+  expect weigher.push_tag(Int.min_value(), daisy) fails :negative
+  expect weigher.push_sample(999, 400_000) fails :out_of_order
+  expect weigher.push_sample(1000, 0) == :empty
+}
+
+test "a flush weighs a crossing that's over, and rejects one that isn't" {
+  var weigher = started()
+  weigher.cross([daisy])
+  weigher.hold(0, 600)
+  weigher.hold(200_000, 200)
+  weigher.flush()
+  expect weigher.verdicts() == [good(daisy), :rejected(:interrupted)]
+}
+
+test "after a flush the clock may start again, and the old clock's reads don't count" {
+  var weigher = started()
+  weigher.push_tag(3000, maisie)
+  _ = weigher.push_sample(Int.max_value(), 400_000)
+  weigher.flush()
+  weigher.hold(0, 1000)
+  weigher.cross([daisy])
+  weigher.hold(0, 3000)
+  expect weigher.verdicts() == [:rejected(:interrupted), good(daisy)]
+}
+
+test "an animal that camps by the reader blocks the platform, and its reads don't pile up" {
+  var weigher = started()
+  for second in 0..300 {
+    state = weigher.push_sample(weigher.now(), 400_000)
+    expect state == if second <= 120 { :occupied } else { :blocked }
+    weigher.push_tag(weigher.now(), daisy)
+    weigher.hold(400_000, 1000)
+  }
+
+  expect weigher.reads.held.size <= 2
+  weigher.hold(0, 3000)
+  expect weigher.verdicts() == [:rejected(:too_long)] and weigher.zero() == 0
+}
+
+test "settings that could never weigh anything are refused" {
+  expect Weigher.new(Settings {}, each(-50_001, 3_000_001)) fails :zero_out_of_range
+  expect Weigher.new(Settings { detect_grams: each(-1, 0, 1_200_000) }, 0) fails :bad_threshold
+}
