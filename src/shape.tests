@@ -85,16 +85,18 @@ test "two animals exactly in step only show by their weight" {
   expect weigh([bull, Walk { ..bull, grams: 600_001 }]) fails :crowded
 }
 
-test "a follower that boards as the leader leaves is rejected, unless they weigh alike" (
-  seed: u32,
-) {
+test "one that boards as the leader leaves is rejected, unless they weigh alike" (seed: u32) {
   var rng = random.new(seed)
   for _ in 0..20 {
     leader = Walk.random(edit rng)
-    start = rng.between(leader.two_feet_ms + leader.four_feet_ms, leader.end() + 400)
-    pair = [leader, Walk { ..Walk.random(edit rng), start }]
-    found = weigh(pair) catch _ { continue }
-    expect pair.all(walk => (found.grams - walk.grams).abs() <= walk.grams / 20)
+    leaving = leader.two_feet_ms + leader.four_feet_ms
+    anyone = Walk { ..Walk.random(edit rng), start: rng.between(leaving, leader.end() + 400) }
+    in_step = Walk { ..leader, grams: leader.grams * rng.between(70, 130) / 100, start: leaving }
+    for follower in [anyone, in_step] {
+      pair = [leader, follower]
+      found = weigh(pair) catch _ { continue }
+      expect pair.all(walk => (found.grams - walk.grams).abs() <= walk.grams / 20)
+    }
   }
 }
 
