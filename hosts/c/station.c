@@ -1,0 +1,114 @@
+// A small caller. It reads a log on standard input, where a real station would read its hardware,
+// and prints a line for each crossing, where a real one would use its uplink. A log's lines are:
+//
+//   load MILLISECONDS GRAMS
+//   tag MILLISECONDS NUMBER
+
+#include <errno.h>
+#include <inttypes.h>
+#include <stdio.h>
+#include <stdlib.h>
+#include <string.h>
+
+#include "weigher.h"
+
+static const char *const grades[] = {
+  [weigher_Grade_good] = "good",
+  [weigher_Grade_fair] = "fair",
+};
+
+static const char *const reasons[] = {
+  [weigher_Reason_sensor_fault] = "sensor fault",
+  [weigher_Reason_interrupted] = "interrupted",
+  [weigher_Reason_too_long] = "too long",
+  [weigher_Reason_too_quick] = "too quick",
+  [weigher_Reason_crowded] = "crowded",
+  [weigher_Reason_unsteady] = "unsteady",
+  [weigher_Reason_incomplete] = "incomplete",
+  [weigher_Reason_zero_shifted] = "zero shifted",
+  [weigher_Reason_no_tag] = "no tag",
+  [weigher_Reason_several_tags] = "several tags",
+};
+
+static const char *const bad_times[] = {
+  [weigher_BadTime_negative] = "the time is negative",
+  [weigher_BadTime_out_of_order] = "the sample is out of order",
+  [weigher_BadTime_too_late] = "the tag read came too late",
+};
+
+static void send_outcomes(weigher_Weigher *weigher) {
+  for (weigher_OutcomeOrNone next; (next = weigher_Weigher_next_outcome(weigher)).is_some;) {
+    weigher_Outcome outcome = next.value;
+    printf("#%" PRId64 " at %.1f s: ", outcome.number, outcome.start / 1000.0);
+    if (outcome.verdict.kind == weigher_Verdict_weighed) {
+      weigher_Weight weight = outcome.verdict.weighed;
+      printf("%" PRIu64 " weighs %.1f kg (%s)\n", weight.tag, weight.grams / 1000.0,
+             grades[weight.grade]);
+    } else {
+      printf("rejected (%s)\n", reasons[outcome.verdict.rejected]);
+    }
+  }
+}
+
+// Reads a number, and moves `text` past it.
+static bool read_number(char **text, long long *number) {
+  char *start = *text;
+  errno = 0;
+  *number = strtoll(start, text, 10);
+  return errno == 0 && *text != start;
+}
+
+// Pushes one line of the log. Returns what was wrong with it, or NULL.
+static const char *push_line(weigher_Weigher *weigher, char *line) {
+  bool is_load = strncmp(line, "load ", 5) == 0;
+  if (!is_load && strncmp(line, "tag ", 4) != 0) return "expected load or tag";
+
+  char *rest = strchr(line, ' ');
+  long long at, value;
+  if (!read_number(&rest, &at) || !read_number(&rest, &value) || rest[strspn(rest, " \r\n")]) {
+    return "expected two numbers";
+  }
+
+  if (is_load) {
+    if (value < INT32_MIN || value > INT32_MAX) return "the load doesn't fit in 32 bits";
+    weigher_StateOrBadTime pushed = weigher_Weigher_push_sample(weigher, at, (int32_t)value);
+    return pushed.kind == weigher_StateOrBadTime_failed ? bad_times[pushed.failed] : NULL;
+  }
+
+  if (value < 0) return "the tag is negative";
+  weigher_NothingOrBadTime pushed = weigher_Weigher_push_tag(weigher, at, (uint64_t)value);
+  return pushed.kind == weigher_NothingOrBadTime_failed ? bad_times[pushed.failed] : NULL;
+}
+
+int main(void) {
+  weigher_Settings settings = weigher_standard_settings();
+  weigher_WeigherOrBadSettings made = weigher_Weigher_new(&settings, 0);
+  if (made.kind == weigher_WeigherOrBadSettings_failed) {
+    fputs("bad settings\n", stderr);
+    return 2;
+  }
+
+  weigher_Weigher *weigher = &made.ok;
+  int status = 0;
+  char *line = NULL;
+  size_t capacity = 0;
+  for (long number = 1; getline(&line, &capacity, stdin) >= 0; number++) {
+    const char *problem = push_line(weigher, line);
+    if (problem) {
+      fprintf(stderr, "line %ld: %s\n", number, problem);
+      status = 1;
+    }
+    send_outcomes(weigher);
+  }
+
+  if (ferror(stdin)) {
+    perror("reading the log");
+    status = 1;
+  }
+
+  weigher_Weigher_flush(weigher);
+  send_outcomes(weigher);
+  weigher_drop_Weigher(weigher);
+  free(line);
+  return status;
+}

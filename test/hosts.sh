@@ -1,0 +1,36 @@
+#!/bin/sh
+# Builds the library for C, and tests it through its C callers. It runs in the package's folder.
+set -e
+
+stet build weigher.stet --lib c -o dist/c
+
+compile() {
+  cc -O2 -Wall -Wextra -Werror -iquote dist/c "hosts/c/$1.c" dist/c/libweigher.a -pthread -o "dist/$1"
+}
+
+compile station
+awk -f hosts/c/morning.awk | dist/station > dist/morning.out
+diff hosts/c/morning.expected dist/morning.out
+
+# Bad lines are reported and skipped, and a crossing that the log cuts short still has its outcome.
+status=0
+dist/station > dist/bad.out 2> dist/bad.err <<END || status=$?
+load 100 0
+load 50 0
+load -1 0
+load 120 2147483648
+load 99999999999999999999 0
+tag 120 -7
+moo
+load 120 400000
+END
+test $status = 1
+echo '#1 at 0.1 s: rejected (interrupted)' | diff - dist/bad.out
+diff - dist/bad.err <<END
+line 2: the sample is out of order
+line 3: the time is negative
+line 4: the load doesn't fit in 32 bits
+line 5: expected two numbers
+line 6: the tag is negative
+line 7: expected load or tag
+END
