@@ -1,8 +1,9 @@
 // Weighs cattle as they walk over a platform. The host keeps the hardware and the clock. It pushes
 // load samples and ear tag reads, and takes one outcome for each crossing.
 
+import ./src/herd { Herd, Weighing }
 import ./src/judge
-import ./src/outcome { Outcome }
+import ./src/outcome { Outcome, Weight }
 import ./src/platform { Crossing, Platform }
 import ./src/site { BadSettings, Settings }
 import ./src/tags { Read, Reads }
@@ -17,6 +18,9 @@ pub type BadTime =
   // The read is no later than the end of a crossing that already has its outcome.
   | too_late
 
+// Why a saved weight was refused.
+pub type BadWeight = negative_time | not_positive
+
 pub type State =
   // No crossing is under way, and the zero is following the readings.
   | empty
@@ -30,6 +34,7 @@ const sweep_ms = 1000
 
 pub type Weigher {
   platform: Platform,
+  herd: Herd,
   reads: Reads = Reads.new(),
   // Crossings that are over, oldest first, and are waiting for late tag reads.
   waiting: Deque<Crossing> = Deque(),
@@ -45,7 +50,7 @@ export fn standard_settings() -> Settings { Settings {} }
 // animal may be aboard when the power comes on.
 export fn Weigher.new(settings: Settings, zero: Reading) -> Weigher fails BadSettings {
   settings.check(zero)
-  Weigher { platform: Platform.new(settings, zero) }
+  Weigher { platform: Platform.new(settings, zero), herd: Herd.new(settings.history_size) }
 }
 
 // Takes the load cells' reading, in grams. Push at least ten a second, in order of time.
@@ -82,6 +87,16 @@ export fn Weigher.next_outcome(edit self) -> Outcome? { @ready.pop_front() }
 // What the empty platform is taken to read, in grams. Save it, to start from after a restart.
 export fn Weigher.zero(self) -> Reading { @platform.zero }
 
+// An animal's latest weights, oldest first. The slice is valid until the weigher is next changed.
+export fn Weigher.history(self, tag: Tag) -> [Weighing] { @herd.history(tag) }
+
+// Puts a weight from before a restart back in its animal's history. Restore the oldest first.
+export fn Weigher.restore(edit self, at_ms: Int, weight: Weight) fails BadWeight {
+  at = Millis.of(at_ms) else fail :negative_time
+  if weight.grams <= 0 { fail :not_positive }
+  @herd.record(at, weight)
+}
+
 fn Weigher.state(self) -> State {
   crossing = @platform.current else return :empty
   if crossing.is_too_long(@platform.settings) { :blocked } else { :occupied }
@@ -96,13 +111,15 @@ fn Weigher.judge_oldest(edit self) {
   require @waiting.size > 0
 
   crossing = @waiting.remove(0)
+  verdict = judge.verdict(crossing, @reads, @herd, @platform.settings.max_animal_grams)
+  if verdict is :weighed(weight) { @herd.record(crossing.start, weight) }
   @judged_until = crossing.end
   @ready.push_back(Outcome {
     number: crossing.number,
     start: crossing.start,
     end: crossing.end,
     zero: crossing.zero,
-    verdict: judge.verdict(crossing, @reads, @platform.settings.max_animal_grams),
+    verdict,
   })
 }
 

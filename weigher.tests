@@ -136,3 +136,32 @@ test "settings that could never weigh anything are refused" {
   expect Weigher.new(Settings {}, each(-50_001, 3_000_001)) fails :zero_out_of_range
   expect Weigher.new(Settings { detect_grams: each(-1, 0, 1_200_000) }, 0) fails :bad_threshold
 }
+
+test "a weight goes in its animal's history, and a rejected crossing in nobody's" {
+  var weigher = started()
+  weigher.cross([daisy])
+  weigher.hold(0, 3000)
+  weigher.cross([daisy, maisie], 520_000)
+  weigher.hold(0, 3000)
+  weigher.cross([daisy], 1_300_000)
+  weigher.hold(0, 3000)
+  expect weigher.verdicts() == [good(daisy), :rejected(:several_tags), :rejected(:crowded)]
+  expect weigher.history(daisy) == [Weighing { at: 1020, grams: 500_000, grade: :good }]
+  expect weigher.history(maisie).is_empty()
+}
+
+test "a weight that's far from a restored history is suspect" {
+  var weigher = started()
+  weigher.restore(0, Weight { tag: daisy, grams: 410_000, grade: :fair })
+  weigher.cross([daisy])
+  weigher.hold(0, 3000)
+  expect weigher.verdicts() == [:weighed(Weight { tag: daisy, grams: 500_000, grade: :suspect })]
+  expect weigher.history(daisy).map(entry => entry.grade) == [:fair, :suspect]
+}
+
+test "a weight that no crossing could have given isn't restored" {
+  var weigher = started()
+  expect weigher.restore(-1, Weight { tag: daisy, grams: 1, grade: :good }) fails :negative_time
+  expect weigher.restore(0, Weight { tag: daisy, grams: 0, grade: :good }) fails :not_positive
+  expect weigher.history(daisy).is_empty()
+}

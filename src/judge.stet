@@ -1,11 +1,12 @@
-// Decides what becomes of a crossing, from its flaw, its load and its tags.
+// Decides what becomes of a crossing, from its flaw, its load, its tags and its animal's history.
 
+import ./herd { Herd }
 import ./outcome { Verdict, Weight }
 import ./platform { Crossing }
 import ./shape
 import ./tags { Reads }
 
-pub fn verdict(crossing: Crossing, reads: Reads, max_animal_grams: i32) -> Verdict {
+pub fn verdict(crossing: Crossing, reads: Reads, herd: Herd, max_animal_grams: i32) -> Verdict {
   if crossing.flaw is some(flaw) { return :rejected(flaw) }
 
   measurement = shape.measure(crossing.loads(), crossing.residue(), max_animal_grams) catch reason {
@@ -15,6 +16,12 @@ pub fn verdict(crossing: Crossing, reads: Reads, max_animal_grams: i32) -> Verdi
   match reads.fit(crossing) {
     :nobody => :rejected(:no_tag)
     :several => :rejected(:several_tags)
-    :only(tag) => :weighed(Weight { tag, grams: measurement.grams, grade: measurement.grade })
+    :only(tag) => {
+      var weight = Weight { tag, grams: measurement.grams, grade: measurement.grade }
+
+      // Doubt doesn't reject it, or one wrong first weight would shut out all the right ones.
+      if herd.doubts(crossing.start, weight) { weight.grade = :suspect }
+      :weighed(weight)
+    }
   }
 }

@@ -47,3 +47,5 @@ pub type Grade =
   | good
   // A short or rough stretch, or a zero that moved a little.
   | fair
+  // The crossing looked usable, but most of the animal's recent weights are over 10% away.
+  | suspect

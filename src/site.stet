@@ -18,6 +18,8 @@ pub data Settings {
   tag_lead_ms: u32 = 500,
   // A result waits this long after its crossing's end, for tag reads that are still on their way.
   tag_delay_ms: u32 = 2000,
+  // How many weights are kept for each animal.
+  history_size: u16 = 32,
 }
 
 pub type BadSettings =

@@ -15,6 +15,7 @@
 static const char *const grades[] = {
   [weigher_Grade_good] = "good",
   [weigher_Grade_fair] = "fair",
+  [weigher_Grade_suspect] = "suspect",
 };
 
 static const char *const reasons[] = {

@@ -1,0 +1,44 @@
+// Each animal's latest weights.
+
+import ./outcome { Grade, Weight }
+import ./units { Millis, Tag }
+
+// A new weight is compared with at most this many before it. They outvote one that was wrong, and
+// a real change soon outvotes them.
+const compared_count = 5
+
+// An animal may have changed by any amount in more than two weeks.
+const recent_ms = 14 * 24 * 3_600_000
+
+// A full drink is nearly this much of an animal's weight.
+const usual_change_percent = 10
+
+// One entry in an animal's history. Its time is the start of the crossing.
+pub data Weighing { at: Millis, grams: i32, grade: Grade }
+
+pub type Herd { history_size: u16, histories: Map<Tag, List<Weighing>> = Map() }
+
+pub fn Herd.new(history_size: u16) -> Herd { Herd { history_size } }
+
+// Oldest first.
+pub fn Herd.history(self, tag: Tag) -> [Weighing] {
+  if @histories.get(tag) is some(history) { history[..] } else { [] }
+}
+
+pub fn Herd.record(edit self, at: Millis, weight: Weight) {
+  edit history = @histories.get_or_insert(weight.tag, [])
+  history.push(Weighing { at, grams: weight.grams, grade: weight.grade })
+  if history.size > @history_size { history.remove(0) }
+}
+
+// Whether most of the animal's recent weights disagree with this one. It's the only sign of a calf
+// that walks in step with its mother, or of a tag that belongs to a bystander.
+pub fn Herd.doubts(self, at: Millis, weight: Weight) -> Bool {
+  latest = @history(weight.tag).last_items(compared_count)
+  recent = latest.filter(earlier => (at - earlier.at).abs() <= recent_ms)
+  2 * recent.count(earlier => not is_usual_change(earlier.grams, weight.grams)) > recent.size
+}
+
+fn is_usual_change(from: i32, to: i32) -> Bool {
+  (Int(to) - from).abs() * 100 <= Int(from) * usual_change_percent
+}
