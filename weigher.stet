@@ -1,6 +1,9 @@
 // Weighs cattle as they walk over a platform. The host keeps the hardware and the clock. It pushes
 // load samples and ear tag reads, and takes one outcome for each crossing.
 
+// A panic would abort a host that's a day's drive from anyone.
+must only panic explicitly
+
 import ./src/herd { Herd, Weighing }
 import ./src/judge
 import ./src/outcome { Outcome, Weight }
@@ -41,7 +44,21 @@ pub type Weigher {
   // The end of the last crossing that was judged.
   judged_until: Millis? = none,
   ready: Deque<Outcome> = Deque(),
+  // The outcomes that the host has taken.
+  taken: ProofOnly<List<Outcome>> = proof_only([]),
 }
+  // **One result.** Each crossing is in exactly one place: taken, ready, waiting or under way.
+  claim @platform.crossings_begun
+    == @taken.size + @ready.size + @waiting.size + (if @platform.current is none { 0 } else { 1 })
+  claim every i, outcome in @taken { outcome.number == i + 1 }
+  claim every i, outcome in @ready.items() { outcome.number == @taken.size + i + 1 }
+  claim every i, crossing in @waiting.items() {
+    crossing.number == @taken.size + @ready.size + i + 1
+  }
+  claim every method except [next_outcome] { @taken == old @taken }
+  claim every method { @platform.settings == old @platform.settings }
+  // **Frozen zero.** Only a sample can move it.
+  claim every method except [push_sample] { @zero() == old @zero() }
 
 // Settings for load cells that read about 0 when the platform is clean.
 export fn standard_settings() -> Settings { Settings {} }
@@ -55,6 +72,26 @@ export fn Weigher.new(settings: Settings, zero: Reading) -> Weigher fails BadSet
 
 // Takes the load cells' reading, in grams. Push at least ten a second, in order of time.
 export fn Weigher.push_sample(edit self, at_ms: Int, reading: Reading) -> State fails BadTime {
+  claim fails == (at_ms < (old @platform.last_sample else 0))
+  claim if fails { identical(self, old self) }
+
+  // **Frozen zero.** It stays put from a crossing's first sample to the one that shows it's over.
+  spec is_animal = reading - old @zero() >= old @platform.settings.detect_grams
+
+  claim if succeeds and is_animal { result is not :empty }
+  claim if succeeds { (result is :empty) == (@platform.current is none) }
+  claim if is_animal or old @platform.current is not none or @platform.current is not none {
+    @zero() == old @zero()
+  }
+
+  // No glitch or gap can throw the zero off, since it only ever creeps toward the reading.
+  claim -40 <= @zero() - old @zero() <= 40
+  claim min(old @zero(), reading) <= @zero() <= max(old @zero(), reading)
+
+  // **One result.** Each spell of load counts as one crossing.
+  claim @platform.crossings_begun - old @platform.crossings_begun
+    == if old @platform.current is none and @platform.current is not none { 1 } else { 0 }
+
   at = Millis.of(at_ms) else fail :negative
   if at < (@platform.last_sample else 0) { fail :out_of_order }
 
@@ -75,6 +112,8 @@ export fn Weigher.push_tag(edit self, at_ms: Int, tag: Tag) fails BadTime {
 // Gives every crossing its outcome now, and rejects one that's under way. Call it before you shut
 // down or set the clock back. The next sample may have any time, and the zero is kept.
 export fn Weigher.flush(edit self) {
+  claim @taken == old @taken and @taken.size + @ready.size == old @platform.crossings_begun
+
   if @platform.interrupt() is some(crossing) { @waiting.push_back(crossing) }
   @judge_until(Int.max_value())
   @reads = Reads.new()
@@ -82,7 +121,14 @@ export fn Weigher.flush(edit self) {
 }
 
 // Removes and returns the oldest outcome. Outcomes are kept until they're taken.
-export fn Weigher.next_outcome(edit self) -> Outcome? { @ready.pop_front() }
+export fn Weigher.next_outcome(edit self) -> Outcome? {
+  claim result == (old @ready).items().first()
+  claim @taken == if result is some(outcome) { old @taken + [outcome] } else { old @taken }
+
+  outcome = try @ready.pop_front()
+  @taken = proof_only(@taken + [outcome])
+  outcome
+}
 
 // What the empty platform is taken to read, in grams. Save it, to start from after a restart.
 export fn Weigher.zero(self) -> Reading { @platform.zero }

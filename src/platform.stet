@@ -58,6 +58,8 @@ pub type Platform {
   pub readonly crossings_begun: Size = 0,
   pub readonly previous_end: Millis? = none,
 }
+  claim if @current is some(crossing) { @last_sample is some(now) and crossing.end <= now }
+  claim if @current is some(crossing) { crossing.number == @crossings_begun }
 
 pub fn Platform.new(settings: Settings, zero: Reading) -> Platform { Platform { settings, zero } }
 
@@ -117,6 +119,8 @@ fn Platform.looks_empty(self, reading: Reading) -> Bool {
 }
 
 fn Platform.begin_crossing(edit self, at: Millis) {
+  proved require @last_sample == at
+
   // The lead stops at the crossing before, or its animal's tag could name this one's weight.
   tags_after = max(at - @settings.tag_lead_ms - 1, @previous_end else -1)
   @crossings_begun += 1
