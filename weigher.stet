@@ -9,7 +9,7 @@ import ./src/judge
 import ./src/outcome { Outcome, Weight }
 import ./src/platform { Crossing, Platform }
 import ./src/site { BadSettings, Settings }
-import ./src/tags { Read, Reads }
+import ./src/tags { Read, Reads, is_only_tag }
 import ./src/units { Millis, Reading, Tag }
 
 // Why a sample or a tag read was refused. A refusal changes nothing.
@@ -55,10 +55,28 @@ pub type Weigher {
   claim every i, crossing in @waiting.items() {
     crossing.number == @taken.size + @ready.size + i + 1
   }
-  claim every method except [next_outcome] { @taken == old @taken }
+  claim every method except [next_outcome] {
+    @taken == old @taken
+      and @ready.size >= old @ready.size
+      and @ready.items()[..old @ready.size] == (old @ready).items()
+  }
+  // **One tag.** No read is forgotten while it could matter, and each new weight has one tag.
+  claim every method except [push_tag, flush] { @reads.heard == old @reads.heard }
+  claim @reads.forgotten_until <= max(@platform.needs_tags_after(), -1)
+  claim every crossing in @waiting.items() {
+    crossing.flaw is not none or @reads.forgotten_until <= crossing.tags_after
+  }
+  claim every method except [next_outcome] {
+    every outcome in @ready.items()[old @ready.size..] { has_one_tag(outcome, old @reads.heard) }
+  }
   claim every method { @platform.settings == old @platform.settings }
   // **Frozen zero.** Only a sample can move it.
   claim every method except [push_sample] { @zero() == old @zero() }
+
+spec fn has_one_tag(outcome: Outcome, heard: [Read]) -> Bool {
+  :weighed(weight) = outcome.verdict else return true
+  is_only_tag(weight.tag, heard, outcome.tags_after, outcome.end)
+}
 
 // Settings for load cells that read about 0 when the platform is clean.
 export fn standard_settings() -> Settings { Settings {} }
@@ -104,6 +122,10 @@ export fn Weigher.push_sample(edit self, at_ms: Int, reading: Reading) -> State 
 // Takes one read of an ear tag, with the time when it was read. Reads may come in any order, ahead
 // of the samples or up to `tag_delay_ms` behind them.
 export fn Weigher.push_tag(edit self, at_ms: Int, tag: Tag) fails BadTime {
+  claim fails == (at_ms <= (old @judged_until else -1))
+  claim if fails { identical(self, old self) }
+  claim if succeeds { @reads.heard == old @reads.heard + [Read { at: at_ms, tag }] }
+
   at = Millis.of(at_ms) else fail :negative
   if @judged_until is some(end) and at <= end { fail :too_late }
   @reads.add(Read { at, tag })
@@ -116,6 +138,7 @@ export fn Weigher.flush(edit self) {
 
   if @platform.interrupt() is some(crossing) { @waiting.push_back(crossing) }
   @judge_until(Int.max_value())
+  @platform.restart_clock()
   @reads = Reads.new()
   @judged_until = none
 }
@@ -164,6 +187,7 @@ fn Weigher.judge_oldest(edit self) {
     number: crossing.number,
     start: crossing.start,
     end: crossing.end,
+    tags_after: crossing.tags_after,
     zero: crossing.zero,
     verdict,
   })

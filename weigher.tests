@@ -45,7 +45,8 @@ test "a crossing's outcome is given once, when the tag delay has passed" {
   expect weigher.next_outcome() is none
   weigher.hold(0, 20)
   verdict = good(daisy)
-  expect weigher.next_outcome() == Outcome { number: 1, start: 1020, end: 5020, zero: 0, verdict }
+  expect weigher.next_outcome()
+    == Outcome { number: 1, start: 1020, end: 5020, tags_after: 519, zero: 0, verdict }
   weigher.hold(0, 10_000)
   weigher.flush()
   expect weigher.next_outcome() is none

@@ -4,9 +4,14 @@ import ./herd { Herd }
 import ./outcome { Verdict, Weight }
 import ./platform { Crossing }
 import ./shape
-import ./tags { Reads }
+import ./tags { Reads, is_only_tag }
 
 pub fn verdict(crossing: Crossing, reads: Reads, herd: Herd, max_animal_grams: i32) -> Verdict {
+  proved require crossing.flaw is not none or reads.forgotten_until <= crossing.tags_after
+  claim if result is :weighed(weight) {
+    is_only_tag(weight.tag, reads.heard, crossing.tags_after, crossing.end)
+  }
+
   if crossing.flaw is some(flaw) { return :rejected(flaw) }
 
   measurement = shape.measure(crossing.loads(), crossing.residue(), max_animal_grams) catch reason {

@@ -9,6 +9,8 @@ pub data Outcome {
   // The times of the first and last samples that didn't show an empty platform.
   start: Millis,
   end: Millis,
+  // A tag fits the crossing if it was read after this time, and no later than `end`.
+  tags_after: Int,
   // The zero that the crossing was measured from, in grams.
   zero: Reading,
   verdict: Verdict,

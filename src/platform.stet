@@ -28,7 +28,7 @@ pub data Crossing {
   // The first thing that went wrong with the samples. The trace stops growing there.
   flaw: Reason? = none,
   trace: Trace = Trace.new(),
-} where start <= end
+} where -1 <= tags_after < start <= end
 
 // Whether a tag that was read at this time fits the crossing.
 pub fn Crossing.fits(self, at: Millis) -> Bool { @tags_after < at <= @end }
@@ -60,12 +60,20 @@ pub type Platform {
 }
   claim if @current is some(crossing) { @last_sample is some(now) and crossing.end <= now }
   claim if @current is some(crossing) { crossing.number == @crossings_begun }
+  claim if @current is some(crossing) { crossing.tags_after >= (@previous_end else -1) }
+  claim if @previous_end is some(end) { @last_sample is some(now) and end < now }
 
 pub fn Platform.new(settings: Settings, zero: Reading) -> Platform { Platform { settings, zero } }
 
 // Takes the next sample, and returns the crossing that it shows to be over.
 pub fn Platform.push(edit self, at: Millis, reading: Reading) -> Crossing? {
   require at >= (@last_sample else 0)
+
+  // **No borrowed tag.** The reads that fit a crossing are all later than the crossing before.
+  claim match result {
+    some(ended) => ended.tags_after >= (old @previous_end else -1) and @previous_end == ended.end
+    none => @previous_end == old @previous_end
+  }
 
   previous = @recent_sample(at)
   @last_sample = at
@@ -88,13 +96,18 @@ pub fn Platform.push(edit self, at: Millis, reading: Reading) -> Crossing? {
   @current.take()
 }
 
-// Ends the stream of samples, and returns the crossing that this cuts short.
+// Cuts short the crossing that's under way, and returns it.
 pub fn Platform.interrupt(edit self) -> Crossing? {
-  @last_sample = none
-  @previous_end = none
   var crossing = try @current.take()
   if crossing.flaw is none { crossing.flaw = :interrupted }
   crossing
+}
+
+// Lets the next sample have any time.
+pub fn Platform.restart_clock(edit self) {
+  proved require @current is none
+
+  (@last_sample, @previous_end) = (none, none)
 }
 
 // Only a tag read after this time can name the weight of the current crossing or a later one.

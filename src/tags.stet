@@ -9,15 +9,41 @@ pub data Read { at: Millis, tag: Tag }
 pub type Fit = nobody | only(Tag) | several
 
 // The reads are in the order that they were pushed, which needn't be that of their times.
-pub type Reads { pub readonly held: List<Read> = [] }
+pub type Reads {
+  pub readonly held: List<Read> = [],
+  // Every read that was ever added, so that a claim covers those that were forgotten too.
+  pub readonly heard: ProofOnly<List<Read>> = proof_only([]),
+  pub readonly forgotten_until: ProofOnly<Int> = proof_only(-1),
+}
+  claim every read in @held { @heard.has(read) }
+  claim every read in @heard { read.at <= @forgotten_until or @held.has(read) }
+
+// Whether `tag` was read in a span of time, and no other tag was.
+pub spec fn is_only_tag(tag: Tag, heard: [Read], after: Int, until: Int) -> Bool {
+  (any read in heard { after < read.at <= until and read.tag == tag })
+    and (every read in heard {
+      if after < read.at <= until { read.tag == tag }
+    })
+}
 
 pub fn Reads.new() -> Reads { Reads {} }
 
-pub fn Reads.add(edit self, read: Read) { @held.push(read) }
+pub fn Reads.add(edit self, read: Read) {
+  @held.push(read)
+  @heard = proof_only(@heard + [read])
+}
 
-pub fn Reads.forget_until(edit self, time: Int) { @held.retain(read => read.at > time) }
+pub fn Reads.forget_until(edit self, time: Int) {
+  @held.retain(read => read.at > time)
+  @forgotten_until = proof_only(max(@forgotten_until, time))
+}
 
 pub fn Reads.fit(self, crossing: Crossing) -> Fit {
+  proved require @forgotten_until <= crossing.tags_after
+  claim every tag: Tag {
+    (result == :only(tag)) == is_only_tag(tag, @heard, crossing.tags_after, crossing.end)
+  }
+
   first = @held.first_where(read => crossing.fits(read.at)) else return :nobody
   has_rival = @held.any(read => crossing.fits(read.at) and read.tag != first.tag)
   if has_rival { :several } else { :only(first.tag) }
