@@ -69,6 +69,13 @@ pub type Weigher {
   claim every method except [next_outcome] {
     every outcome in @ready.items()[old @ready.size..] { has_one_tag(outcome, old @reads.heard) }
   }
+  // **Clean history.** An animal's history only changes along with a new weight that has its tag.
+  claim every method except [restore] {
+    every tag: Tag {
+      @history(tag) == (old self).history(tag)
+        or any i in old @ready.size..@ready.size { is_weight_of(tag, @ready.items()[i]) }
+    }
+  }
   claim every method { @platform.settings == old @platform.settings }
   // **Frozen zero.** Only a sample can move it.
   claim every method except [push_sample] { @zero() == old @zero() }
@@ -76,6 +83,10 @@ pub type Weigher {
 spec fn has_one_tag(outcome: Outcome, heard: [Read]) -> Bool {
   :weighed(weight) = outcome.verdict else return true
   is_only_tag(weight.tag, heard, outcome.tags_after, outcome.end)
+}
+
+spec fn is_weight_of(tag: Tag, outcome: Outcome) -> Bool {
+  outcome.verdict is :weighed(weight) and weight.tag == tag
 }
 
 // Settings for load cells that read about 0 when the platform is clean.
@@ -178,6 +189,10 @@ fn Weigher.judge_until(edit self, time: Int) {
 
 fn Weigher.judge_oldest(edit self) {
   require @waiting.size > 0
+
+  // **Clean history.**
+  claim @ready.size == old @ready.size + 1
+  claim if @ready.items()[old @ready.size].verdict is :rejected(_) { identical(@herd, old @herd) }
 
   crossing = @waiting.remove(0)
   verdict = judge.verdict(crossing, @reads, @herd, @platform.settings.max_animal_grams)

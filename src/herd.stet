@@ -26,6 +26,10 @@ pub fn Herd.history(self, tag: Tag) -> [Weighing] {
 }
 
 pub fn Herd.record(edit self, at: Millis, weight: Weight) {
+  claim every other: Tag {
+    other == weight.tag or @history(other) == (old self).history(other)
+  }
+
   edit history = @histories.get_or_insert(weight.tag, [])
   history.push(Weighing { at, grams: weight.grams, grade: weight.grade })
   if history.size > @history_size { history.remove(0) }
