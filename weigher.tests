@@ -1,3 +1,4 @@
+import random
 import ./src/outcome { Verdict, Weight }
 import ./src/walks { Walk }
 
@@ -165,4 +166,81 @@ test "a weight that no crossing could have given isn't restored" {
   expect weigher.restore(-1, Weight { tag: daisy, grams: 1, grade: :good }) fails :negative_time
   expect weigher.restore(0, Weight { tag: daisy, grams: 0, grade: :good }) fails :not_positive
   expect weigher.history(daisy).is_empty()
+}
+
+// Pushes a walk and the time after it, with up to 1 kg of noise and a fifth of jitter in the
+// period.
+fn Weigher.cross_noisily(edit self, walk: Walk, period: Int, edit rng: random.Rng) {
+  @push_tag(walk.start + 1000, daisy)
+  while @now() < walk.end() + 3000 {
+    at = @now() + period + rng.between(-period / 5, period / 5)
+    _ = @push_sample(at, i32(walk.load_at(at) + rng.between(-1000, 1000)))
+  }
+}
+
+fn expect_weighed_at_each_rate(seed: u32) {
+  var rng = random.new(seed)
+  walk = Walk { ..Walk.random(edit rng), start: 1500 }
+  for period in [1, 12, 33, 100] {
+    var weigher = started()
+    weigher.cross_noisily(walk, period, edit rng)
+    expect weigher.verdicts() is [:weighed(weight)]
+      and (weight.grams - walk.grams).abs() <= walk.grams / 50
+  }
+}
+
+test "a calm animal is weighed within 2%, from 10 to 1000 noisy samples a second" (seed: u32) {
+  expect_weighed_at_each_rate(seed)
+}
+
+test "a footfall that's sampled coarsely isn't a second animal" {
+  expect_weighed_at_each_rate(4_008_710_914)
+}
+
+test "half an animal isn't weighed at any sample rate" (seed: u32) {
+  var rng = random.new(seed)
+  front_half = Walk { ..Walk.random(edit rng), start: 1500, front_share: 1.0 }
+  for period in [1, 12, 33, 100, 165] {
+    var weigher = started()
+    weigher.cross_noisily(front_half, period, edit rng)
+    expect weigher.verdicts() is [:rejected(_)]
+  }
+}
+
+type Step =
+  | sample(u8, Reading)
+  | hold(u8, Reading)
+  | rest(u8)
+  | cross(Bool)
+  | read(i16, Bool)
+  | flush
+
+type Steps = List<Step> where it.size <= 30
+
+test "whatever the host does, the histories are exactly the weights it was given" (steps: Steps) {
+  var weigher = started()
+  for step in steps {
+    match step {
+      :sample(ms, reading) => { _ = weigher.push_sample(weigher.now() + ms, reading) }
+      :hold(samples, reading) => weigher.hold(reading, 20 * Int(samples))
+      :rest(samples) => weigher.hold(0, 20 * Int(samples))
+      :cross(is_daisy) => weigher.cross([if is_daisy { daisy } else { maisie }])
+      :read(offset, is_daisy) => {
+        weigher.push_tag(weigher.now() + offset, if is_daisy { daisy } else { maisie }) catch _ {}
+      }
+      :flush => weigher.flush()
+    }
+  }
+
+  weigher.flush()
+  var expected = Map.of_pairs([(daisy, List<Weighing>()), (maisie, List<Weighing>())]), count = 0
+  while weigher.next_outcome() is some(outcome) {
+    count += 1
+    expect outcome.number == count
+    if outcome.verdict is :weighed(Weight { tag, grams, grade }) {
+      expected[tag].push(Weighing { at: outcome.start, grams, grade })
+    }
+  }
+
+  for tag, history in expected { expect weigher.history(tag) == history }
 }

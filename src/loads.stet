@@ -14,6 +14,13 @@ pub fn mean(loads: [Load]) -> Load {
   Int(total / loads.size)
 }
 
+pub fn median(loads: [Load]) -> Load {
+  require loads.size > 0
+
+  sorted = loads.sorted()
+  (sorted[(loads.size - 1) / 2] + sorted[loads.size / 2]) / 2
+}
+
 // The distance from the lowest load to the highest.
 pub fn spread(loads: [Load]) -> Size {
   first = loads.first() else return 0

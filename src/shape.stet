@@ -4,7 +4,7 @@
 //       ______/   all four   \______
 //     _/ front                 hind \_
 
-import ./loads { Percent, mean, moving_means, share, spread }
+import ./loads { Percent, mean, median, moving_means, share, spread }
 import ./outcome { Grade, Reason }
 import ./trace { slot_ms }
 import ./units { Load }
@@ -27,9 +27,8 @@ const max_two_feet_percent = 66
 const pause_slots = 300 / slot_ms
 const pause_percent = 10
 
-// One animal's pauses on the same two feet agree to within this share of it. A smaller share
-// catches a few more calves, but begins to reject lone animals for their sway.
-const same_feet_percent = 10
+// One animal's pauses on the same two feet agree to within this share of it, apart from its sway.
+const same_feet_percent = 5
 
 // Its front and hind feet add up to its weight, to within this share.
 const balance_percent = 6
@@ -92,12 +91,16 @@ fn find_stages(loads: [Load]) -> Stages? {
 fn Stages.shows_company(self, grams: Load) -> Bool {
   front = pauses(@boarding, grams)
   hind = pauses(@leaving, grams)
-  has_extra_step(front, grams) or has_extra_step(hind, grams) or is_unbalanced(front, hind, grams)
+
+  // Two feet sway about half as much as four.
+  leeway = share(grams, same_feet_percent) + spread(@aboard) / 2
+  has_extra_step(front, grams, leeway)
+    or has_extra_step(hind, grams, leeway)
+    or is_unbalanced(front, hind, grams)
 }
 
-fn has_extra_step(found: [Load], grams: Load) -> Bool {
-  found.any(pause => not is_two_feet(pause, grams))
-    or spread(found) > share(grams, same_feet_percent)
+fn has_extra_step(found: [Load], grams: Load, leeway: Int) -> Bool {
+  found.any(pause => not is_two_feet(pause, grams)) or spread(found) > leeway
 }
 
 fn is_unbalanced(front: [Load], hind: [Load], grams: Load) -> Bool {
@@ -115,12 +118,13 @@ fn is_two_feet(load: Load, grams: Load) -> Bool {
   share(grams, min_two_feet_percent) <= load <= share(grams, max_two_feet_percent)
 }
 
-// The load at each pause on one side of the stretch.
+// The load at each pause on one side of the stretch. A pause may include the edge of a footfall,
+// which would pull a mean far enough to look like a second animal.
 fn pauses(side: [Load], grams: Load) -> List<Load> {
   var found = List<Load>()
   for end in pause_slots..=side.size {
     run = side[end - pause_slots..end]
-    if spread(run) <= share(grams, pause_percent) { found.push(mean(run)) }
+    if spread(run) <= share(grams, pause_percent) { found.push(median(run)) }
   }
 
   found
