@@ -8,6 +8,9 @@ compile() {
   cc -O2 -Wall -Wextra -Werror -iquote dist/c "hosts/c/$1.c" dist/c/libweigher.a -pthread -o "dist/$1"
 }
 
+compile week
+dist/week
+
 compile station
 awk -f hosts/c/morning.awk | dist/station > dist/morning.out
 diff hosts/c/morning.expected dist/morning.out
