@@ -1,9 +1,26 @@
 # Notes
 
+## Open questions
+- **Do the thresholds suit real cattle?** The spec gives no numbers and no recordings. Those in src/shape.stet come from a simulated walk, on a platform long enough for all four feet.
+- **Where is the tag reader?** It's taken to be beside the platform, so a read fits from `tag_lead_ms` before a crossing until its end. If the animal's own tag is missed and a bystander's is read, exactly one tag fits, and only the `suspect` grade can show the mistake.
+- **What about a load that never leaves?** A 20 kg clod can't be told from a sleeping calf, so it's never zeroed away. The platform is `blocked` until it's cleared, or the host makes a new weigher with a new zero.
+- **Should an unlikely weight be rejected?** It's graded `suspect` and kept in the history. Rejections can't alter a history, so otherwise one wrong first weight would shut out the right ones.
+
 ## Rules that must always hold
 1. **One tag.** A weight is assigned only when exactly one tag fits the crossing.
 2. **Frozen zero.** The zero is never adjusted while an animal is detected on the platform.
 3. **One result.** Each crossing yields one result: none is lost, and none is given twice.
 4. **Clean history.** A rejected crossing never alters an animal's history.
 5. **No borrowed tag.** One tag read never fits two crossings.
-6. **Four feet.** A weight is that of one whole animal: not of its front half, nor of it and its calf.
+6. **Four feet.** A weight is that of one whole animal: not of its front half, nor of it and a calf that the load shows.
+
+## Other rules
+- A crossing is one unbroken spell of load, however many animals make it. It ends after half a second below `detect_grams`. Even a knock is a crossing, and gets its rejection.
+- A reading outside the sensor's range counts as a load. It holds the zero, and gives a `sensor_fault` outcome even if no animal was there.
+- A gap of over 200 ms between samples, in a crossing or at either end of it, makes it `interrupted`. So does starting or flushing with an animal aboard.
+- The zero moves at most 200 g a second, so it takes five minutes to catch up after 60 kg of mud is cleared. Crossings in that time may be `zero_shifted`.
+- An animal has to pause for about 0.3 s on its front feet, and again on its hind feet. A calf under about 45 kg may be too light for that to show, with the standard `detect_grams`.
+- If several reasons apply, trouble with the samples is reported first, then the load's shape, and then the tags.
+- Samples may share a time. An older one is refused, and so is a read that's no later than the end of a crossing that already has its outcome. An outcome is never taken back.
+- Time only passes with samples, so without them outcomes wait and reads are kept. A flush drops the reads that are left over.
+- An animal's recent weights are those of its last five that are within 14 days of the crossing.
