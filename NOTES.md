@@ -2,6 +2,7 @@
 
 ## Open questions
 - **Do the thresholds suit real cattle?** The spec gives no numbers and no recordings. Those in src/shape.stet come from a simulated walk, on a platform long enough for all four feet.
+- **Can anything show that a cow baulked?** One that puts her front feet on a hoof at a time, and backs off the same way, makes the three steps of a light animal. The load can't tell them apart, so the library doesn't guess. A sensor at the exit could.
 - **Where is the tag reader?** It's taken to be beside the platform, so a read fits from `tag_lead_ms` before a crossing until its end. If the animal's own tag is missed and a bystander's is read, exactly one tag fits, and only the `suspect` grade can show the mistake.
 - **What about a load that never leaves?** A 20 kg clod can't be told from a sleeping calf, so it's never zeroed away. The platform is `blocked` until it's cleared, or the host makes a new weigher with a new zero.
 - **Should an unlikely weight be rejected?** It's graded `suspect` and kept in the history. Rejections can't alter a history, so otherwise one wrong first weight would shut out the right ones.
@@ -12,14 +13,14 @@
 3. **One result.** Each crossing yields one result: none is lost, and none is given twice.
 4. **Clean history.** A rejected crossing never alters an animal's history.
 5. **No borrowed tag.** One tag read never fits two crossings.
-6. **Four feet.** A weight is that of one whole animal: not of its front half, nor of it and a calf that the load shows.
+6. **Four feet.** A weight is that of one whole animal, as far as the load can show: not of its front half, nor of it and a calf. The limit is an animal that baulks hoof by hoof. Her front half gets a weight, which has to be `suspect` if most of her recent weights are whole ones.
 
 ## Other rules
 - A crossing is one unbroken spell of load, however many animals make it. It ends after half a second below `detect_grams`. Even a knock is a crossing, and gets its rejection.
 - A reading outside the sensor's range counts as a load. It holds the zero, and gives a `sensor_fault` outcome even if no animal was there.
 - A gap of over 200 ms between samples, in a crossing or at either end of it, makes it `interrupted`. So does starting or flushing with an animal aboard.
 - The zero moves at most 200 g a second, so it takes five minutes to catch up after 60 kg of mud is cleared. Crossings in that time may be `zero_shifted`.
-- An animal has to pause for about 0.3 s on its front feet, and again on its hind feet. A calf under about 45 kg may be too light for that to show, with the standard `detect_grams`.
+- An animal has to pause for about 0.3 s on its front feet, and again on its hind feet. A calf under about 45 kg may be too light for that to show, with the standard `detect_grams`. One that pauses as long on one hoof or on three is `crowded`.
 - If several reasons apply, trouble with the samples is reported first, then the load's shape, and then the tags.
 - Samples may share a time. An older one is refused, and so is a read that's no later than the end of a crossing that already has its outcome. An outcome is never taken back.
 - Time only passes with samples, so without them outcomes wait and reads are kept. A flush drops the reads that are left over.

@@ -57,8 +57,10 @@ These hold for any samples and reads, in any order:
 All of this is tested on simulated cattle. **Nothing has been tried on a real platform.**
 - When a crossing ends and its outcome is ready, and that the zero keeps up with mud.
 - That a calm animal with one tag does get a weight, within 2%, and that this goes in its history.
-- Grades and reasons, including telling one animal from two, or from its own front half.
+- Grades and reasons, including telling one animal from two, or from a front half that steps on and off as one.
 
 Two animals that step on and off together look like one. In the tests, under 4% of the calves that cross with a cow go unnoticed in the load. Only a second tag, `max_animal_grams` or the `suspect` grade can catch those.
+
+**An animal that baulks hoof by hoof is weighed by her front half.** If a 510 kg cow puts one front hoof on, then the other, and backs off the same way, the load is 140, 280 and 140 kg. That's just what a 280 kg animal makes, so she gets 280 kg, and with no weight in the last 14 days it's `good`. Once she has a history it's `suspect`, unless half of her recent weights are such baulks too. So don't rely on an animal's first weight alone.
 
 One thing is checked at run time: that a crossing has recorded some load before it's weighed. If that failed the process would abort, as it does if memory runs out or you pass `restore` a grade that doesn't exist.
