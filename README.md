@@ -51,7 +51,7 @@ These hold for any samples and reads, in any order:
 - **Frozen zero.** A sample that's `detect_grams` or more above the zero begins or continues a crossing, and the zero can't change until that crossing is over. At other times a sample moves it by at most 40 g, toward the reading.
 - **One result.** Outcomes come out numbered 1, 2, 3 and so on, with none skipped or repeated. After a flush, every crossing that began has one.
 - **Clean history.** Apart from `restore`, an animal's history only changes along with a new outcome that gives it a weight.
-- No index is out of range, and no arithmetic overflows, short of 2^56 crossings.
+- **No abort.** Every call comes to an end, and none panics: no index is out of range and no arithmetic overflows, short of 2^56 crossings.
 
 ## What's only tested
 All of this is tested on simulated cattle. **Nothing has been tried on a real platform.**
@@ -63,4 +63,4 @@ Two animals that step on and off together look like one. In the tests, under 4% 
 
 **An animal that baulks hoof by hoof is weighed by her front half.** If a 510 kg cow puts one front hoof on, then the other, and backs off the same way, the load is 140, 280 and 140 kg. That's just what a 280 kg animal makes, so she gets 280 kg, and with no weight in the last 14 days it's `good`. Once she has a history it's `suspect`, unless half of her recent weights are such baulks too. So don't rely on an animal's first weight alone.
 
-One thing is checked at run time: that a crossing has recorded some load before it's weighed. If that failed the process would abort, as it does if memory runs out or you pass `restore` a grade that doesn't exist.
+One thing is checked at run time: the process aborts if you pass `restore` a grade that doesn't exist. It also aborts if memory or stack runs out.

@@ -76,6 +76,8 @@ pub type Weigher {
         or any i in old @ready.size..@ready.size { is_weight_of(tag, @ready.items()[i]) }
     }
   }
+  // Each waiting crossing has the trace that weighing it needs.
+  claim every crossing in @waiting.items() { crossing.is_complete() }
   claim every method { @platform.settings == old @platform.settings }
   // **Frozen zero.** Only a sample can move it.
   claim every method except [push_sample] { @zero() == old @zero() }
@@ -95,12 +97,17 @@ export fn standard_settings() -> Settings { Settings {} }
 // `zero` is what the empty platform reads, in grams. It isn't taken from the first sample, since an
 // animal may be aboard when the power comes on.
 export fn Weigher.new(settings: Settings, zero: Reading) -> Weigher fails BadSettings {
+  claim terminates
+  claim never panics
+
   settings.check(zero)
   Weigher { platform: Platform.new(settings, zero), herd: Herd.new(settings.history_size) }
 }
 
 // Takes the load cells' reading, in grams. Push at least ten a second, in order of time.
 export fn Weigher.push_sample(edit self, at_ms: Int, reading: Reading) -> State fails BadTime {
+  claim terminates
+  claim never panics except [platform.out_of_numbers]
   claim fails == (at_ms < (old @platform.last_sample else 0))
   claim if fails { identical(self, old self) }
 
@@ -133,6 +140,8 @@ export fn Weigher.push_sample(edit self, at_ms: Int, reading: Reading) -> State 
 // Takes one read of an ear tag, with the time when it was read. Reads may come in any order, ahead
 // of the samples or up to `tag_delay_ms` behind them.
 export fn Weigher.push_tag(edit self, at_ms: Int, tag: Tag) fails BadTime {
+  claim terminates
+  claim never panics
   claim fails == (at_ms <= (old @judged_until else -1))
   claim if fails { identical(self, old self) }
   claim if succeeds { @reads.heard == old @reads.heard + [Read { at: at_ms, tag }] }
@@ -145,6 +154,8 @@ export fn Weigher.push_tag(edit self, at_ms: Int, tag: Tag) fails BadTime {
 // Gives every crossing its outcome now, and rejects one that's under way. Call it before you shut
 // down or set the clock back. The next sample may have any time, and the zero is kept.
 export fn Weigher.flush(edit self) {
+  claim terminates
+  claim never panics
   claim @taken == old @taken and @taken.size + @ready.size == old @platform.crossings_begun
 
   if @platform.interrupt() is some(crossing) { @waiting.push_back(crossing) }
@@ -156,6 +167,8 @@ export fn Weigher.flush(edit self) {
 
 // Removes and returns the oldest outcome. Outcomes are kept until they're taken.
 export fn Weigher.next_outcome(edit self) -> Outcome? {
+  claim terminates
+  claim never panics
   claim result == (old @ready).items().first()
   claim @taken == if result is some(outcome) { old @taken + [outcome] } else { old @taken }
 
@@ -168,10 +181,18 @@ export fn Weigher.next_outcome(edit self) -> Outcome? {
 export fn Weigher.zero(self) -> Reading { @platform.zero }
 
 // An animal's latest weights, oldest first. The slice is valid until the weigher is next changed.
-export fn Weigher.history(self, tag: Tag) -> [Weighing] { @herd.history(tag) }
+export fn Weigher.history(self, tag: Tag) -> [Weighing] {
+  claim terminates
+  claim never panics
+
+  @herd.history(tag)
+}
 
 // Puts a weight from before a restart back in its animal's history. Restore the oldest first.
 export fn Weigher.restore(edit self, at_ms: Int, weight: Weight) fails BadWeight {
+  claim terminates
+  claim never panics
+
   at = Millis.of(at_ms) else fail :negative_time
   if weight.grams <= 0 { fail :not_positive }
   @herd.record(at, weight)
@@ -184,7 +205,11 @@ fn Weigher.state(self) -> State {
 
 // Judges the waiting crossings that had ended by `time`.
 fn Weigher.judge_until(edit self, time: Int) {
-  while @waiting.first() is some(crossing) and crossing.end <= time { @judge_oldest() }
+  while @waiting.first() is some(crossing) and crossing.end <= time {
+    decreases @waiting.size
+
+    @judge_oldest()
+  }
 }
 
 fn Weigher.judge_oldest(edit self) {

@@ -8,6 +8,7 @@ import ./tags { Reads, is_only_tag }
 
 pub fn verdict(crossing: Crossing, reads: Reads, herd: Herd, max_animal_grams: i32) -> Verdict {
   proved require crossing.flaw is not none or reads.forgotten_until <= crossing.tags_after
+  proved require crossing.is_complete()
   claim if result is :weighed(weight) {
     is_only_tag(weight.tag, reads.heard, crossing.tags_after, crossing.end)
   }

@@ -42,12 +42,16 @@ pub fn Crossing.loads(self) -> [Load] { @trace.slots.first_items((@end - @start)
 
 // The load on the empty platform afterward, once it has had time to stop ringing.
 pub fn Crossing.residue(self) -> Load {
-  settled = @trace.slots.last_items(clear_ms / 2 / slot_ms)
-  if settled.is_empty() {
-    panic("a crossing that ended without a flaw was traced until it cleared")
-  }
+  proved require @is_traced_until(@end + clear_ms)
 
-  mean(settled)
+  mean(@trace.slots.last_items(clear_ms / 2 / slot_ms))
+}
+
+spec fn Crossing.is_traced_until(self, time: Int) -> Bool { @trace.ms() >= time - @start }
+
+// Whether the crossing is over: it has a flaw, or its trace goes on until the platform had cleared.
+pub spec fn Crossing.is_complete(self) -> Bool {
+  @flaw is not none or @is_traced_until(@end + clear_ms)
 }
 
 pub type Platform {
@@ -61,6 +65,9 @@ pub type Platform {
   claim if @current is some(crossing) { @last_sample is some(now) and crossing.end <= now }
   claim if @current is some(crossing) { crossing.number == @crossings_begun }
   claim if @current is some(crossing) { crossing.tags_after >= (@previous_end else -1) }
+  claim if @current is some(crossing) and crossing.flaw is none {
+    crossing.is_traced_until(@last_sample else 0)
+  }
   claim if @previous_end is some(end) { @last_sample is some(now) and end < now }
 
 pub fn Platform.new(settings: Settings, zero: Reading) -> Platform { Platform { settings, zero } }
@@ -75,9 +82,11 @@ pub fn Platform.push(edit self, at: Millis, reading: Reading) -> Crossing? {
     none => @previous_end == old @previous_end
   }
 
+  claim if result is some(ended) { ended.is_complete() }
+
   previous = @recent_sample(at)
-  @last_sample = at
   is_empty = @looks_empty(reading)
+  @last_sample = at
 
   if not is_empty and @current is none { @begin_crossing(at) }
 
@@ -136,9 +145,12 @@ fn Platform.begin_crossing(edit self, at: Millis) {
 
   // The lead stops at the crossing before, or its animal's tag could name this one's weight.
   tags_after = max(at - @settings.tag_lead_ms - 1, @previous_end else -1)
-  @crossings_begun += 1
+  @crossings_begun = Size.of(@crossings_begun + 1) else out_of_numbers()
   @current = Crossing { number: @crossings_begun, start: at, end: at, tags_after, zero: @zero }
 }
+
+// At two crossings a second, this would take a billion years.
+pub fn out_of_numbers() -> never { panic("there have been 2^56 crossings") }
 
 // Adds a sample to the trace, or returns the flaw that it shows.
 fn Crossing.record(edit self, reading: Reading, elapsed_ms: Int?, settings: Settings) -> Reason? {

@@ -17,10 +17,17 @@ pub type Trace {
 
 pub fn Trace.new() -> Trace { Trace {} }
 
+// How much time has been recorded.
+pub spec fn Trace.ms(self) -> Int { @slots.size * slot_ms + @partial_ms }
+
 // Records a load that lasted for `ms`.
 pub fn Trace.add(edit self, load: Load, ms: Int) {
+  claim @ms() == old @ms() + max(ms, 0)
+
   var left = ms
   while left > 0 {
+    invariant @ms() + left == old @ms() + ms
+
     part = min(left, slot_ms - @partial_ms)
     filled = @partial_ms + part
     sum = @partial_sum + load * part
