@@ -60,6 +60,16 @@ pub type Weigher {
       and @ready.size >= old @ready.size
       and @ready.items()[..old @ready.size] == (old @ready).items()
   }
+  // Each outcome has the times of its own crossing, so what Platform claims of those holds for it.
+  claim every i, outcome in @taken { is_outcome_of(@platform.ended[i], outcome) }
+  claim every i, outcome in @ready.items() {
+    is_outcome_of(@platform.ended[@taken.size + i], outcome)
+  }
+  claim every i, crossing in @waiting.items() {
+    identical(crossing, @platform.ended[@taken.size + @ready.size + i])
+  }
+  claim every method { (old @platform.ended).is_prefix_of(@platform.ended) }
+  claim every method except [flush] { @platform.restarts == old @platform.restarts }
   // **One tag.** No read is forgotten while it could matter, and each new weight has one tag.
   claim every method except [push_tag, flush] { @reads.heard == old @reads.heard }
   claim @reads.forgotten_until <= max(@platform.needs_tags_after(), -1)
@@ -81,6 +91,13 @@ pub type Weigher {
   claim every method { @platform.settings == old @platform.settings }
   // **Frozen zero.** Only a sample can move it.
   claim every method except [push_sample] { @zero() == old @zero() }
+
+spec fn is_outcome_of(crossing: Crossing, outcome: Outcome) -> Bool {
+  outcome.start == crossing.start
+    and outcome.end == crossing.end
+    and outcome.tags_after == crossing.tags_after
+    and outcome.zero == crossing.zero
+}
 
 spec fn has_one_tag(outcome: Outcome, heard: [Read]) -> Bool {
   :weighed(weight) = outcome.verdict else return true
@@ -157,11 +174,15 @@ export fn Weigher.flush(edit self) {
   claim terminates
   claim never panics
   claim @taken == old @taken and @taken.size + @ready.size == old @platform.crossings_begun
+  claim @platform.restarts == old @platform.restarts + [@platform.crossings_begun]
 
-  if @platform.interrupt() is some(crossing) { @waiting.push_back(crossing) }
   @judge_until(Int.max_value())
-  @platform.restart_clock()
   @reads = Reads.new()
+  if @platform.restart() is some(cut_short) {
+    @waiting.push_back(cut_short)
+    @judge_oldest()
+  }
+
   @judged_until = none
 }
 

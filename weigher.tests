@@ -31,8 +31,8 @@ fn Weigher.verdicts(edit self) -> List<Verdict> {
 }
 
 // A weigher that has seen an empty platform until the time 1000.
-fn started() -> Weigher {
-  var weigher = Weigher.new(standard_settings(), 0)
+fn started(settings: Settings = standard_settings()) -> Weigher {
+  var weigher = Weigher.new(settings, 0)
   weigher.hold(0, 1000)
   weigher
 }
@@ -90,6 +90,27 @@ test "a second tag that comes late still counts, until the crossing is judged" {
   weigher.hold(0, 1000)
   expect weigher.verdicts() == [:rejected(:several_tags)]
   expect weigher.push_tag(1500, maisie) fails :too_late
+}
+
+test "a second tag counts from exactly the lead, however many sweeps ago that was" {
+  lead = each(0, 500, 30_000)
+  is_in_lead = each(false, true)
+  var weigher = started(Settings { tag_lead_ms: u32(lead) })
+  start = 61_020
+  weigher.push_tag(start - lead - if is_in_lead { 0 } else { 1 }, maisie)
+  weigher.hold(0, 60_000)
+  weigher.cross([daisy])
+  weigher.hold(0, 3000)
+  expect weigher.verdicts() == [if is_in_lead { :rejected(:several_tags) } else { good(daisy) }]
+}
+
+test "a long lead doesn't lend a follower the leader's tag" {
+  var weigher = started(Settings { tag_lead_ms: 30_000 })
+  weigher.cross([daisy])
+  weigher.hold(0, each(500, 5000))
+  weigher.cross([])
+  weigher.hold(0, 3000)
+  expect weigher.verdicts() == [good(daisy), :rejected(:no_tag)]
 }
 
 test "a bad time is refused, and a repeated one isn't" {

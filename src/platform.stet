@@ -61,7 +61,17 @@ pub type Platform {
   pub readonly current: Crossing? = none,
   pub readonly crossings_begun: Size = 0,
   pub readonly previous_end: Millis? = none,
+  // Every crossing that has ended or been cut short, oldest first.
+  pub readonly ended: ProofOnly<List<Crossing>> = proof_only([]),
+  // How many of them there were at each restart.
+  pub readonly restarts: ProofOnly<List<Size>> = proof_only([]),
 }
+  claim @crossings_begun == @ended.size + (if @current is none { 0 } else { 1 })
+  claim every count in @restarts { count <= @ended.size }
+  claim (@previous_end else -1) == @end_before(@ended.size)
+  // **One tag** and **No borrowed tag.** Tags fit from the lead, or from the crossing before.
+  claim every i, crossing in @ended { @has_whole_span(i, crossing) }
+  claim if @current is some(crossing) { @has_whole_span(@ended.size, crossing) }
   claim if @current is some(crossing) { @last_sample is some(now) and crossing.end <= now }
   claim if @current is some(crossing) { crossing.number == @crossings_begun }
   claim if @current is some(crossing) { crossing.tags_after >= (@previous_end else -1) }
@@ -69,6 +79,17 @@ pub type Platform {
     crossing.is_traced_until(@last_sample else 0)
   }
   claim if @previous_end is some(end) { @last_sample is some(now) and end < now }
+
+// The end of the crossing before the one at `index`, or -1 if there was none since a restart.
+pub spec fn Platform.end_before(self, index: Int) -> Int {
+  if 0 < index <= @ended.size and not @restarts.has(index) { @ended[index - 1].end } else { -1 }
+}
+
+// Whether the reads that fit the crossing at `index` are all those from `tag_lead_ms` before its
+// start, apart from any that are no later than the crossing before.
+pub spec fn Platform.has_whole_span(self, index: Int, crossing: Crossing) -> Bool {
+  crossing.tags_after == max(crossing.start - @settings.tag_lead_ms - 1, @end_before(index))
+}
 
 pub fn Platform.new(settings: Settings, zero: Reading) -> Platform { Platform { settings, zero } }
 
@@ -102,21 +123,21 @@ pub fn Platform.push(edit self, at: Millis, reading: Reading) -> Crossing? {
 
   if at - crossing.end < clear_ms { return none }
   @previous_end = crossing.end
+  @ended = proof_only(@ended + [crossing])
   @current.take()
 }
 
-// Cuts short the crossing that's under way, and returns it.
-pub fn Platform.interrupt(edit self) -> Crossing? {
-  var crossing = try @current.take()
-  if crossing.flaw is none { crossing.flaw = :interrupted }
-  crossing
-}
-
-// Lets the next sample have any time.
-pub fn Platform.restart_clock(edit self) {
-  proved require @current is none
+// Lets the next sample have any time. Cuts short the crossing that's under way, and returns it.
+pub fn Platform.restart(edit self) -> Crossing? {
+  var cut_short = @current.take()
+  if edit cut_short is some(crossing) {
+    if crossing.flaw is none { crossing.flaw = :interrupted }
+    @ended = proof_only(@ended + [crossing])
+  }
 
   (@last_sample, @previous_end) = (none, none)
+  @restarts = proof_only(@restarts + [@crossings_begun])
+  cut_short
 }
 
 // Only a tag read after this time can name the weight of the current crossing or a later one.
@@ -141,7 +162,7 @@ fn Platform.looks_empty(self, reading: Reading) -> Bool {
 }
 
 fn Platform.begin_crossing(edit self, at: Millis) {
-  proved require @last_sample == at
+  proved require @last_sample == at and @current is none
 
   // The lead stops at the crossing before, or its animal's tag could name this one's weight.
   tags_after = max(at - @settings.tag_lead_ms - 1, @previous_end else -1)
