@@ -48,14 +48,14 @@ Anything worse is rejected. Either grade becomes `suspect` if the weight is over
 ## What's proved
 These hold for any samples and reads, in any order:
 - **One tag.** If an outcome has a weight, its tag was read in the outcome's span, from `tags_after` to `end`, and no other tag was. That counts every read accepted since the last flush. The span begins exactly `tag_lead_ms` before the crossing's start, or just after the end of the crossing before if that's later. So between flushes, no read fits two crossings.
-- **Frozen zero.** A sample that's `detect_grams` or more above the zero begins or continues a crossing, and the zero can't change until that crossing is over. At other times a sample moves it by at most 40 g, toward the reading.
-- **One result.** Outcomes come out numbered 1, 2, 3 and so on, with none skipped or repeated. After a flush, every crossing that began has one.
+- **Frozen zero.** A sample that's `detect_grams` or more above the zero, or outside the sensor's range, begins or continues a crossing, and the zero can't change until that crossing is over. At other times a sample moves it by at most 40 g, toward the reading.
+- **One result.** Outcomes come out numbered 1, 2, 3 and so on, with none skipped or repeated. A crossing is over at the first sample that finds the platform empty half a second or more after its last load. It has its outcome once it's over and a sample is more than `tag_delay_ms` past its end, and no sooner unless you flush. After a flush, every crossing that began has one.
 - **Clean history.** Apart from `restore`, an animal's history only changes along with a new outcome that gives it a weight.
 - **No abort.** Every call comes to an end, and none panics: no index is out of range and no arithmetic overflows, short of 2^56 crossings.
 
 ## What's only tested
 All of this is tested on simulated cattle. **Nothing has been tried on a real platform.**
-- When a crossing ends and its outcome is ready, and that the zero keeps up with mud.
+- That the zero keeps up with mud.
 - That a calm animal with one tag does get a weight, within 2%, and that this goes in its history.
 - Grades and reasons, including telling one animal from two, or from a front half that steps on and off as one.
 

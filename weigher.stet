@@ -70,6 +70,21 @@ pub type Weigher {
   }
   claim every method { (old @platform.ended).is_prefix_of(@platform.ended) }
   claim every method except [flush] { @platform.restarts == old @platform.restarts }
+  claim every method except [push_sample, flush] { identical(@platform, old @platform) }
+  // Crossings wait in order of time, so none that's due is held up behind another.
+  claim every i, crossing in @waiting.items() {
+    every later in @waiting.items()[i..] { crossing.end <= later.end }
+  }
+  claim every crossing in @waiting.items() { crossing.end <= (@platform.previous_end else -1) }
+  // A read is only too late if it's no later than the end of the latest outcome.
+  claim every method except [flush] {
+    @judged_until
+      == if @ready.size > old @ready.size {
+        @ready.items()[@ready.size - 1].end
+      } else {
+        old @judged_until
+      }
+  }
   // **One tag.** No read is forgotten while it could matter, and each new weight has one tag.
   claim every method except [push_tag, flush] { @reads.heard == old @reads.heard }
   claim @reads.forgotten_until <= max(@platform.needs_tags_after(), -1)
@@ -91,6 +106,8 @@ pub type Weigher {
   claim every method { @platform.settings == old @platform.settings }
   // **Frozen zero.** Only a sample can move it.
   claim every method except [push_sample] { @zero() == old @zero() }
+
+spec fn has_same_times(a: Crossing, b: Crossing) -> Bool { a.start == b.start and a.end == b.end }
 
 spec fn is_outcome_of(crossing: Crossing, outcome: Outcome) -> Bool {
   outcome.start == crossing.start
@@ -129,11 +146,13 @@ export fn Weigher.push_sample(edit self, at_ms: Int, reading: Reading) -> State 
   claim if fails { identical(self, old self) }
 
   // **Frozen zero.** It stays put from a crossing's first sample to the one that shows it's over.
-  spec is_animal = reading - old @zero() >= old @platform.settings.detect_grams
+  spec settings = old @platform.settings
+  spec is_load = reading - old @zero() >= settings.detect_grams
+    or not settings.min_reading <= reading <= settings.max_reading
 
-  claim if succeeds and is_animal { result is not :empty }
+  claim if succeeds and is_load { result is not :empty }
   claim if succeeds { (result is :empty) == (@platform.current is none) }
-  claim if is_animal or old @platform.current is not none or @platform.current is not none {
+  claim if is_load or old @platform.current is not none or @platform.current is not none {
     @zero() == old @zero()
   }
 
@@ -144,6 +163,39 @@ export fn Weigher.push_sample(edit self, at_ms: Int, reading: Reading) -> State 
   // **One result.** Each spell of load counts as one crossing.
   claim @platform.crossings_begun - old @platform.crossings_begun
     == if old @platform.current is none and @platform.current is not none { 1 } else { 0 }
+
+  // A crossing begins with a load, and its end moves up to each later one.
+  claim if succeeds and is_load {
+    @platform.current is some(crossing)
+      and crossing.start == (old @platform.current?.start else at_ms)
+      and crossing.end == at_ms
+  }
+
+  // It's over at the first sample that finds the platform empty half a second after that.
+  claim if succeeds and not is_load {
+    match old @platform.current {
+      none => @platform.current is none
+      some(was) if at_ms - was.end < 500 => {
+        @platform.current is some(crossing) and has_same_times(crossing, was)
+      }
+      some(was) =>
+        @platform.current is none and has_same_times(@platform.ended[was.number - 1], was)
+    }
+  }
+
+  // One that's over has its outcome as soon as the tag delay has passed, and no sooner.
+  claim if succeeds {
+    every crossing in @waiting.items() { at_ms - crossing.end <= settings.tag_delay_ms }
+  }
+
+  claim every outcome in @ready.items()[old @ready.size..] {
+    at_ms - outcome.end > settings.tag_delay_ms
+  }
+
+  claim if succeeds { @platform.last_sample == at_ms }
+  claim if succeeds and @platform.current is some(crossing) {
+    (result is :blocked) == (crossing.end - crossing.start > settings.max_crossing_ms)
+  }
 
   at = Millis.of(at_ms) else fail :negative
   if at < (@platform.last_sample else 0) { fail :out_of_order }
@@ -175,15 +227,18 @@ export fn Weigher.flush(edit self) {
   claim never panics
   claim @taken == old @taken and @taken.size + @ready.size == old @platform.crossings_begun
   claim @platform.restarts == old @platform.restarts + [@platform.crossings_begun]
+  claim @platform.last_sample is none and @judged_until is none and @reads.heard.is_empty()
+  claim if old @platform.current is some(was) {
+    has_same_times(@platform.ended[was.number - 1], was)
+      and @ready.items()[@ready.size - 1].verdict == :rejected(was.flaw else :interrupted)
+  }
 
   @judge_until(Int.max_value())
   @reads = Reads.new()
-  if @platform.restart() is some(cut_short) {
-    @waiting.push_back(cut_short)
-    @judge_oldest()
-  }
-
   @judged_until = none
+  if @platform.restart() is some(crossing) {
+    @ready.push_back(crossing.outcome(:rejected(crossing.flaw else :interrupted)))
+  }
 }
 
 // Removes and returns the oldest outcome. Outcomes are kept until they're taken.
@@ -191,6 +246,7 @@ export fn Weigher.next_outcome(edit self) -> Outcome? {
   claim terminates
   claim never panics
   claim result == (old @ready).items().first()
+  claim @ready.items() == (old @ready).items()[min(1, old @ready.size)..]
   claim @taken == if result is some(outcome) { old @taken + [outcome] } else { old @taken }
 
   outcome = try @ready.pop_front()
@@ -226,6 +282,9 @@ fn Weigher.state(self) -> State {
 
 // Judges the waiting crossings that had ended by `time`.
 fn Weigher.judge_until(edit self, time: Int) {
+  claim every crossing in @waiting.items() { crossing.end > time }
+  claim every outcome in @ready.items()[old @ready.size..] { outcome.end <= time }
+
   while @waiting.first() is some(crossing) and crossing.end <= time {
     decreases @waiting.size
 
@@ -244,14 +303,7 @@ fn Weigher.judge_oldest(edit self) {
   verdict = judge.verdict(crossing, @reads, @herd, @platform.settings.max_animal_grams)
   if verdict is :weighed(weight) { @herd.record(crossing.start, weight) }
   @judged_until = crossing.end
-  @ready.push_back(Outcome {
-    number: crossing.number,
-    start: crossing.start,
-    end: crossing.end,
-    tags_after: crossing.tags_after,
-    zero: crossing.zero,
-    verdict,
-  })
+  @ready.push_back(crossing.outcome(verdict))
 }
 
 fn Weigher.forget_old_reads(edit self) {

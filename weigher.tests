@@ -53,6 +53,29 @@ test "a crossing's outcome is given once, when the tag delay has passed" {
   expect weigher.next_outcome() is none
 }
 
+test "with no tag delay, the outcome comes with the sample that shows the crossing is over" {
+  var weigher = started(Settings { tag_delay_ms: 0 })
+  weigher.cross([daisy])
+  weigher.hold(0, 440)
+  expect weigher.push_sample(5519, 0) == :occupied and weigher.verdicts().is_empty()
+  expect weigher.push_sample(5520, 0) == :empty and weigher.verdicts() == [good(daisy)]
+}
+
+test "one sample after a silence brings every outcome that's due, and no other" {
+  var weigher = started(Settings { tag_delay_ms: 60_000 })
+  for tag in [daisy, maisie, daisy] {
+    weigher.cross([tag])
+    weigher.hold(0, 1000)
+  }
+
+  // The crossings ended at 5020, 10_080 and 15_140.
+  _ = weigher.push_sample(75_140, 0)
+  expect weigher.verdicts() == [good(daisy), good(maisie)]
+  weigher.push_tag(15_140, maisie)
+  _ = weigher.push_sample(75_141, 0)
+  expect weigher.verdicts() == [:rejected(:several_tags)]
+}
+
 test "animals in a close line each get their own weight, or their own reason" {
   var weigher = started()
   line: List<(List<Tag>, Int)> = [([daisy], 500_000), ([], 600_000), ([maisie], 700_000)]

@@ -1,7 +1,7 @@
 // Cuts the stream of load samples into crossings, and follows the zero between them.
 
 import ./loads { mean }
-import ./outcome { Reason }
+import ./outcome { Outcome, Reason, Verdict }
 import ./site { Settings }
 import ./trace { Trace, slot_ms }
 import ./units { Load, Millis, Reading }
@@ -35,6 +35,17 @@ pub fn Crossing.fits(self, at: Millis) -> Bool { @tags_after < at <= @end }
 
 pub fn Crossing.is_too_long(self, settings: Settings) -> Bool {
   @end - @start > settings.max_crossing_ms
+}
+
+pub fn Crossing.outcome(self, verdict: Verdict) -> Outcome {
+  Outcome {
+    number: @number,
+    start: @start,
+    end: @end,
+    tags_after: @tags_after,
+    zero: @zero,
+    verdict,
+  }
 }
 
 // The load in each slot from the crossing's start to its end.
@@ -78,6 +89,7 @@ pub type Platform {
   claim if @current is some(crossing) and crossing.flaw is none {
     crossing.is_traced_until(@last_sample else 0)
   }
+  claim if @current is some(crossing) { crossing.zero == @zero }
   claim if @previous_end is some(end) { @last_sample is some(now) and end < now }
 
 // The end of the crossing before the one at `index`, or -1 if there was none since a restart.
