@@ -48,6 +48,7 @@ Anything worse is rejected. Either grade becomes `suspect` if the weight is over
 ## What's proved
 These hold for any samples and reads, in any order:
 - **One tag.** If an outcome has a weight, its tag was read in the outcome's span, from `tags_after` to `end`, and no other tag was. That counts every read accepted since the last flush. The span begins exactly `tag_lead_ms` before the crossing's start, or just after the end of the crossing before if that's later. So between flushes, no read fits two crossings.
+- **No lost weight.** A crossing does get a weight if its samples are sound, its load passes as one animal's and exactly one tag fits it. Judging the load is only tested.
 - **Frozen zero.** A sample that's `detect_grams` or more above the zero, or outside the sensor's range, begins or continues a crossing, and the zero can't change until that crossing is over. At other times a sample moves it by at most 40 g, toward the reading.
 - **One result.** Outcomes come out numbered 1, 2, 3 and so on, with none skipped or repeated. A crossing is over at the first sample that finds the platform empty half a second or more after its last load. It has its outcome once it's over and a sample is more than `tag_delay_ms` past its end, and no sooner unless you flush. After a flush, every crossing that began has one.
 - **Clean history.** Apart from `restore`, an animal's history only changes along with a new outcome that gives it a weight.

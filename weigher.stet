@@ -94,6 +94,17 @@ pub type Weigher {
   claim every method except [next_outcome] {
     every outcome in @ready.items()[old @ready.size..] { has_one_tag(outcome, old @reads.heard) }
   }
+  // A crossing that can be weighed, and has one tag, does get its weight.
+  claim every method except [next_outcome] {
+    every i in old @ready.size..@ready.size {
+      judge.is_due(
+        @ready.items()[i].verdict,
+        @platform.ended[@taken.size + i],
+        old @reads.heard,
+        @platform.settings.max_animal_grams,
+      )
+    }
+  }
   // **Clean history.** An animal's history only changes along with a new weight that has its tag.
   claim every method except [restore] {
     every tag: Tag {
@@ -181,6 +192,18 @@ export fn Weigher.push_sample(edit self, at_ms: Int, reading: Reading) -> State 
       some(was) =>
         @platform.current is none and has_same_times(@platform.ended[was.number - 1], was)
     }
+  }
+
+  // It only has a flaw if a reading was out of range, a gap was over 200 ms, or it went on too
+  // long.
+  claim if succeeds and (is_load or old @platform.current is not none) {
+    spec crossing = @platform.current else @platform.ended[@platform.ended.size - 1]
+    (crossing.flaw is none)
+      == (old @platform.current?.flaw is none
+        and settings.min_reading <= reading <= settings.max_reading
+        and old @platform.last_sample is some(last)
+        and at_ms - last <= 200
+        and crossing.end - crossing.start <= settings.max_crossing_ms)
   }
 
   // One that's over has its outcome as soon as the tag delay has passed, and no sooner.

@@ -4,7 +4,35 @@ import ./herd { Herd }
 import ./outcome { Verdict, Weight }
 import ./platform { Crossing }
 import ./shape
-import ./tags { Reads, is_only_tag }
+import ./tags { Read, Reads, is_only_tag }
+import ./units { Tag }
+
+// Whether a crossing is weighed if its samples are sound, its load can be measured and exactly one
+// tag fits it, and is rejected otherwise. Only the grade may differ from the measurement.
+pub spec fn is_due(
+  given: Verdict,
+  crossing: Crossing,
+  heard: [Read],
+  max_animal_grams: i32,
+) -> Bool {
+  if crossing.flaw is some(flaw) { return given == :rejected(flaw) }
+  if not crossing.is_complete() { return false }
+
+  if shape.measure(crossing.loads(), crossing.residue(), max_animal_grams) returns measurement {
+    match given {
+      :weighed(weight) => {
+        is_only_tag(weight.tag, heard, crossing.tags_after, crossing.end)
+          and weight.grams == measurement.grams
+          and (weight.grade == measurement.grade or weight.grade is :suspect)
+      }
+      :rejected(_) => every tag: Tag {
+        not is_only_tag(tag, heard, crossing.tags_after, crossing.end)
+      }
+    }
+  } else {
+    given is :rejected(_)
+  }
+}
 
 pub fn verdict(crossing: Crossing, reads: Reads, herd: Herd, max_animal_grams: i32) -> Verdict {
   proved require crossing.flaw is not none or reads.forgotten_until <= crossing.tags_after
@@ -12,6 +40,8 @@ pub fn verdict(crossing: Crossing, reads: Reads, herd: Herd, max_animal_grams: i
   claim if result is :weighed(weight) {
     is_only_tag(weight.tag, reads.heard, crossing.tags_after, crossing.end)
   }
+
+  claim is_due(result, crossing, reads.heard, max_animal_grams)
 
   if crossing.flaw is some(flaw) { return :rejected(flaw) }
 
