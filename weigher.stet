@@ -4,7 +4,7 @@
 // A panic would abort a host that's a day's drive from anyone.
 must only panic explicitly
 
-import ./src/herd { Herd, Weighing }
+import ./src/herd { Herd, Weighing, with_entry }
 import ./src/judge
 import ./src/outcome { Outcome, Weight }
 import ./src/platform { Crossing, Platform }
@@ -112,6 +112,18 @@ pub type Weigher {
         or any i in old @ready.size..@ready.size { is_weight_of(tag, @ready.items()[i]) }
     }
   }
+  // Each new weight is added to its animal's history, and nothing else is.
+  claim @herd.history_size == @platform.settings.history_size
+  claim every method except [restore, next_outcome] {
+    every tag: Tag {
+      @history(tag) == history_after(
+        (old self).history(tag),
+        tag,
+        @ready.items()[old @ready.size..],
+        @herd.history_size,
+      )
+    }
+  }
   // Each waiting crossing has the trace that weighing it needs.
   claim every crossing in @waiting.items() { crossing.is_complete() }
   claim every method { @platform.settings == old @platform.settings }
@@ -132,6 +144,22 @@ spec fn has_one_tag(outcome: Outcome, heard: [Read]) -> Bool {
   is_only_tag(weight.tag, heard, outcome.tags_after, outcome.end)
 }
 
+// What an animal's history becomes with these outcomes.
+spec fn history_after(
+  history: [Weighing],
+  tag: Tag,
+  outcomes: [Outcome],
+  limit: Int,
+) -> [Weighing] {
+  last = outcomes.last() else return history
+  before = history_after(history, tag, outcomes[..outcomes.size - 1], limit)
+  if last.verdict is :weighed(weight) and weight.tag == tag {
+    with_entry(before, last.start, weight, limit)
+  } else {
+    before
+  }
+}
+
 spec fn is_weight_of(tag: Tag, outcome: Outcome) -> Bool {
   outcome.verdict is :weighed(weight) and weight.tag == tag
 }
@@ -144,6 +172,24 @@ export fn standard_settings() -> Settings { Settings {} }
 export fn Weigher.new(settings: Settings, zero: Reading) -> Weigher fails BadSettings {
   claim terminates
   claim never panics
+  claim succeeds
+    == (settings.min_reading <= zero <= settings.max_reading
+      and 0 < settings.detect_grams < settings.max_animal_grams)
+  claim if succeeds {
+    result.platform.settings == settings and result.zero() == zero
+  }
+
+  claim if succeeds {
+    result.platform.crossings_begun == 0 and result.reads.heard.is_empty()
+  }
+
+  claim if succeeds {
+    result.platform.last_sample is none and result.judged_until is none
+  }
+
+  claim if succeeds {
+    every tag: Tag { result.history(tag).is_empty() }
+  }
 
   settings.check(zero)
   Weigher { platform: Platform.new(settings, zero), herd: Herd.new(settings.history_size) }
@@ -292,6 +338,20 @@ export fn Weigher.history(self, tag: Tag) -> [Weighing] {
 export fn Weigher.restore(edit self, at_ms: Int, weight: Weight) fails BadWeight {
   claim terminates
   claim never panics
+  claim fails == (at_ms < 0 or weight.grams <= 0)
+  claim if fails { identical(self, old self) }
+
+  // **Clean history.** The weight is added to its animal's history, and the others are left alone.
+  claim if succeeds {
+    @history(weight.tag)
+      == with_entry((old self).history(weight.tag), at_ms, weight, @herd.history_size)
+  }
+
+  claim every other: Tag {
+    other == weight.tag or @history(other) == (old self).history(other)
+  }
+
+  claim @ready.size == old @ready.size
 
   at = Millis.of(at_ms) else fail :negative_time
   if weight.grams <= 0 { fail :not_positive }

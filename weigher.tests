@@ -205,6 +205,19 @@ test "a weight that's far from a restored history is suspect" {
   expect weigher.history(daisy).map(entry => entry.grade) == [:fair, :suspect]
 }
 
+test "a full history loses its oldest weight, and the other animals keep theirs" {
+  var weigher = started(Settings { history_size: 2 })
+  weigher.restore(1, Weight { tag: maisie, grams: 300_000, grade: :good })
+  for at in 2..=4 {
+    weigher.restore(at, Weight { tag: daisy, grams: 490_000, grade: :good })
+  }
+
+  weigher.cross([daisy])
+  weigher.hold(0, 3000)
+  expect weigher.history(daisy).map(entry => Int(entry.at)) == [4, 1020]
+  expect weigher.history(maisie) == [Weighing { at: 1, grams: 300_000, grade: :good }]
+}
+
 test "a weight that no crossing could have given isn't restored" {
   var weigher = started()
   expect weigher.restore(-1, Weight { tag: daisy, grams: 1, grade: :good }) fails :negative_time

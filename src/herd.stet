@@ -16,7 +16,14 @@ const usual_change_percent = 10
 // One entry in an animal's history. Its time is the start of the crossing.
 pub data Weighing { at: Millis, grams: i32, grade: Grade }
 
-pub type Herd { history_size: u16, histories: Map<Tag, List<Weighing>> = Map() }
+pub type Herd { pub readonly history_size: u16, histories: Map<Tag, List<Weighing>> = Map() }
+  claim every _, history in @histories { history.size <= @history_size }
+
+// A history with one more entry, less its oldest if it would then have more than `limit`.
+pub spec fn with_entry(history: [Weighing], at: Millis, weight: Weight, limit: Int) -> [Weighing] {
+  longer = history + [Weighing { at, grams: weight.grams, grade: weight.grade }]
+  if longer.size > limit { longer[1..] } else { longer }
+}
 
 pub fn Herd.new(history_size: u16) -> Herd { Herd { history_size } }
 
@@ -26,6 +33,8 @@ pub fn Herd.history(self, tag: Tag) -> [Weighing] {
 }
 
 pub fn Herd.record(edit self, at: Millis, weight: Weight) {
+  claim @history(weight.tag)
+    == with_entry((old self).history(weight.tag), at, weight, @history_size)
   claim every other: Tag {
     other == weight.tag or @history(other) == (old self).history(other)
   }
