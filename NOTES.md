@@ -21,6 +21,7 @@
 - A gap of over 200 ms between samples, in a crossing or at either end of it, makes it `interrupted`. So does starting or flushing with an animal aboard.
 - The zero moves at most 200 g a second, so it takes five minutes to catch up after 60 kg of mud is cleared. Crossings in that time may be `zero_shifted`.
 - An animal has to pause for about 0.3 s on its front feet, and again on its hind feet. A calf under about 45 kg may be too light for that to show, with the standard `detect_grams`. One that pauses as long on one hoof or on three is `crowded`.
+- A load that averages less than `detect_grams` gets no weight, and is `incomplete`.
 - If several reasons apply, trouble with the samples is reported first, then the load's shape, and then the tags.
 - Samples may share a time. An older one is refused, and so is a read that's no later than the end of a crossing that already has its outcome. An outcome is never taken back.
 - Time only passes with samples, so without them outcomes wait and reads are kept. A flush drops the reads that are left over.

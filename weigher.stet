@@ -101,7 +101,7 @@ pub type Weigher {
         @ready.items()[i].verdict,
         @platform.ended[@taken.size + i],
         old @reads.heard,
-        @platform.settings.max_animal_grams,
+        @platform.settings,
       )
     }
   }
@@ -383,7 +383,7 @@ fn Weigher.judge_oldest(edit self) {
   claim if @ready.items()[old @ready.size].verdict is :rejected(_) { identical(@herd, old @herd) }
 
   crossing = @waiting.remove(0)
-  verdict = judge.verdict(crossing, @reads, @herd, @platform.settings.max_animal_grams)
+  verdict = judge.verdict(crossing, @reads, @herd, @platform.settings)
   if verdict is :weighed(weight) { @herd.record(crossing.start, weight) }
   @judged_until = crossing.end
   @ready.push_back(crossing.outcome(verdict))

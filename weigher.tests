@@ -333,6 +333,25 @@ test "a cow that goes right over hoof by hoof gets her whole weight or none" {
     == [if max(on_ms, off_ms) <= 200 { good(daisy, 510_000) } else { :rejected(:crowded) }]
 }
 
+test "a sensor that chatters between two jolts isn't an animal that weighs next to nothing" {
+  var weigher = started()
+  bias = each(0, 500)
+  weigher.push_tag(1500, daisy)
+  for at in 1001..=3000 {
+    chatter = if at % 2 == 1 { 20_000 } else { -20_000 }
+    reading = match at {
+      1401..=1500 | 2501..=2600 => 100_000
+      1501..=2500 => chatter + 2 * bias
+      else => chatter + bias
+    }
+
+    _ = weigher.push_sample(at, i32(reading))
+  }
+
+  weigher.hold(0, 3000)
+  expect weigher.verdicts() == [:rejected(:incomplete)]
+}
+
 type Step =
   | sample(u8, Reading)
   | hold(u8, Reading)

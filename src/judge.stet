@@ -4,21 +4,17 @@ import ./herd { Herd }
 import ./outcome { Verdict, Weight }
 import ./platform { Crossing }
 import ./shape
+import ./site { Settings }
 import ./tags { Read, Reads, is_only_tag }
 import ./units { Tag }
 
 // Whether a crossing is weighed if its samples are sound, its load can be measured and exactly one
 // tag fits it, and is rejected otherwise. Only the grade may differ from the measurement.
-pub spec fn is_due(
-  given: Verdict,
-  crossing: Crossing,
-  heard: [Read],
-  max_animal_grams: i32,
-) -> Bool {
+pub spec fn is_due(given: Verdict, crossing: Crossing, heard: [Read], settings: Settings) -> Bool {
   if crossing.flaw is some(flaw) { return given == :rejected(flaw) }
   if not crossing.is_complete() { return false }
 
-  if shape.measure(crossing.loads(), crossing.residue(), max_animal_grams) returns measurement {
+  if shape.measure(crossing.loads(), crossing.residue(), settings) returns measurement {
     match given {
       :weighed(weight) => {
         is_only_tag(weight.tag, heard, crossing.tags_after, crossing.end)
@@ -34,18 +30,18 @@ pub spec fn is_due(
   }
 }
 
-pub fn verdict(crossing: Crossing, reads: Reads, herd: Herd, max_animal_grams: i32) -> Verdict {
+pub fn verdict(crossing: Crossing, reads: Reads, herd: Herd, settings: Settings) -> Verdict {
   proved require crossing.flaw is not none or reads.forgotten_until <= crossing.tags_after
   proved require crossing.is_complete()
   claim if result is :weighed(weight) {
     is_only_tag(weight.tag, reads.heard, crossing.tags_after, crossing.end)
   }
 
-  claim is_due(result, crossing, reads.heard, max_animal_grams)
+  claim is_due(result, crossing, reads.heard, settings)
 
   if crossing.flaw is some(flaw) { return :rejected(flaw) }
 
-  measurement = shape.measure(crossing.loads(), crossing.residue(), max_animal_grams) catch reason {
+  measurement = shape.measure(crossing.loads(), crossing.residue(), settings) catch reason {
     return :rejected(reason)
   }
 

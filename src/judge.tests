@@ -15,7 +15,7 @@ fn crossing_of(walks: [Walk]) -> Crossing {
 fn judged(crossing: Crossing, heard: [(Millis, Tag)]) -> Verdict {
   var reads = Reads.new()
   for (at, tag) in heard { reads.add(Read { at, tag }) }
-  verdict(crossing, reads, Herd.new(32), 1_200_000)
+  verdict(crossing, reads, Herd.new(32), Settings {})
 }
 
 fn lone_cow() -> Crossing { crossing_of([Walk { sway: 0.0 }]) }

@@ -6,6 +6,7 @@
 
 import ./loads { Percent, mean, median, moving_means, share, spread }
 import ./outcome { Grade, Reason }
+import ./site { Settings }
 import ./trace { slot_ms }
 import ./units { Load }
 
@@ -49,12 +50,19 @@ table Tolerance | min_ms: Int | swing: Percent | drift: Percent | zero_shift: Pe
 }
 
 // Weighs the animal that made `loads`. `residue` is what the empty platform read once it had gone.
-pub fn measure(loads: [Load], residue: Load, max_animal_grams: i32) -> Measurement {
+pub fn measure(loads: [Load], residue: Load, settings: Settings) -> Measurement {
+  claim if succeeds {
+    settings.detect_grams <= result.grams <= settings.max_animal_grams
+  }
+
   stages = find_stages(loads) else fail Reason.too_quick
   levels = moving_means(stages.aboard, sway_slots)
   grams = mean(levels)
 
-  if grams > max_animal_grams or stages.shows_company(grams) { fail Reason.crowded }
+  if grams > settings.max_animal_grams or stages.shows_company(grams) { fail Reason.crowded }
+
+  // A sensor that chatters can keep a crossing going while its load averages next to nothing.
+  if grams < settings.detect_grams { fail Reason.incomplete }
 
   if not (has_two_feet(stages.boarding, grams) and has_two_feet(stages.leaving, grams)) {
     fail Reason.incomplete

@@ -1,10 +1,8 @@
 import random
 import ./walks { Walk, loads_of }
 
-const max_grams = 1_200_000
-
 fn weigh(walks: [Walk], residue: Load = 0) -> Measurement {
-  measure(loads_of(walks), residue, max_grams)
+  measure(loads_of(walks), residue, Settings {})
 }
 
 test "an animal that doesn't sway is weighed to the gram" {
@@ -19,6 +17,11 @@ test "a calm animal is weighed within 2%, and within 0.5% if the grade is good" 
     expect (found.grams - walk.grams).abs()
       <= walk.grams / if found.grade is :good { 200 } else { 50 }
   }
+}
+
+test "a load under `detect_grams` isn't an animal, whatever its shape" {
+  expect weigh([Walk { grams: 20_000, sway: 0.0 }]).grams == 20_000
+  expect weigh([Walk { grams: 19_999, sway: 0.0 }]) fails :incomplete
 }
 
 test "a long wait on two feet isn't taken for the animal" {
@@ -37,7 +40,7 @@ test "an animal that runs across is too quick" {
 }
 
 test "a knock is too quick" {
-  expect measure(List.filled(each(0, 1, 10, 13), Load(90_000)), 0, max_grams) fails :too_quick
+  expect measure(List.filled(each(0, 1, 10, 13), Load(90_000)), 0, Settings {}) fails :too_quick
 }
 
 test "an animal that bucks is unsteady" { expect weigh([Walk { sway: 0.14 }]) fails :unsteady }
@@ -46,13 +49,13 @@ test "an animal that puts its front feet on and backs off isn't weighed" (seed: 
   var rng = random.new(seed)
   front_half = Walk { ..Walk.random(edit rng), front_share: 1.0 }
   loads = loads_of([front_half]).filter(load => load > 0)
-  expect measure(loads, 0, max_grams) fails :incomplete
+  expect measure(loads, 0, Settings {}) fails :incomplete
 }
 
 test "an animal that leaps on or off isn't weighed" {
   loads = loads_of([Walk {}])
-  expect measure(loads[24..], 0, max_grams) fails :incomplete
-  expect measure(loads[..56], 0, max_grams) fails :incomplete
+  expect measure(loads[24..], 0, Settings {}) fails :incomplete
+  expect measure(loads[..56], 0, Settings {}) fails :incomplete
 }
 
 test "a weight is refused if the zero turns out to be off by over 3% of it" {
@@ -81,7 +84,7 @@ test "a calf ahead of its mother or at her heel is crowded" {
 
 test "two animals exactly in step only show by their weight" {
   bull = Walk { grams: 600_000, sway: 0.0 }
-  expect weigh([bull, bull]).grams == max_grams
+  expect weigh([bull, bull]).grams == 1_200_000
   expect weigh([bull, Walk { ..bull, grams: 600_001 }]) fails :crowded
 }
 
