@@ -52,6 +52,7 @@ These hold for any samples and reads, in any order:
 - **Frozen zero.** A sample that's `detect_grams` or more above the zero, or outside the sensor's range, begins or continues a crossing, and the zero can't change until that crossing is over. At other times a sample moves it by at most 40 g, toward the reading.
 - **One result.** Outcomes come out numbered 1, 2, 3 and so on, with none skipped or repeated. A crossing is over at the first sample that finds the platform empty half a second or more after its last load. It has its outcome once it's over and a sample is more than `tag_delay_ms` past its end, and no sooner unless you flush. After a flush, every crossing that began has one.
 - **Clean history.** Histories start empty. Each weight, from a crossing or from `restore`, is added once to its own animal's history, which drops its oldest if it's full. Nothing else changes any history.
+- **Three steps.** A weight is between `detect_grams` and `max_animal_grams`. The recorded load stayed within a quarter of it for half a second, and at 25% to 76% of it for 0.3 s both before and after. That doesn't prove that it was a whole animal.
 - **No abort.** Every call comes to an end, and none panics: no index is out of range and no arithmetic overflows, short of 2^56 crossings.
 
 ## What's only tested

@@ -4,7 +4,7 @@
 //       ______/   all four   \______
 //     _/ front                 hind \_
 
-import ./loads { Percent, mean, median, moving_means, share, spread }
+import ./loads { Percent, is_amid, mean, median, moving_means, share, spread }
 import ./outcome { Grade, Reason }
 import ./site { Settings }
 import ./trace { slot_ms }
@@ -49,11 +49,36 @@ table Tolerance | min_ms: Int | swing: Percent | drift: Percent | zero_shift: Pe
   fair          | 500         | 25             | 6              | 3
 }
 
+// Whether the load pauses on two feet, then holds the weight on four, and then pauses on two again.
+// Its numbers are written out, so that a change to the constants above can't loosen it.
+spec fn has_three_steps(loads: [Load], grams: Int) -> Bool {
+  any middle in 0..=loads.size - 10 {
+    holds_weight(loads[middle..middle + 10], grams)
+      and has_pause(loads[..middle], grams)
+      and has_pause(loads[middle + 10..], grams)
+  }
+}
+
+// Whether every load is within a quarter of the weight.
+spec fn holds_weight(loads: [Load], grams: Int) -> Bool {
+  every load in loads { (load - grams).abs() <= grams / 4 }
+}
+
+// Whether the load stays between 25% and 76% of the weight for 300 ms.
+spec fn has_pause(loads: [Load], grams: Int) -> Bool {
+  any end in 6..=loads.size {
+    every load in loads[end - 6..end] { grams / 4 <= load <= grams * 76 / 100 }
+  }
+}
+
 // Weighs the animal that made `loads`. `residue` is what the empty platform read once it had gone.
 pub fn measure(loads: [Load], residue: Load, settings: Settings) -> Measurement {
   claim if succeeds {
     settings.detect_grams <= result.grams <= settings.max_animal_grams
   }
+
+  // **Four feet.** This can't rule out an animal that baulks hoof by hoof, which makes three steps.
+  claim if succeeds { has_three_steps(loads, result.grams) }
 
   stages = find_stages(loads) else fail Reason.too_quick
   levels = moving_means(stages.aboard, sway_slots)
@@ -76,7 +101,27 @@ pub fn measure(loads: [Load], residue: Load, settings: Settings) -> Measurement 
   }
 
   grade = roughness.grade(grams)
+  prove is_amid(grams, stages.aboard)
+  prove holds_weight(stages.aboard, grams)
+  proof stages_are_steps(loads, stages.boarding.size, loads.size - stages.leaving.size, grams)
   Measurement { grams: i32(grams), grade }
+}
+
+proof fn stages_are_steps(loads: [Load], start: Int, end: Int, grams: Int) {
+  require 0 <= start and start + 14 <= end <= loads.size
+  require has_pause(loads[..start], grams) and has_pause(loads[end..], grams)
+  require holds_weight(loads[start + 2..end - 2], grams)
+  claim has_three_steps(loads, grams)
+
+  middle = start + 2
+  prove holds_weight(loads[middle..middle + 10], grams)
+  pause_in_part(loads[..middle], 0, start, grams)
+  pause_in_part(loads[middle + 10..], end - middle - 10, loads.size - middle - 10, grams)
+}
+
+proof fn pause_in_part(loads: [Load], start: Int, end: Int, grams: Int) {
+  require 0 <= start <= end <= loads.size and has_pause(loads[start..end], grams)
+  claim has_pause(loads, grams)
 }
 
 // Returns none if the load wasn't near its highest for a whole sway.
@@ -119,6 +164,8 @@ fn is_unbalanced(front: [Load], hind: [Load], grams: Load) -> Bool {
 // An animal that puts its front feet on and backs off also makes a level stretch, at half its
 // weight. Only a pause at about half the load, on each side, shows that the stretch had four feet.
 fn has_two_feet(side: [Load], grams: Load) -> Bool {
+  claim if result and grams >= 0 { has_pause(side, grams) }
+
   pauses(side, grams).any(pause => is_two_feet(pause, grams))
 }
 
@@ -129,6 +176,10 @@ fn is_two_feet(load: Load, grams: Load) -> Bool {
 // The load at each pause on one side of the stretch. A pause may include the edge of a footfall,
 // which would pull a mean far enough to look like a second animal.
 fn pauses(side: [Load], grams: Load) -> List<Load> {
+  claim every pause in result {
+    if grams >= 0 and is_two_feet(pause, grams) { has_pause(side, grams) }
+  }
+
   var found = List<Load>()
   for end in pause_slots..=side.size {
     run = side[end - pause_slots..end]
