@@ -218,6 +218,15 @@ test "a full history loses its oldest weight, and the other animals keep theirs"
   expect weigher.history(maisie) == [Weighing { at: 1, grams: 300_000, grade: :good }]
 }
 
+test "the standard settings keep an animal's last 32 weights" {
+  var weigher = started()
+  for at in 0..40 {
+    weigher.restore(at, Weight { tag: daisy, grams: 500_000, grade: :good })
+  }
+
+  expect weigher.history(daisy).size == 32
+}
+
 test "a weight that no crossing could have given isn't restored" {
   var weigher = started()
   expect weigher.restore(-1, Weight { tag: daisy, grams: 1, grade: :good }) fails :negative_time

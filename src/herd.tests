@@ -29,6 +29,16 @@ test "one wrong weight casts no doubt on the next, and a real change is soon bel
   expect not herd_with([500, 500, 500, 500, 500, 440, 440, 440]).doubts(21 * day, weight(440))
 }
 
+test "only the last five weights are compared" {
+  expect herd_with([440, 500, 500, 500, 440, 440]).doubts(21 * day, weight(440))
+}
+
+test "old weights don't outvote a recent one" {
+  var herd = herd_with([280, 280, 280, 280])
+  herd.record(40 * day, weight(510))
+  expect herd.doubts(41 * day, weight(280))
+}
+
 test "weights over two weeks away aren't compared, even if a clock put them in the future" {
   expect herd_with([400]).doubts(each(6 * day, 34 * day), weight(500))
   expect not herd_with([400]).doubts(each(0, 34 * day + 1, Int.max_value()), weight(500))

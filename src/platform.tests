@@ -118,6 +118,14 @@ test "a crossing's loads are measured from the zero, and so is what it leaves be
   expect crossing.residue() == 2000
 }
 
+test "what a crossing leaves behind is the mean of its last quarter second" {
+  var platform = empty_platform()
+  _ = platform.hold(400_000, 1000, 50)
+  _ = platform.hold(15_000, 250, 50)
+  _ = platform.hold(1000, 200, 50)
+  expect platform.hold(6000, 50, 50) is [crossing] and crossing.residue() == 2000
+}
+
 test "the trace of a crossing that's too long stops growing" {
   var platform = empty_platform(Settings { max_crossing_ms: 1000 })
   _ = platform.hold(400_000, 60_000)

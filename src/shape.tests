@@ -35,6 +35,68 @@ test "a short stretch, a rough gait or a little fresh mud makes a weight fair" {
   expect weigh([Walk { sway: 0.0 }], residue: each(4501, -4501, 13_500)).grade == :fair
 }
 
+const tonne = 1_000_000
+
+fn level(load: Int, slots: Size = 10) -> List<Load> { List.filled(slots, Load(load)) }
+
+// Weighs three square steps. `aboard` is the middle one, apart from the slots at its edges.
+fn weigh_steps(
+  aboard: [Load],
+  front: [Load] = level(550_000),
+  hind: [Load] = level(450_000),
+) -> Measurement {
+  edge = level(tonne, 2)
+  measure(front + edge + aboard + edge + hind, 0, Settings {})
+}
+
+fn tonne_graded(grade: Grade) -> Measurement { Measurement { grams: tonne, grade } }
+
+test "a stretch is good from 1 s, and fair from 0.5 s" {
+  expect weigh_steps(level(tonne, 20)) == tonne_graded(:good)
+  expect weigh_steps(level(tonne, each(19, 10))) == tonne_graded(:fair)
+  expect weigh_steps(level(tonne, 9)) fails :too_quick
+}
+
+fn swinging(grams: Int) -> List<Load> {
+  List.filled_by(
+    40,
+    slot => Load(if slot % 2 == 0 { tonne + grams / 2 } else { tonne - grams / 2 }),
+  )
+}
+
+test "a swing is good up to 15%, and fair up to 25%" {
+  expect weigh_steps(swinging(150_000)) == tonne_graded(:good)
+  expect weigh_steps(swinging(each(150_002, 250_000))) == tonne_graded(:fair)
+  expect weigh_steps(swinging(250_002)) fails :unsteady
+}
+
+fn drifting(grams: Int) -> List<Load> {
+  level(tonne - grams / 2, 20) + level(tonne + grams / 2, 20)
+}
+
+test "a drift is good up to 3%, and fair up to 6%" {
+  expect weigh_steps(drifting(30_000)) == tonne_graded(:good)
+  expect weigh_steps(drifting(each(30_020, 60_000))) == tonne_graded(:fair)
+  expect weigh_steps(drifting(60_020)) fails :unsteady
+}
+
+test "one animal's front and hind feet add up to its weight, within 6%" {
+  aboard = level(tonne, 20)
+  expect weigh_steps(aboard, hind: level(each(390_000, 510_000))) == tonne_graded(:good)
+  expect weigh_steps(aboard, hind: level(each(389_999, 510_001))) fails :crowded
+}
+
+test "one animal's pauses on the same feet agree within 5%" {
+  aboard = level(tonne, 20)
+  expect weigh_steps(aboard, level(520_000) + level(570_000)) == tonne_graded(:good)
+  expect weigh_steps(aboard, level(520_000) + level(570_001)) fails :crowded
+}
+
+test "a stumble in a pause isn't a second animal" {
+  front = level(550_000, 5) + level(630_000, 2) + level(550_000, 5)
+  expect weigh_steps(level(tonne, 20), front) == tonne_graded(:good)
+}
+
 test "an animal that runs across is too quick" {
   expect weigh([Walk { two_feet_ms: 400, four_feet_ms: each(0, 300, 600) }]) fails :too_quick
 }
