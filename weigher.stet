@@ -94,7 +94,7 @@ pub type Weigher {
   claim every method except [next_outcome] {
     every outcome in @ready.items()[old @ready.size..] { has_one_tag(outcome, old @reads.heard) }
   }
-  // A crossing that can be weighed, and has one tag, does get its weight.
+  // **No lost weight.** A crossing that can be weighed, and has one tag, does get its weight.
   claim every method except [next_outcome] {
     every i in old @ready.size..@ready.size {
       judge.is_due(
@@ -130,7 +130,9 @@ pub type Weigher {
   // **Frozen zero.** Only a sample can move it.
   claim every method except [push_sample] { @zero() == old @zero() }
 
-spec fn has_same_times(a: Crossing, b: Crossing) -> Bool { a.start == b.start and a.end == b.end }
+spec fn is_same_crossing(a: Crossing, b: Crossing) -> Bool {
+  a.start == b.start and a.end == b.end and a.zero == b.zero
+}
 
 spec fn is_outcome_of(crossing: Crossing, outcome: Outcome) -> Bool {
   outcome.start == crossing.start
@@ -176,19 +178,13 @@ export fn Weigher.new(settings: Settings, zero: Reading) -> Weigher fails BadSet
     == (settings.min_reading <= zero <= settings.max_reading
       and 0 < settings.detect_grams < settings.max_animal_grams)
   claim if succeeds {
-    result.platform.settings == settings and result.zero() == zero
-  }
-
-  claim if succeeds {
-    result.platform.crossings_begun == 0 and result.reads.heard.is_empty()
-  }
-
-  claim if succeeds {
-    result.platform.last_sample is none and result.judged_until is none
-  }
-
-  claim if succeeds {
-    every tag: Tag { result.history(tag).is_empty() }
+    result.platform.settings == settings
+      and result.zero() == zero
+      and result.platform.crossings_begun == 0
+      and result.platform.last_sample is none
+      and result.reads.heard.is_empty()
+      and result.judged_until is none
+      and every tag: Tag { result.history(tag).is_empty() }
   }
 
   settings.check(zero)
@@ -233,15 +229,14 @@ export fn Weigher.push_sample(edit self, at_ms: Int, reading: Reading) -> State 
     match old @platform.current {
       none => @platform.current is none
       some(was) if at_ms - was.end < 500 => {
-        @platform.current is some(crossing) and has_same_times(crossing, was)
+        @platform.current is some(crossing) and is_same_crossing(crossing, was)
       }
       some(was) =>
-        @platform.current is none and has_same_times(@platform.ended[was.number - 1], was)
+        @platform.current is none and is_same_crossing(@platform.ended[was.number - 1], was)
     }
   }
 
-  // It only has a flaw if a reading was out of range, a gap was over 200 ms, or it went on too
-  // long.
+  // Its only flaws are a reading out of range, a gap of over 200 ms, and going on too long.
   claim if succeeds and (is_load or old @platform.current is not none) {
     spec crossing = @platform.current else @platform.ended[@platform.ended.size - 1]
     (crossing.flaw is none)
@@ -298,7 +293,7 @@ export fn Weigher.flush(edit self) {
   claim @platform.restarts == old @platform.restarts + [@platform.crossings_begun]
   claim @platform.last_sample is none and @judged_until is none and @reads.heard.is_empty()
   claim if old @platform.current is some(was) {
-    has_same_times(@platform.ended[was.number - 1], was)
+    is_same_crossing(@platform.ended[was.number - 1], was)
       and @ready.items()[@ready.size - 1].verdict == :rejected(was.flaw else :interrupted)
   }
 

@@ -93,7 +93,11 @@ test "mud isn't weighed with the animal" {
   weigher.hold(15_000, 80_000)
   weigher.cross([daisy], mud: 15_000)
   weigher.hold(15_000, 3000)
-  expect weigher.zero() == 15_000 and weigher.verdicts() == [good(daisy)]
+  expect weigher.zero() == 15_000
+  expect weigher.next_outcome() is some(outcome)
+    and outcome.zero == 15_000
+    and outcome.verdict == good(daisy)
+  expect weigher.next_outcome() is none
 }
 
 test "a read may come long before its samples" {
