@@ -55,6 +55,10 @@ These hold for any samples and reads, in any order:
 - **Three steps.** A weight is between `detect_grams` and `max_animal_grams`. The recorded load stayed within a quarter of it for half a second, and at 25% to 76% of it for 0.3 s both before and after. That doesn't prove that it was a whole animal.
 - **No abort.** Every call comes to an end, and none panics: no index is out of range and no arithmetic overflows, short of 2^56 crossings.
 
+**If you read out/weigher.h,** it seems to disagree in two places:
+- It lists the weigher's `every method` claims under "stated in the Stet source, and not proved". They are proved, and the heading is a mistake in how Stet writes headers. `stet prove --list-claims` gives each one's verdict, and [test/header.sh](test/header.sh) shows that a method which breaks one is refused. A header from `stet build`, which proves nothing, puts every claim under that heading.
+- It says that some calls "may stop", since they use the heap or keep a guard. The guards stay in the code, but are proved not to fail. Running out of memory does stop a call.
+
 ## What's only tested
 All of this is tested on simulated cattle. **Nothing has been tried on a real platform.**
 - That the zero keeps up with mud.

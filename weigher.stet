@@ -35,6 +35,10 @@ pub type State =
 // Old reads are swept out this often, since a sweep visits every read.
 const sweep_ms = 1000
 
+// One platform, and the histories of the animals that cross it.
+//
+// A release's C header lists this type's `every method` claims as "not proved". That's wrong: each
+// is proved for each method that it covers, and the release isn't built if one of them fails.
 pub type Weigher {
   platform: Platform,
   herd: Herd,
@@ -55,6 +59,7 @@ pub type Weigher {
   claim every i, crossing in @waiting.items() {
     crossing.number == @taken.size + @ready.size + i + 1
   }
+  // No outcome is taken back. This is proved, as are all of the `every method` claims that follow.
   claim every method except [next_outcome] {
     @taken == old @taken
       and @ready.size >= old @ready.size
