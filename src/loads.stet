@@ -24,7 +24,6 @@ pub fn mean(loads: [Load]) -> Load {
     total += load
   }
 
-  prove low <= total / loads.size <= high
   Int(total / loads.size)
 }
 

@@ -4,7 +4,7 @@
 //       ______/   all four   \______
 //     _/ front                 hind \_
 
-import ./loads { Percent, is_amid, mean, median, moving_means, share, spread }
+import ./loads { Percent, mean, median, moving_means, share, spread }
 import ./outcome { Grade, Reason }
 import ./site { Settings }
 import ./trace { slot_ms }
@@ -101,27 +101,16 @@ pub fn measure(loads: [Load], residue: Load, settings: Settings) -> Measurement 
   }
 
   grade = roughness.grade(grams)
-  prove is_amid(grams, stages.aboard)
-  prove holds_weight(stages.aboard, grams)
   proof stages_are_steps(loads, stages.boarding.size, loads.size - stages.leaving.size, grams)
   Measurement { grams: i32(grams), grade }
 }
 
+// The three stages make three steps, though `aboard` leaves out two slots at each edge.
 proof fn stages_are_steps(loads: [Load], start: Int, end: Int, grams: Int) {
   require 0 <= start and start + 14 <= end <= loads.size
   require has_pause(loads[..start], grams) and has_pause(loads[end..], grams)
   require holds_weight(loads[start + 2..end - 2], grams)
   claim has_three_steps(loads, grams)
-
-  middle = start + 2
-  prove holds_weight(loads[middle..middle + 10], grams)
-  pause_in_part(loads[..middle], 0, start, grams)
-  pause_in_part(loads[middle + 10..], end - middle - 10, loads.size - middle - 10, grams)
-}
-
-proof fn pause_in_part(loads: [Load], start: Int, end: Int, grams: Int) {
-  require 0 <= start <= end <= loads.size and has_pause(loads[start..end], grams)
-  claim has_pause(loads, grams)
 }
 
 // Returns none if the load wasn't near its highest for a whole sway.

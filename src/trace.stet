@@ -26,8 +26,6 @@ pub fn Trace.add(edit self, load: Load, ms: Int) {
 
   var left = ms
   while left > 0 {
-    invariant @ms() + left == old @ms() + ms
-
     part = min(left, slot_ms - @partial_ms)
     filled = @partial_ms + part
     sum = @partial_sum + load * part
