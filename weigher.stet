@@ -102,7 +102,7 @@ pub type Weigher {
   // **No lost weight.** A crossing that can be weighed, and has one tag, does get its weight.
   claim every method except [next_outcome] {
     every i in old @ready.size..@ready.size {
-      judge.is_due(
+      judge.is_right(
         @ready.items()[i].verdict,
         @platform.ended[@taken.size + i],
         old @reads.heard,
@@ -283,6 +283,7 @@ export fn Weigher.push_tag(edit self, at_ms: Int, tag: Tag) fails BadTime {
   claim fails == (at_ms <= (old @judged_until else -1))
   claim if fails { identical(self, old self) }
   claim if succeeds { @reads.heard == old @reads.heard + [Read { at: at_ms, tag }] }
+  claim @ready.size == old @ready.size
 
   at = Millis.of(at_ms) else fail :negative
   if @judged_until is some(end) and at <= end { fail :too_late }

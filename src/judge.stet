@@ -8,9 +8,14 @@ import ./site { Settings }
 import ./tags { Read, Reads, is_only_tag }
 import ./units { Tag }
 
-// Whether a crossing is weighed if its samples are sound, its load can be measured and exactly one
-// tag fits it, and is rejected otherwise. Only the grade may differ from the measurement.
-pub spec fn is_due(given: Verdict, crossing: Crossing, heard: [Read], settings: Settings) -> Bool {
+// The right verdict is a weight if the samples are sound, the load can be measured and exactly one
+// tag fits, and otherwise a rejection. The weight is the one measured, though it may be suspect.
+pub spec fn is_right(
+  given: Verdict,
+  crossing: Crossing,
+  heard: [Read],
+  settings: Settings,
+) -> Bool {
   if crossing.flaw is some(flaw) { return given == :rejected(flaw) }
   if not crossing.is_complete() { return false }
 
@@ -37,7 +42,7 @@ pub fn verdict(crossing: Crossing, reads: Reads, herd: Herd, settings: Settings)
     is_only_tag(weight.tag, reads.heard, crossing.tags_after, crossing.end)
   }
 
-  claim is_due(result, crossing, reads.heard, settings)
+  claim is_right(result, crossing, reads.heard, settings)
 
   if crossing.flaw is some(flaw) { return :rejected(flaw) }
 
