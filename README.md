@@ -46,27 +46,30 @@ One animal loads the platform in three steps: front feet, all four, hind feet. I
 Anything worse is rejected. Either grade becomes `suspect` if the weight is over 10% away from most of the animal's recent ones.
 
 ## What's proved
-These hold for any samples and reads, in any order:
-- **One tag.** If an outcome has a weight, its tag was read in the outcome's span, from `tags_after` to `end`, and no other tag was. That counts every read accepted since the last flush. The span begins exactly `tag_lead_ms` before the crossing's start, or just after the end of the crossing before if that's later. So between flushes, no read fits two crossings.
-- **No lost weight.** A crossing does get a weight if its samples are sound, its load passes as one animal's and exactly one tag fits it. Judging the load is only tested.
+These hold for any settings, samples and reads, in any order:
+- **One tag.** If an outcome has a weight, its tag was read in the outcome's span, after `tags_after` and up to `end`, and no other tag was. That counts every read accepted since the last flush. A read is only refused if its time is negative, or no later than the end of a crossing that has had its outcome since then.
+- **Whole span.** That span begins exactly `tag_lead_ms` before the crossing's first load, and ends with its last. It begins later only to leave out the crossing before, so between flushes no read fits two crossings.
+- **No lost weight.** A crossing does get a weight if exactly one tag fits it, its load passes as one animal's, and its samples are sound: all in range, with no gap over 200 ms, for no longer than `max_crossing_ms`, and not cut short by a flush. Which loads pass is only tested.
+- **Three steps.** A weight is from `detect_grams` to `max_animal_grams`. The recorded load stayed within a quarter of it for half a second, and at 25% to 76% of it for 0.3 s both before and after. That doesn't prove that it was one whole animal, and recording the load from the samples is only tested.
 - **Frozen zero.** A sample that's `detect_grams` or more above the zero, or outside the sensor's range, begins or continues a crossing, and the zero can't change until that crossing is over. At other times a sample moves it by at most 40 g, toward the reading.
 - **One result.** Outcomes come out numbered 1, 2, 3 and so on, with none skipped or repeated. A crossing is over at the first sample that finds the platform empty half a second or more after its last load. It has its outcome once it's over and a sample is more than `tag_delay_ms` past its end, and no sooner unless you flush. After a flush, every crossing that began has one.
 - **Clean history.** Histories start empty. Each weight, from a crossing or from `restore`, is added once to its own animal's history, which drops its oldest if it's full. Nothing else changes any history.
-- **Three steps.** A weight is between `detect_grams` and `max_animal_grams`. The recorded load stayed within a quarter of it for half a second, and at 25% to 76% of it for 0.3 s both before and after. That doesn't prove that it was a whole animal.
 - **No abort.** Every call comes to an end, and none panics: no index is out of range and no arithmetic overflows, short of 2^56 crossings.
+
+The proofs are about the Stet source. They don't cover the generated C, your own C, or running out of memory or stack, which aborts the process. One thing is checked at run time: it also aborts if you pass `restore` a grade that doesn't exist.
 
 **If you read out/weigher.h,** it seems to disagree in two places:
 - It lists the weigher's `every method` claims under "stated in the Stet source, and not proved". They are proved, and the heading is a mistake in how Stet writes headers. `stet prove --list-claims` gives each one's verdict, and [test/header.sh](test/header.sh) shows that a method which breaks one is refused. A header from `stet build`, which proves nothing, puts every claim under that heading.
-- It says that some calls "may stop", since they use the heap or keep a guard. The guards stay in the code, but are proved not to fail. Running out of memory does stop a call.
+- It says that some calls "may stop", since they use the heap, call the runtime or keep a guard. The guards stay in the code, but are proved not to fail. Running out of memory does stop a call.
 
 ## What's only tested
 All of this is tested on simulated cattle. **Nothing has been tried on a real platform.**
-- That the zero keeps up with mud.
-- That a calm animal with one tag does get a weight, within 2%, and that this goes in its history.
-- Grades and reasons, including telling one animal from two, or from a front half that steps on and off as one.
+- That the zero keeps up with mud, and that a crossing's load is recorded as the readings less the zero.
+- That a calm animal's load passes, and that its weight is within 2%.
+- That old reads are dropped, and a crossing that's too long stops taking memory.
+- Each limit in the table of grades, and when a weight is `suspect`.
+- Which reason a rejection gets, including telling one animal from two, or from a front half that steps on and off as one.
 
 Two animals that step on and off together look like one. In the tests, under 4% of the calves that cross with a cow go unnoticed in the load. Only a second tag, `max_animal_grams` or the `suspect` grade can catch those.
 
 **An animal that baulks hoof by hoof is weighed by her front half.** If a 510 kg cow puts one front hoof on, then the other, and backs off the same way, the load is 140, 280 and 140 kg. That's just what a 280 kg animal makes, so she gets 280 kg, and with no weight in the last 14 days it's `good`. Once she has a history it's `suspect`, unless half of her recent weights are such baulks too. So don't rely on an animal's first weight alone.
-
-One thing is checked at run time: the process aborts if you pass `restore` a grade that doesn't exist. It also aborts if memory or stack runs out.
