@@ -365,6 +365,25 @@ test "a sensor that chatters between two jolts isn't an animal that weighs next 
   expect weigher.verdicts() == [:rejected(:incomplete)]
 }
 
+// Pushes the load of some walks, and the time after them.
+fn Weigher.play(edit self, walks: [Walk], period: Int = 20) {
+  end = walks.map(walk => walk.end()).max() else 0
+  while @now() < end + 3000 {
+    at = @now() + period
+    _ = @push_sample(at, i32(walks.sum(walk => walk.load_at(at))))
+  }
+}
+
+test "a steer that runs over just ahead of an untagged cow, or behind her, doesn't get her weight" {
+  var weigher = started()
+  cow = Walk { grams: 500_000, start: 2800 }
+  start = each(2000, cow.end())
+  steer = Walk { grams: 350_000, start, two_feet_ms: 200, four_feet_ms: 250, step_ms: 150 }
+  weigher.push_tag(start + 400, maisie)
+  weigher.play([cow, steer])
+  expect weigher.verdicts() == [:rejected(:crowded)]
+}
+
 type Step =
   | sample(u8, Reading)
   | hold(u8, Reading)
