@@ -384,6 +384,25 @@ test "a steer that runs over just ahead of an untagged cow, or behind her, doesn
   expect weigher.verdicts() == [:rejected(:crowded)]
 }
 
+test "two animals that cross one after the other never share a weight, at any pace" (seed: u32) {
+  var rng = random.new(seed)
+  cow = Walk { ..Walk.random(edit rng), start: 5000 }
+  runner = Walk {
+    ..Walk.random(edit rng),
+    two_feet_ms: rng.between(150, 500),
+    four_feet_ms: rng.between(100, 600),
+    step_ms: rng.between(80, 150),
+  }
+
+  gap = rng.between(0, 300)
+  for start in [cow.start - gap - runner.end(), cow.end() + gap] {
+    var weigher = started()
+    weigher.push_tag(start + runner.end() / 2, maisie)
+    weigher.play([cow, Walk { ..runner, start }])
+    expect weigher.verdicts() is not [:weighed(_)]
+  }
+}
+
 type Step =
   | sample(u8, Reading)
   | hold(u8, Reading)

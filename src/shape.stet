@@ -71,6 +71,15 @@ spec fn has_pause(loads: [Load], grams: Int) -> Bool {
   }
 }
 
+// Whether the load falls to a tenth of the weight, between two loads of over a fifth of it.
+spec fn empties_midway(loads: [Load], grams: Int) -> Bool {
+  any i, load in loads {
+    load <= grams / 10
+      and (any earlier in loads[..i] { earlier > grams / 5 })
+      and (any later in loads[i + 1..] { later > grams / 5 })
+  }
+}
+
 // Weighs the animal that made `loads`. `residue` is what the empty platform read once it had gone.
 pub fn measure(loads: [Load], residue: Load, settings: Settings) -> Measurement {
   claim if succeeds {
@@ -79,6 +88,9 @@ pub fn measure(loads: [Load], residue: Load, settings: Settings) -> Measurement 
 
   // **Four feet.** This can't rule out an animal that baulks hoof by hoof, which makes three steps.
   claim if succeeds { has_three_steps(loads, result.grams) }
+
+  // Two animals that were aboard one after the other don't get one weight.
+  claim if succeeds { not empties_midway(loads, result.grams) }
 
   stages = find_stages(loads) else fail Reason.too_quick
   levels = moving_means(stages.aboard, sway_slots)
