@@ -34,6 +34,11 @@ const same_feet_percent = 5
 // Its front and hind feet add up to its weight, to within this share.
 const balance_percent = 6
 
+// On each side of a dip, the load is higher by this share of the dip's load, and by this share of
+// the animal. The first lets a footfall overshoot, and the second lets the empty platform ring.
+const dip_load_percent = 50
+const dip_animal_percent = 10
+
 pub data Measurement { grams: i32, grade: Grade }
 
 // A crossing's loads, cut around the stretch that has all four feet aboard.
@@ -96,10 +101,12 @@ pub fn measure(loads: [Load], residue: Load, settings: Settings) -> Measurement 
   levels = moving_means(stages.aboard, sway_slots)
   grams = mean(levels)
 
-  if grams > settings.max_animal_grams or stages.shows_company(grams) { fail Reason.crowded }
-
   // A sensor that chatters can keep a crossing going while its load averages next to nothing.
   if grams < settings.detect_grams { fail Reason.incomplete }
+
+  if grams > settings.max_animal_grams or has_dip(loads, grams) or stages.shows_company(grams) {
+    fail Reason.crowded
+  }
 
   if not (has_two_feet(stages.boarding, grams) and has_two_feet(stages.leaving, grams)) {
     fail Reason.incomplete
@@ -139,6 +146,29 @@ fn find_stages(loads: [Load]) -> Stages? {
     aboard: loads[start + edge_slots..end - edge_slots],
     leaving: loads[end..],
   }
+}
+
+// One animal's load rises and then falls. A second that runs makes no pause, but does leave a dip.
+fn has_dip(loads: [Load], grams: Load) -> Bool {
+  claim if grams >= 0 and empties_midway(loads, grams) { result }
+
+  // A load over `rebound` would complete a dip.
+  var peak = Int.min_value(), rebound = Int.max_value()
+  for done, load in loads {
+    invariant every earlier in loads[..done] { earlier <= peak }
+    invariant every i, low in loads[..done] {
+      if grams >= 0 and low <= grams / 10 and any earlier in loads[..i] { earlier > grams / 5 } {
+        rebound <= grams / 5 and every later in loads[i + 1..done] { later <= grams / 5 }
+      }
+    }
+
+    if load > rebound { return true }
+    rim = load + max(share(load, dip_load_percent), share(grams, dip_animal_percent))
+    if peak > rim { rebound = min(rebound, rim) }
+    peak = max(peak, load)
+  }
+
+  false
 }
 
 // A second animal, tagged or not, adds steps of its own to the first one's three.

@@ -97,6 +97,16 @@ test "a stumble in a pause isn't a second animal" {
   expect weigh_steps(level(tonne, 20), front) == tonne_graded(:good)
 }
 
+test "a footfall may overshoot by half, and the platform may ring by a tenth of the weight" {
+  aboard = level(tonne, 20)
+  expect weigh_steps(aboard, level(825_000, 1) + level(550_000)) == tonne_graded(:good)
+  expect weigh_steps(aboard, level(825_001, 1) + level(550_000)) fails :crowded
+
+  hind = level(450_000) + level(0, 1)
+  expect weigh_steps(aboard, hind: hind + level(100_000, 1)) == tonne_graded(:good)
+  expect weigh_steps(aboard, hind: hind + level(100_001, 1)) fails :crowded
+}
+
 test "an animal that runs across is too quick" {
   expect weigh([Walk { two_feet_ms: 400, four_feet_ms: each(0, 300, 600) }]) fails :too_quick
 }
