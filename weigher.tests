@@ -403,6 +403,25 @@ test "two animals that cross one after the other never share a weight, at any pa
   }
 }
 
+// Walks an animal over and waits for `gap_ms`. It finds `mud` there, and leaves `dropped` more.
+fn Weigher.cross_muddily(edit self, walk: Walk, mud: Int, dropped: Int, gap_ms: Int, period: Int) {
+  start = @now()
+  @push_tag(start + 1000, Tag(start))
+  while @now() < start + walk.end() + gap_ms {
+    ms = @now() + period - start
+    fresh = dropped * min(ms, walk.end()) / walk.end()
+    _ = @push_sample(start + ms, i32(mud + fresh + walk.load_at(ms)))
+  }
+}
+
+test "a mob with muddy feet doesn't leave the platform blocked" {
+  var weigher = started()
+  for ahead in 0..150 { weigher.cross_muddily(Walk {}, 300 * ahead, 300, 1000, 20) }
+  weigher.hold(45_000, 600_000)
+  expect weigher.state() == :empty and weigher.zero() == 45_000
+  expect weigher.verdicts().count(verdict => verdict is :weighed(_)) == 150
+}
+
 type Step =
   | sample(u8, Reading)
   | hold(u8, Reading)
