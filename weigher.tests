@@ -422,6 +422,19 @@ test "a mob with muddy feet doesn't leave the platform blocked" {
   expect weigher.verdicts().count(verdict => verdict is :weighed(_)) == 150
 }
 
+test "the zero keeps up with 150 g of mud a second, however close the queue" (seed: u32) {
+  var rng = random.new(seed), weigher = started(), mud = 0
+  period = rng.between(20, 100)
+  longest_gap = rng.between(700, 3000)
+  for _ in 0..30 {
+    walk = Walk.random(edit rng)
+    dropped = rng.between(0, 150) * walk.end() / 1000
+    weigher.cross_muddily(walk, mud, dropped, rng.between(700, longest_gap), period)
+    mud += dropped
+    expect (weigher.zero() - mud).abs() <= 100
+  }
+}
+
 type Step =
   | sample(u8, Reading)
   | hold(u8, Reading)
