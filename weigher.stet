@@ -203,19 +203,22 @@ export fn Weigher.push_sample(edit self, at_ms: Int, reading: Reading) -> State 
   claim fails == (at_ms < (old @platform.last_sample else 0))
   claim if fails { identical(self, old self) }
 
-  // **Frozen zero.** It stays put from a crossing's first sample to the one that shows it's over.
+  // **Frozen zero.** It stays put from a crossing's first sample until the crossing is over.
   spec settings = old @platform.settings
   spec is_load = reading - old @zero() >= settings.detect_grams
     or not settings.min_reading <= reading <= settings.max_reading
 
   claim if succeeds and is_load { result is not :empty }
   claim if succeeds { (result is :empty) == (@platform.current is none) }
-  claim if is_load or old @platform.current is not none or @platform.current is not none {
-    @zero() == old @zero()
-  }
+  claim if is_load or @platform.current is not none { @zero() == old @zero() }
 
   // No glitch or gap can throw the zero off, since it only ever creeps toward the reading.
-  claim -40 <= @zero() - old @zero() <= 40
+  // When a crossing is over, it may make up 200 g for each second that the crossing lasted.
+  claim (@zero() - old @zero()).abs() <= match old @platform.current {
+    none => 40
+    some(was) => min((was.end - was.start) / 5, settings.detect_grams / 4)
+  }
+
   claim min(old @zero(), reading) <= @zero() <= max(old @zero(), reading)
 
   // **One result.** Each spell of load counts as one crossing.

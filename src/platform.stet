@@ -1,6 +1,6 @@
 // Cuts the stream of load samples into crossings, and follows the zero between them.
 
-import ./loads { mean }
+import ./loads { mean, median }
 import ./outcome { Outcome, Reason, Verdict }
 import ./site { Settings }
 import ./trace { Trace, slot_ms }
@@ -77,6 +77,7 @@ pub type Platform {
   // How many of them there were at each restart.
   pub readonly restarts: ProofOnly<List<Size>> = proof_only([]),
 }
+  claim @settings.detect_grams > 0
   claim @crossings_begun == @ended.size + (if @current is none { 0 } else { 1 })
   claim every count in @restarts { count <= @ended.size }
   claim (@previous_end else -1) == @end_before(@ended.size)
@@ -103,7 +104,11 @@ pub spec fn Platform.has_whole_span(self, index: Int, crossing: Crossing) -> Boo
   crossing.tags_after == max(crossing.start - @settings.tag_lead_ms - 1, @end_before(index))
 }
 
-pub fn Platform.new(settings: Settings, zero: Reading) -> Platform { Platform { settings, zero } }
+pub fn Platform.new(settings: Settings, zero: Reading) -> Platform {
+  proved require settings.detect_grams > 0
+
+  Platform { settings, zero }
+}
 
 // Takes the next sample, and returns the crossing that it shows to be over.
 pub fn Platform.push(edit self, at: Millis, reading: Reading) -> Crossing? {
@@ -134,6 +139,7 @@ pub fn Platform.push(edit self, at: Millis, reading: Reading) -> Crossing? {
   }
 
   if at - crossing.end < clear_ms { return none }
+  @zero = crossing.zero_after(reading, @settings)
   @previous_end = crossing.end
   @ended = proof_only(@ended + [crossing])
   @current.take()
@@ -193,6 +199,21 @@ fn Crossing.record(edit self, reading: Reading, elapsed_ms: Int?, settings: Sett
 
   @trace.add(Int(reading) - @zero, ms)
   none
+}
+
+// The zero once the crossing is over, which `reading` has just shown. It makes up for the time that
+// it was frozen, or it would fall ever further behind the mud that a queue of animals leaves.
+fn Crossing.zero_after(self, reading: Reading, settings: Settings) -> Reading {
+  proved require @is_complete() and settings.detect_grams > 0
+
+  if @flaw is not none { return @zero }
+
+  // A wrong step that came near `detect_grams` could make the empty platform look like an animal.
+  step = min((@end - @start) / ms_per_zero_gram, settings.detect_grams / 4)
+
+  // The reading alone could be a glitch, or the next animal's first hoof.
+  left_behind = median(@trace.slots.last_items(clear_ms / slot_ms)).clamp(-step, step)
+  i32(Int(reading).clamp(@zero + min(left_behind, 0), @zero + max(left_behind, 0)))
 }
 
 // Moves the zero toward a reading of the empty platform. The step doesn't grow with the distance,

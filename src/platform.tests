@@ -39,7 +39,26 @@ test "a bounce neither splits a crossing nor moves the zero" {
   _ = platform.hold(400_000, 1000)
   expect platform.hold(10_000, 480).is_empty()
   _ = platform.hold(400_000, 1000)
-  expect platform.hold(10_000, 500).size == 1
+  expect platform.hold(10_000, 480).is_empty()
+  expect platform.zero == 0
+  expect platform.hold(10_000, 20) is [Crossing { zero: 0, .. }]
+}
+
+test "once a crossing is over, the zero makes up 200 g for each of its seconds, up to 5 kg" {
+  var platform = empty_platform()
+  (ms, step) = each((4000, 800), (60_000, 5000))
+  sign = each(1, -1)
+  _ = platform.hold(400_000, ms + 20)
+  _ = platform.hold(i32(sign * 10_000), 500)
+  expect platform.zero == sign * step
+}
+
+test "neither a lingering hoof nor one odd reading is taken for what a crossing left behind" {
+  var platform = empty_platform()
+  (earlier, last) = each((15_000, 0), (0, 19_000), (0, -50_000))
+  _ = platform.hold(400_000, 60_000, 100)
+  _ = platform.hold(i32(earlier), 400, 100)
+  expect platform.hold(i32(last), 100, 100).size == 1
   expect platform.zero == 0
 }
 
