@@ -435,6 +435,27 @@ test "the zero keeps up with 150 g of mud a second, however close the queue" (se
   }
 }
 
+test "a flush just before a crossing doesn't hide a second tag in its lead" {
+  var weigher = started()
+  weigher.push_tag(1000, maisie)
+  weigher.flush()
+  _ = weigher.push_sample(1020, 0)
+  weigher.cross([daisy])
+  weigher.hold(0, 3000)
+  expect weigher.verdicts() == [:rejected(:interrupted)]
+}
+
+test "a flush between two animals doesn't lend the follower the leader's tag" {
+  var weigher = started()
+  weigher.cross([])
+  weigher.flush()
+  _ = weigher.push_sample(5080, 0)
+  weigher.push_tag(5000, daisy)
+  weigher.cross([], 700_000)
+  weigher.hold(0, 3000)
+  expect weigher.verdicts() == [:rejected(:interrupted), :rejected(:interrupted)]
+}
+
 type Step =
   | sample(u8, Reading)
   | hold(u8, Reading)
