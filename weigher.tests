@@ -456,6 +456,35 @@ test "a flush between two animals doesn't lend the follower the leader's tag" {
   expect weigher.verdicts() == [:rejected(:interrupted), :rejected(:interrupted)]
 }
 
+test "wherever a flush falls, a weight has one tag and shares no read" (seed: u32) {
+  var rng = random.new(seed), heard = List<Read>()
+  var weigher = started(Settings { tag_lead_ms: u32(rng.between(0, 3000)) })
+  leader = Walk { start: 1000 }
+  follower = Walk { start: leader.end() + rng.between(0, 3000) }
+  flush_at = rng.between(1000, follower.end())
+  for at in 1020..follower.end() + 3000 by 20 {
+    if rng.below(100) == 0 {
+      tag = if at < follower.start { daisy } else { maisie }
+      weigher.push_tag(at, tag)
+      heard.push(Read { at, tag })
+    }
+
+    _ = weigher.push_sample(at, i32(leader.load_at(at) + follower.load_at(at)))
+    if at / 20 == flush_at / 20 { weigher.flush() }
+  }
+
+  var previous_end = -1
+  while weigher.next_outcome() is some(outcome) {
+    if outcome.verdict is :weighed(weight) {
+      fitting = heard.filter(read => outcome.tags_after < read.at <= outcome.end)
+      expect fitting.size > 0 and fitting.all(read => read.tag == weight.tag)
+      expect outcome.tags_after >= previous_end
+    }
+
+    previous_end = outcome.end
+  }
+}
+
 type Step =
   | sample(u8, Reading)
   | hold(u8, Reading)
