@@ -187,6 +187,8 @@ export fn Weigher.new(settings: Settings, zero: Reading) -> Weigher fails BadSet
       and result.zero() == zero
       and result.platform.crossings_begun == 0
       and result.platform.last_sample is none
+      and result.platform.restarts.is_empty()
+      and result.platform.resumed_at is none
       and result.reads.heard.is_empty()
       and result.judged_until is none
       and every tag: Tag { result.history(tag).is_empty() }
@@ -244,7 +246,14 @@ export fn Weigher.push_sample(edit self, at_ms: Int, reading: Reading) -> State 
     }
   }
 
-  // Its only flaws are a reading out of range, a gap of over 200 ms, and going on too long.
+  claim if succeeds {
+    spec is_first_after_flush = @platform.restarts.size > 0 and old @platform.last_sample is none
+    (@platform.resumed_at else -1)
+      == if is_first_after_flush { at_ms } else { old @platform.resumed_at else -1 }
+  }
+
+  // Its only flaws are a reading out of range, a gap of over 200 ms, going on too long, and a span
+  // of reads that reaches back to a flush.
   claim if succeeds and (is_load or old @platform.current is not none) {
     spec crossing = @platform.current else @platform.ended[@platform.ended.size - 1]
     (crossing.flaw is none)
@@ -252,7 +261,8 @@ export fn Weigher.push_sample(edit self, at_ms: Int, reading: Reading) -> State 
         and settings.min_reading <= reading <= settings.max_reading
         and old @platform.last_sample is some(last)
         and at_ms - last <= 200
-        and crossing.end - crossing.start <= settings.max_crossing_ms)
+        and crossing.end - crossing.start <= settings.max_crossing_ms
+        and crossing.tags_after >= (@platform.resumed_at else -1))
   }
 
   // One that's over has its outcome as soon as the tag delay has passed, and no sooner.
@@ -295,6 +305,9 @@ export fn Weigher.push_tag(edit self, at_ms: Int, tag: Tag) fails BadTime {
 
 // Gives every crossing its outcome now, and rejects one that's under way. Call it before you shut
 // down or set the clock back. The next sample may have any time, and the zero is kept.
+//
+// Push every sample and read that you have first. It doesn't wait for late reads, and it drops
+// those that are left over.
 export fn Weigher.flush(edit self) {
   claim terminates
   claim never panics

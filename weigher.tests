@@ -456,6 +456,16 @@ test "a flush between two animals doesn't lend the follower the leader's tag" {
   expect weigher.verdicts() == [:rejected(:interrupted), :rejected(:interrupted)]
 }
 
+test "a crossing is weighed as soon as its whole lead is after a flush" {
+  var weigher = started()
+  weigher.flush()
+  first = each(19, 20)
+  for at in [first, 200, 400, 500] { _ = weigher.push_sample(at, 0) }
+  weigher.cross([daisy])
+  weigher.hold(0, 3000)
+  expect weigher.verdicts() == [if first == 19 { good(daisy) } else { :rejected(:interrupted) }]
+}
+
 test "wherever a flush falls, a weight has one tag and shares no read" (seed: u32) {
   var rng = random.new(seed), heard = List<Read>()
   var weigher = started(Settings { tag_lead_ms: u32(rng.between(0, 3000)) })

@@ -24,7 +24,8 @@ pub data Weight { tag: Tag, grams: i32, grade: Grade }
 pub type Reason =
   // A reading was outside the sensor's range.
   | sensor_fault
-  // Samples were missing during the crossing, or just before or after it.
+  // Samples were missing during the crossing, or just before or after it. Or there was a flush
+  // during it, or up to `tag_lead_ms` before it.
   | interrupted
   // The platform stayed loaded for longer than `max_crossing_ms`.
   | too_long

@@ -72,6 +72,9 @@ pub type Platform {
   pub readonly current: Crossing? = none,
   pub readonly crossings_begun: Size = 0,
   pub readonly previous_end: Millis? = none,
+  pub readonly has_restarted: Bool = false,
+  // The time of the first sample after the latest restart. Tag reads until then may have been lost.
+  pub readonly resumed_at: Millis? = none,
   // Every crossing that has ended or been cut short, oldest first.
   pub readonly ended: ProofOnly<List<Crossing>> = proof_only([]),
   // How many of them there were at each restart.
@@ -80,6 +83,7 @@ pub type Platform {
   claim @settings.detect_grams > 0
   claim @crossings_begun == @ended.size + (if @current is none { 0 } else { 1 })
   claim every count in @restarts { count <= @ended.size }
+  claim @has_restarted == (@restarts.size > 0)
   claim (@previous_end else -1) == @end_before(@ended.size)
   // **One tag** and **No borrowed tag.** Tags fit from the lead, or from the crossing before.
   claim every i, crossing in @ended { @has_whole_span(i, crossing) }
@@ -124,6 +128,7 @@ pub fn Platform.push(edit self, at: Millis, reading: Reading) -> Crossing? {
 
   previous = @recent_sample(at)
   is_empty = @looks_empty(reading)
+  if @has_restarted and @last_sample is none { @resumed_at = at }
   @last_sample = at
 
   if not is_empty and @current is none { @begin_crossing(at) }
@@ -136,6 +141,11 @@ pub fn Platform.push(edit self, at: Millis, reading: Reading) -> Crossing? {
   if not is_empty { crossing.end = at }
   if crossing.flaw is none {
     crossing.flaw = crossing.record(reading, previous.map(since => at - since), @settings)
+  }
+
+  // A span that reaches back over a restart may lack a rival's tag, or hold the last animal's.
+  if crossing.flaw is none and crossing.tags_after < (@resumed_at else -1) {
+    crossing.flaw = :interrupted
   }
 
   if at - crossing.end < clear_ms { return none }
@@ -154,6 +164,7 @@ pub fn Platform.restart(edit self) -> Crossing? {
   }
 
   (@last_sample, @previous_end) = (none, none)
+  @has_restarted = true
   @restarts = proof_only(@restarts + [@crossings_begun])
   cut_short
 }
