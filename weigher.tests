@@ -495,6 +495,16 @@ test "wherever a flush falls, a weight has one tag and shares no read" (seed: u3
   }
 }
 
+test "at ten samples a second, 0.3 s is a pause on the hind feet, as it is on the front" {
+  var weigher = started()
+  weigher.push_tag(2000, daisy)
+  for (reading, count) in [(275_000, 3), (500_000, 16), (225_000, 3), (0, 30)] {
+    for _ in 0..count { _ = weigher.push_sample(weigher.now() + 100, i32(reading)) }
+  }
+
+  expect weigher.verdicts() == [good(daisy)]
+}
+
 type Step =
   | sample(u8, Reading)
   | hold(u8, Reading)
