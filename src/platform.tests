@@ -1,3 +1,5 @@
+import random
+
 // A platform that has just seen one empty sample, at time 0.
 fn empty_platform(settings: Settings = Settings {}) -> Platform {
   var platform = Platform.new(settings, 0)
@@ -135,6 +137,21 @@ test "a crossing's loads are measured from the zero, and so is what it leaves be
   [crossing] = platform.hold(32_000, 500) else panic("one crossing should have ended")
   expect crossing.loads() == [400_000; 20]
   expect crossing.residue() == 2000
+}
+
+test "a crossing's loads add up to all of its samples, however they're timed" (seed: u32) {
+  var rng = random.new(seed), platform = empty_platform(), now = 0, gram_ms = 0
+  for _ in 0..rng.between(1, 40) {
+    // Whole kilograms leave nothing for a slot's mean to round off.
+    (reading, ms) = (1000 * rng.between(20, 3000), rng.between(0, 200))
+    now += ms
+    gram_ms += reading * ms
+    _ = platform.push(now, i32(reading))
+  }
+
+  [crossing] = platform.hold(0, 500) else panic("one crossing should have ended")
+  expect crossing.loads().sum() * 50 == gram_ms
+  expect not crossing.loads().has(0)
 }
 
 test "what a crossing leaves behind is the mean of its last quarter second" {
