@@ -6,7 +6,15 @@ import ./walks { Walk, loads_of }
 fn crossing_of(walks: [Walk]) -> Crossing {
   loads = loads_of(walks)
   end = 1000 + 50 * loads.size
-  var crossing = Crossing { number: 1, start: 1000, end, tags_after: 499, zero: 0 }
+  var crossing = Crossing {
+    number: 1,
+    start: 1000,
+    end,
+    tags_after: 499,
+    zero: 0,
+    traced_from: 1000,
+  }
+
   for load in loads { crossing.trace.add(load, 50) }
   crossing.trace.add(0, 500)
   crossing

@@ -28,7 +28,9 @@ pub data Crossing {
   // The first thing that went wrong with the samples. The trace stops growing there.
   flaw: Reason? = none,
   trace: Trace = Trace.new(),
-} where -1 <= tags_after < start <= end
+  // A sample stands for the time since the one before, so the trace begins ahead of `start`.
+  traced_from: Millis,
+} where -1 <= tags_after < start <= end and traced_from <= start
 
 // Whether a tag that was read at this time fits the crossing.
 pub fn Crossing.fits(self, at: Millis) -> Bool { @tags_after < at <= @end }
@@ -48,8 +50,10 @@ pub fn Crossing.outcome(self, verdict: Verdict) -> Outcome {
   }
 }
 
-// The load in each slot from the crossing's start to its end.
-pub fn Crossing.loads(self) -> [Load] { @trace.slots.first_items((@end - @start) / slot_ms) }
+// The load in each slot, from the one with the crossing's first sample to the one with its last.
+pub fn Crossing.loads(self) -> [Load] {
+  @trace.slots.first_items((@end - @traced_from).ceil_div(slot_ms))
+}
 
 // The load on the empty platform afterward, once it has had time to stop ringing.
 pub fn Crossing.residue(self) -> Load {
@@ -131,7 +135,7 @@ pub fn Platform.push(edit self, at: Millis, reading: Reading) -> Crossing? {
   if @has_restarted and @last_sample is none { @resumed_at = at }
   @last_sample = at
 
-  if not is_empty and @current is none { @begin_crossing(at) }
+  if not is_empty and @current is none { @begin_crossing(at, previous else at) }
 
   edit crossing = @current else {
     if previous is some(since) { @zero = followed(@zero, reading, since, at) }
@@ -190,13 +194,20 @@ fn Platform.looks_empty(self, reading: Reading) -> Bool {
   @settings.is_in_range(reading) and Int(reading) - @zero < @settings.detect_grams
 }
 
-fn Platform.begin_crossing(edit self, at: Millis) {
-  proved require @last_sample == at and @current is none
+fn Platform.begin_crossing(edit self, at: Millis, traced_from: Millis) {
+  proved require @last_sample == at and @current is none and traced_from <= at
 
   // The lead stops at the crossing before, or its animal's tag could name this one's weight.
   tags_after = max(at - @settings.tag_lead_ms - 1, @previous_end else -1)
   @crossings_begun = Size.of(@crossings_begun + 1) else out_of_numbers()
-  @current = Crossing { number: @crossings_begun, start: at, end: at, tags_after, zero: @zero }
+  @current = Crossing {
+    number: @crossings_begun,
+    start: at,
+    end: at,
+    tags_after,
+    zero: @zero,
+    traced_from,
+  }
 }
 
 // At two crossings a second, this would take a billion years.

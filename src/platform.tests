@@ -135,7 +135,10 @@ test "a crossing's loads are measured from the zero, and so is what it leaves be
   _ = platform.push(0, 30_000)
   _ = platform.hold(430_000, 1020)
   [crossing] = platform.hold(32_000, 500) else panic("one crossing should have ended")
-  expect crossing.loads() == [400_000; 20]
+  expect crossing.loads()[..20] == [400_000; 20]
+
+  // The last slot has 20 ms of the animal, and 30 ms of what it left.
+  expect crossing.loads()[20..] == [161_200]
   expect crossing.residue() == 2000
 }
 
