@@ -505,6 +505,14 @@ test "at ten samples a second, 0.3 s is a pause on the hind feet, as it is on th
   expect weigher.verdicts() == [good(daisy)]
 }
 
+test "a lone cow on a platform that's just been cleaned isn't called crowded" {
+  var weigher = Weigher.new(standard_settings(), 60_000)
+  weigher.hold(0, 1000)
+  weigher.cross([daisy])
+  weigher.hold(0, 3000)
+  expect weigher.verdicts() == [:rejected(:zero_shifted)]
+}
+
 type Step =
   | sample(u8, Reading)
   | hold(u8, Reading)
