@@ -134,6 +134,14 @@ test "a weight is refused if the zero turns out to be off by over 3% of it" {
   expect weigh([Walk { sway: 0.0 }], residue: each(13_501, -60_000)) fails :zero_shifted
 }
 
+test "a lone animal that's measured from a wrong zero is told just that" (seed: u32) {
+  var rng = random.new(seed)
+  walk = Walk.random(edit rng)
+  error = each(1, -1) * walk.grams * rng.between(4, 20) / 100
+  loads = loads_of([walk]).map(load => Load(load + error))
+  expect measure(loads, error, Settings { max_animal_grams: 1_000_000 }) fails :zero_shifted
+}
+
 fn is_rejected(walks: [Walk]) -> Bool {
   _ = weigh(walks) catch _ { return true }
   false
