@@ -104,6 +104,9 @@ pub fn measure(loads: [Load], residue: Load, settings: Settings) -> Measurement 
   // A sensor that chatters can keep a crossing going while its load averages next to nothing.
   if grams < settings.detect_grams { fail Reason.incomplete }
 
+  // A wrong zero distorts the steps, so it would be mistaken for company.
+  if residue.abs() > share(grams, Tolerance.fair.zero_shift) { fail Reason.zero_shifted }
+
   if grams > settings.max_animal_grams or has_dip(loads, grams) or stages.shows_company(grams) {
     fail Reason.crowded
   }
