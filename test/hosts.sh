@@ -37,3 +37,9 @@ line 5: expected two numbers
 line 6: the tag is negative
 line 7: expected load or tag
 END
+
+# A second tag counts, whichever of its 64 bits are set.
+for tag in 0 9223372036854775808 18446744073709551615; do
+  { echo "tag 3000 $tag"; awk -f hosts/c/morning.awk; } | dist/station > dist/rival.out
+  grep -qx '#1 at 2.0 s: rejected (several tags)' dist/rival.out
+done
