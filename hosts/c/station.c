@@ -59,26 +59,38 @@ static bool read_number(char **text, long long *number) {
   return errno == 0 && *text != start;
 }
 
-// Pushes one line of the log. Returns what was wrong with it, or NULL.
+static bool is_blank(const char *text) { return !text[strspn(text, " \r\n")]; }
+
+// These three push what they're given, and return what was wrong with it, or NULL.
+
+static const char *push_load(weigher_Weigher *weigher, int64_t at, char *text) {
+  long long grams;
+  if (!read_number(&text, &grams) || !is_blank(text)) return "expected two numbers";
+  if (grams < INT32_MIN || grams > INT32_MAX) return "the load doesn't fit in 32 bits";
+
+  weigher_StateOrBadTime pushed = weigher_Weigher_push_sample(weigher, at, (int32_t)grams);
+  return pushed.kind == weigher_StateOrBadTime_failed ? bad_times[pushed.failed] : NULL;
+}
+
+static const char *push_tag(weigher_Weigher *weigher, int64_t at, char *text) {
+  char *end;
+  errno = 0;
+  uint64_t tag = strtoull(text, &end, 10);
+  if (errno || end == text || !is_blank(end)) return "expected two numbers";
+  if (strchr(text, '-')) return "the tag is negative";
+
+  weigher_NothingOrBadTime pushed = weigher_Weigher_push_tag(weigher, at, tag);
+  return pushed.kind == weigher_NothingOrBadTime_failed ? bad_times[pushed.failed] : NULL;
+}
+
 static const char *push_line(weigher_Weigher *weigher, char *line) {
   bool is_load = strncmp(line, "load ", 5) == 0;
   if (!is_load && strncmp(line, "tag ", 4) != 0) return "expected load or tag";
 
   char *rest = strchr(line, ' ');
-  long long at, value;
-  if (!read_number(&rest, &at) || !read_number(&rest, &value) || rest[strspn(rest, " \r\n")]) {
-    return "expected two numbers";
-  }
-
-  if (is_load) {
-    if (value < INT32_MIN || value > INT32_MAX) return "the load doesn't fit in 32 bits";
-    weigher_StateOrBadTime pushed = weigher_Weigher_push_sample(weigher, at, (int32_t)value);
-    return pushed.kind == weigher_StateOrBadTime_failed ? bad_times[pushed.failed] : NULL;
-  }
-
-  if (value < 0) return "the tag is negative";
-  weigher_NothingOrBadTime pushed = weigher_Weigher_push_tag(weigher, at, (uint64_t)value);
-  return pushed.kind == weigher_NothingOrBadTime_failed ? bad_times[pushed.failed] : NULL;
+  long long at;
+  if (!read_number(&rest, &at)) return "expected two numbers";
+  return is_load ? push_load(weigher, at, rest) : push_tag(weigher, at, rest);
 }
 
 int main(void) {
