@@ -43,3 +43,24 @@ for tag in 0 9223372036854775808 18446744073709551615; do
   { echo "tag 3000 $tag"; awk -f hosts/c/morning.awk; } | dist/station > dist/rival.out
   grep -qx '#1 at 2.0 s: rejected (several tags)' dist/rival.out
 done
+
+# An outcome is sent when it's ready, so stopping the station doesn't lose it.
+: > dist/live.out
+{
+  awk -f hosts/c/morning.awk
+  for _ in $(seq 200); do
+    if cmp -s hosts/c/morning.expected dist/live.out; then break; fi
+    sleep 0.1
+  done
+  cp dist/live.out dist/before_end.out
+  echo 'load 60000 0'
+} | dist/station > dist/live.out
+diff hosts/c/morning.expected dist/before_end.out
+
+# An outcome that can't be sent is reported, even if it's the flush that gives it.
+for log in 'awk -f hosts/c/morning.awk' 'echo load 0 400000'; do
+  status=0
+  $log | dist/station >&- 2> dist/closed.err || status=$?
+  test $status = 1
+  grep -q '^sending an outcome: ' dist/closed.err
+done
