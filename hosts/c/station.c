@@ -48,6 +48,7 @@ static void send_outcomes(weigher_Weigher *weigher) {
     } else {
       printf("rejected (%s)\n", reasons[outcome.verdict.rejected]);
     }
+    if (fflush(stdout)) perror("sending an outcome");
   }
 }
 
@@ -123,5 +124,5 @@ int main(void) {
   send_outcomes(weigher);
   weigher_drop_Weigher(weigher);
   free(line);
-  return status;
+  return ferror(stdout) ? 1 : status;
 }
