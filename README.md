@@ -28,7 +28,7 @@ Start from station.c. The header, out/weigher.h, explains every setting and reas
 | `weigher_Weigher_push_sample(&w, ms, grams)` | Takes a sample, and says whether the platform is `empty`, `occupied` or `blocked`. Push at least 10 a second, in order. |
 | `weigher_Weigher_push_tag(&w, ms, tag)` | Takes a read. It may come before its samples, or up to 2 s after them. |
 | `weigher_Weigher_next_outcome(&w)` | Gives the oldest outcome that you haven't taken. One is ready 2 s after its crossing ends. |
-| `weigher_Weigher_flush(&w)` | Settles every crossing now. Call it before you shut down or set the clock back. |
+| `weigher_Weigher_flush(&w)` | Settles every crossing now. Call it before you shut down or set the clock back. Push every sample and read that you have first, since it doesn't wait for a second tag. |
 | `weigher_Weigher_zero(&w)`, `weigher_Weigher_history(&w, tag)` | Give the zero, and an animal's last 32 weights. |
 | `weigher_Weigher_restore(&w, ms, &weight)` | Puts a weight that you saved back in a history. The library saves nothing itself. |
 | `weigher_drop_Weigher(&w)` | Frees the weigher. |
@@ -49,9 +49,9 @@ Anything worse is rejected. Either grade becomes `suspect` if the weight is over
 These hold for any settings, samples and reads, in any order:
 - **One tag.** If an outcome has a weight, its tag was read in the outcome's span, after `tags_after` and up to `end`, and no other tag was. That counts every read accepted since the last flush. A read is only refused if its time is negative, or no later than the end of a crossing that has had its outcome since then.
 - **Whole span.** That span begins exactly `tag_lead_ms` before the crossing's first load, and ends with its last. It begins later only to leave out the crossing before, so between flushes no read fits two crossings.
-- **No lost weight.** A crossing does get a weight if exactly one tag fits it, its load passes as one animal's, and its samples are sound: all in range, with no gap over 200 ms, for no longer than `max_crossing_ms`, and not cut short by a flush. Which loads pass is only tested.
-- **Three steps.** A weight is from `detect_grams` to `max_animal_grams`. The recorded load stayed within a quarter of it for half a second, and at 25% to 76% of it for 0.3 s both before and after. That doesn't prove that it was one whole animal, and recording the load from the samples is only tested.
-- **Frozen zero.** A sample that's `detect_grams` or more above the zero, or outside the sensor's range, begins or continues a crossing, and the zero can't change until that crossing is over. At other times a sample moves it by at most 40 g, toward the reading.
+- **No lost weight.** A crossing does get a weight if exactly one tag fits it, its load passes as one animal's, and its samples are sound: all in range, with no gap over 200 ms, for no longer than `max_crossing_ms`, not cut short by a flush, and begun more than `tag_lead_ms` after the first sample that followed one. Which loads pass is only tested.
+- **Three steps.** A weight is from `detect_grams` to `max_animal_grams`. The recorded load stayed within a quarter of it for half a second, and at 25% to 76% of it for 0.3 s both before and after. It never fell to a tenth of the weight between two loads of over a fifth. That doesn't prove that it was one whole animal, and recording the load from the samples is only tested.
+- **Frozen zero.** A sample that's `detect_grams` or more above the zero, or outside the sensor's range, begins or continues a crossing, and the zero can't change until that crossing is over. The sample that shows it's over may move the zero by 200 g for each second that the crossing lasted, up to a quarter of `detect_grams`. Any other sample moves it by at most 40 g. It only ever moves toward the reading.
 - **One result.** Outcomes come out numbered 1, 2, 3 and so on, with none skipped or repeated. A crossing is over at the first sample that finds the platform empty half a second or more after its last load. It has its outcome once it's over and a sample is more than `tag_delay_ms` past its end, and no sooner unless you flush. After a flush, every crossing that began has one.
 - **Clean history.** Histories start empty. Each weight, from a crossing or from `restore`, is added once to its own animal's history, which drops its oldest if it's full. Nothing else changes any history.
 - **No abort.** Every call comes to an end, and none panics: no index is out of range and no arithmetic overflows, short of 2^56 crossings.
@@ -64,12 +64,14 @@ The proofs are about the Stet source. They don't cover the generated C, your own
 
 ## What's only tested
 All of this is tested on simulated cattle. **Nothing has been tried on a real platform.**
-- That the zero keeps up with mud, and that a crossing's load is recorded as the readings less the zero.
+- That the zero keeps up with mud, even in a close queue that leaves 150 g a second.
+- That a crossing's load is recorded as all of its readings, less the zero.
+- That a flush neither hides a tag that was read before it, nor lends one to a later crossing.
 - That a calm animal's load passes, and that its weight is within 2%.
 - That old reads are dropped, and a crossing that's too long stops taking memory.
 - Each limit in the table of grades, and when a weight is `suspect`.
 - Which reason a rejection gets, including telling one animal from two, or from a front half that steps on and off as one.
 
-Two animals that step on and off together look like one. In the tests, under 4% of the calves that cross with a cow go unnoticed in the load. Only a second tag, `max_animal_grams` or the `suspect` grade can catch those.
+Two animals that step on and off together look like one. In the tests, under 4% of the calves that walk over with a cow go unnoticed in the load. An animal that runs past while another is aboard can go unnoticed too, and gets the other's weight if only its own tag is read. Only a second tag, `max_animal_grams` or the `suspect` grade can catch those.
 
-**An animal that baulks hoof by hoof is weighed by her front half.** If a 510 kg cow puts one front hoof on, then the other, and backs off the same way, the load is 140, 280 and 140 kg. That's just what a 280 kg animal makes, so she gets 280 kg, and with no weight in the last 14 days it's `good`. Once she has a history it's `suspect`, unless half of her recent weights are such baulks too. So don't rely on an animal's first weight alone.
+**An animal that baulks hoof by hoof is weighed by her front half.** If a 510 kg cow puts one front hoof on, then the other, and backs off the same way, the load is 140, 280 and 140 kg. That's just what a 280 kg animal makes, so she gets 280 kg, and with no weight in the last 14 days it's `good`. Once she has a history it's `suspect`, unless half of her recent weights are such baulks too. If most are, it's her whole weight that's `suspect`. So don't rely on an animal's first weight alone.
