@@ -513,6 +513,74 @@ test "a lone cow on a platform that's just been cleaned isn't called crowded" {
   expect weigher.verdicts() == [:rejected(:zero_shifted)]
 }
 
+// Pushes one reading every 20 ms, at both ends too.
+fn Weigher.hold_between(edit self, reading: Reading, from: Int, to: Int) {
+  for at in from..=to by 20 { _ = @push_sample(at, reading) }
+}
+
+// Walks Daisy over in three flat steps, whose last sample is at `from` + 3980.
+fn Weigher.cross_flatly(edit self, grams: Reading, from: Int, mud: Reading = 0) {
+  @hold_between(mud + grams / 2, from, from + 980)
+  @hold_between(mud + grams, from + 1000, from + 2980)
+  @push_tag(from + 2000, daisy)
+  @hold_between(mud + grams / 2, from + 3000, from + 3980)
+}
+
+test "a flush and a new zero free a blocked platform, and keep the histories and the numbering" {
+  var weigher = Weigher.new(standard_settings(), 0)
+  weigher.restore(0, Weight { tag: daisy, grams: 500_000, grade: :good })
+  weigher.hold_between(0, 0, 980)
+  weigher.hold_between(25_000, 1000, 130_000)
+  expect weigher.state() == :blocked
+  expect weigher.set_zero(25_000) fails :crossing_under_way
+  expect weigher.zero() == 0
+
+  weigher.flush()
+  expect weigher.next_outcome() is some(Outcome { number: 1, verdict: :rejected(:too_long), .. })
+  weigher.set_zero(25_000)
+  weigher.hold_between(25_000, 130_020, 131_980)
+  weigher.cross_flatly(500_000, 132_000, mud: 25_000)
+  weigher.hold_between(25_000, 136_000, 139_000)
+  expect weigher.next_outcome() is some(Outcome { number: 2, zero: 25_000, verdict, .. })
+    and verdict == good(daisy)
+  expect weigher.history(daisy) == [
+    Weighing { at: 0, grams: 500_000, grade: :good },
+    Weighing { at: 132_000, grams: 500_000, grade: :good },
+  ]
+}
+
+test "a calf is weighed on a platform that's just been cleaned, once the zero is set" {
+  var weigher = Weigher.new(standard_settings(), 60_000)
+  weigher.hold_between(0, 0, 980)
+  weigher.set_zero(0)
+  weigher.cross_flatly(70_000, 1000)
+  weigher.hold_between(0, 5000, 8000)
+  expect weigher.verdicts() == [good(daisy, 70_000)]
+}
+
+test "the zero can be set as soon as a crossing is over, and that crossing keeps its own" {
+  var weigher = Weigher.new(standard_settings(), 0)
+  weigher.hold_between(0, 0, 980)
+  weigher.cross_flatly(500_000, 1000)
+  weigher.hold_between(0, 5000, 5460)
+  expect weigher.set_zero(10_000) fails :crossing_under_way
+  _ = weigher.push_sample(5480, 0)
+  weigher.set_zero(10_000)
+  weigher.hold_between(0, 5500, 7000)
+  expect weigher.next_outcome() is some(Outcome { number: 1, zero: 0, verdict, .. })
+    and verdict == good(daisy)
+  expect weigher.zero() == 9696
+}
+
+test "a zero outside the sensor's range is refused as that, even during a crossing" {
+  var weigher = Weigher.new(standard_settings(), 0)
+  expect weigher.set_zero(each(-50_001, 3_000_001)) fails :out_of_range
+  expect weigher.zero() == 0
+  weigher.set_zero(-50_000)
+  expect weigher.push_sample(0, 0) == :occupied
+  expect weigher.set_zero(3_000_001) fails :out_of_range
+}
+
 type Step =
   | sample(u8, Reading)
   | hold(u8, Reading)
