@@ -21,6 +21,13 @@ pub type BadTime =
   // The read is no later than the end of a crossing that already has its outcome.
   | too_late
 
+// Why a new zero was refused. A refusal changes nothing.
+pub type BadZero =
+  // It's outside the sensor's range.
+  | out_of_range
+  // The platform is `occupied` or `blocked`. If you know that it's empty, call `flush` first.
+  | crossing_under_way
+
 // Why a saved weight was refused.
 pub type BadWeight = negative_time | not_positive
 
@@ -75,7 +82,7 @@ pub type Weigher {
   }
   claim every method { (old @platform.ended).is_prefix_of(@platform.ended) }
   claim every method except [flush] { @platform.restarts == old @platform.restarts }
-  claim every method except [push_sample, flush] { identical(@platform, old @platform) }
+  claim every method except [push_sample, flush, set_zero] { identical(@platform, old @platform) }
   // Crossings wait in order of time, so none that's due is held up behind another.
   claim every i, crossing in @waiting.items() {
     every later in @waiting.items()[i..] { crossing.end <= later.end }
@@ -132,8 +139,9 @@ pub type Weigher {
   // Each waiting crossing has the trace that weighing it needs.
   claim every crossing in @waiting.items() { crossing.is_complete() }
   claim every method { @platform.settings == old @platform.settings }
-  // **Frozen zero.** Only a sample can move it.
-  claim every method except [push_sample] { @zero() == old @zero() }
+  // **Frozen zero.** Only a sample or `set_zero` can move it, and neither can during a crossing.
+  claim every method except [push_sample, set_zero] { @zero() == old @zero() }
+  claim every method { @platform.current is none or @zero() == old @zero() }
 
 spec fn is_same_crossing(a: Crossing, b: Crossing) -> Bool {
   a.start == b.start and a.end == b.end and a.zero == b.zero
@@ -314,6 +322,7 @@ export fn Weigher.flush(edit self) {
   claim @taken == old @taken and @taken.size + @ready.size == old @platform.crossings_begun
   claim @platform.restarts == old @platform.restarts + [@platform.crossings_begun]
   claim @platform.last_sample is none and @judged_until is none and @reads.heard.is_empty()
+  claim @platform.current is none  // So the zero can always be set after a flush.
   claim if old @platform.current is some(was) {
     is_same_crossing(@platform.ended[was.number - 1], was)
       and @ready.items()[@ready.size - 1].verdict == :rejected(was.flaw else :interrupted)
@@ -342,6 +351,28 @@ export fn Weigher.next_outcome(edit self) -> Outcome? {
 
 // What the empty platform is taken to read, in grams. Save it, to start from after a restart.
 export fn Weigher.zero(self) -> Reading { @platform.zero }
+
+// Puts a wrong zero right. `zero` is what the empty platform reads, in grams. A crossing that's
+// over keeps the zero that it was measured from, even if it's still waiting for reads.
+//
+// To free a blocked platform that you know is empty, call `flush` and then this, with no sample in
+// between.
+export fn Weigher.set_zero(edit self, zero: Reading) fails BadZero {
+  claim terminates
+  claim never panics
+
+  spec settings = old @platform.settings
+  spec is_in_range = settings.min_reading <= zero <= settings.max_reading
+
+  claim succeeds == (is_in_range and old @platform.current is none)
+  claim (fails :out_of_range) == not is_in_range
+  claim if fails { identical(self, old self) }
+
+  // Nothing but the zero changes, so no outcome, read or history is lost or altered.
+  claim if succeeds {
+    identical(self, Weigher { ..old self, platform: (old @platform).with_zero(zero) })
+  }
+}
 
 // An animal's latest weights, oldest first. The slice is valid until the weigher is next changed.
 export fn Weigher.history(self, tag: Tag) -> [Weighing] {

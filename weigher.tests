@@ -588,24 +588,31 @@ type Step =
   | cross(Bool)
   | read(i16, Bool)
   | flush
+  | set_zero(Reading)
 
 type Steps = List<Step> where it.size <= 30
 
-test "whatever the host does, the histories are exactly the weights it was given" (steps: Steps) {
-  var weigher = started()
+fn Weigher.follow(edit self, steps: [Step]) {
   for step in steps {
     match step {
-      :sample(ms, reading) => { _ = weigher.push_sample(weigher.now() + ms, reading) }
-      :hold(samples, reading) => weigher.hold(reading, 20 * Int(samples))
-      :rest(samples) => weigher.hold(0, 20 * Int(samples))
-      :cross(is_daisy) => weigher.cross([if is_daisy { daisy } else { maisie }])
+      :sample(ms, reading) => { _ = @push_sample(@now() + ms, reading) }
+      :hold(samples, reading) => @hold(reading, 20 * Int(samples))
+      :rest(samples) => @hold(0, 20 * Int(samples))
+      :cross(is_daisy) => @cross([if is_daisy { daisy } else { maisie }])
       :read(offset, is_daisy) => {
-        weigher.push_tag(weigher.now() + offset, if is_daisy { daisy } else { maisie }) catch _ {}
+        @push_tag(@now() + offset, if is_daisy { daisy } else { maisie }) catch _ {}
       }
-      :flush => weigher.flush()
+      :flush => @flush()
+      :set_zero(zero) => {
+        @set_zero(zero) catch _ {}
+      }
     }
   }
+}
 
+test "whatever the host does, the histories are exactly the weights it was given" (steps: Steps) {
+  var weigher = started()
+  weigher.follow(steps)
   weigher.flush()
   var expected = Map.of_pairs([(daisy, List<Weighing>()), (maisie, List<Weighing>())]), count = 0
   while weigher.next_outcome() is some(outcome) {
@@ -617,4 +624,22 @@ test "whatever the host does, the histories are exactly the weights it was given
   }
 
   for tag, history in expected { expect weigher.history(tag) == history }
+}
+
+type Mud = Reading where -50_000 <= it <= 2_500_000
+
+test "whatever went before, a flush and the right zero get a cow weighed" (steps: Steps, mud: Mud) {
+  var weigher = started()
+  weigher.follow(steps)
+  weigher.flush()
+  earlier = weigher.verdicts()
+
+  weigher.set_zero(mud)
+  weigher.hold(mud, 1000)
+  newcomer: Tag = 7
+  weigher.cross([newcomer], mud: mud)
+  weigher.hold(mud, 3000)
+  expect weigher.next_outcome() is some(outcome)
+    and outcome.number == earlier.size + 1
+    and outcome.verdict == good(newcomer)
 }

@@ -112,6 +112,8 @@ pub spec fn Platform.has_whole_span(self, index: Int, crossing: Crossing) -> Boo
   crossing.tags_after == max(crossing.start - @settings.tag_lead_ms - 1, @end_before(index))
 }
 
+pub spec fn Platform.with_zero(self, zero: Reading) -> Platform { Platform { ..self, zero } }
+
 pub fn Platform.new(settings: Settings, zero: Reading) -> Platform {
   proved require settings.detect_grams > 0
 
