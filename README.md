@@ -29,6 +29,7 @@ Start from station.c. The header, out/weigher.h, explains every setting and reas
 | `weigher_Weigher_push_tag(&w, ms, tag)` | Takes a read. It may come before its samples, or up to 2 s after them. |
 | `weigher_Weigher_next_outcome(&w)` | Gives the oldest outcome that you haven't taken. One is ready 2 s after its crossing ends. |
 | `weigher_Weigher_flush(&w)` | Settles every crossing now. Call it before you shut down or set the clock back. Push every sample and read that you have first, since it doesn't wait for a second tag. |
+| `weigher_Weigher_set_zero(&w, grams)` | Puts a wrong zero right, given what the empty platform reads. It refuses a value outside the sensor's range, and any other while the platform is `occupied` or `blocked`. To free a blocked platform that you know is empty, flush and then set the zero, with no sample in between. |
 | `weigher_Weigher_zero(&w)`, `weigher_Weigher_history(&w, tag)` | Give the zero, and an animal's last 32 weights. |
 | `weigher_Weigher_restore(&w, ms, &weight)` | Puts a weight that you saved back in a history. The library saves nothing itself. |
 | `weigher_drop_Weigher(&w)` | Frees the weigher. |
@@ -51,7 +52,8 @@ These hold for any settings, samples and reads, in any order:
 - **Whole span.** That span begins exactly `tag_lead_ms` before the crossing's first load, and ends with its last. It begins later only to leave out the crossing before, so between flushes no read fits two crossings.
 - **No lost weight.** A crossing does get a weight if exactly one tag fits it, its load passes as one animal's, and its samples are sound: all in range, with no gap over 200 ms, for no longer than `max_crossing_ms`, not cut short by a flush, and begun more than `tag_lead_ms` after the first sample that followed one. Which loads pass is only tested.
 - **Three steps.** A weight is from `detect_grams` to `max_animal_grams`. The recorded load stayed within a quarter of it for half a second, and at 25% to 76% of it for 0.3 s both before and after. It never fell to a tenth of the weight between two loads of over a fifth. That doesn't prove that it was one whole animal, and recording the load from the samples is only tested.
-- **Frozen zero.** A sample that's `detect_grams` or more above the zero, or outside the sensor's range, begins or continues a crossing, and the zero can't change until that crossing is over. The sample that shows it's over may move the zero by 200 g for each second that the crossing lasted, up to a quarter of `detect_grams`. Any other sample moves it by at most 40 g. It only ever moves toward the reading.
+- **Frozen zero.** A sample that's `detect_grams` or more above the zero, or outside the sensor's range, begins or continues a crossing, and no call can change the zero until that crossing is over or flushed. The sample that shows it's over may move the zero by 200 g for each second that the crossing lasted, up to a quarter of `detect_grams`. Any other sample moves it by at most 40 g. It only ever moves toward the reading.
+- **Only the zero.** `set_zero` succeeds exactly when its value is in the sensor's range and no crossing is under way, and none is just after a flush. It changes the zero and nothing else, so a crossing that's over keeps the zero that it was measured from.
 - **One result.** Outcomes come out numbered 1, 2, 3 and so on, with none skipped or repeated. A crossing is over at the first sample that finds the platform empty half a second or more after its last load. It has its outcome once it's over and a sample is more than `tag_delay_ms` past its end, and no sooner unless you flush. After a flush, every crossing that began has one.
 - **Clean history.** Histories start empty. Each weight, from a crossing or from `restore`, is added once to its own animal's history, which drops its oldest if it's full. Nothing else changes any history.
 - **No abort.** Every call comes to an end, and none panics: no index is out of range and no arithmetic overflows, short of 2^56 crossings.

@@ -372,6 +372,10 @@ export fn Weigher.set_zero(edit self, zero: Reading) fails BadZero {
   claim if succeeds {
     identical(self, Weigher { ..old self, platform: (old @platform).with_zero(zero) })
   }
+
+  if not @platform.settings.is_in_range(zero) { fail :out_of_range }
+  if @platform.current is not none { fail :crossing_under_way }
+  @platform.set_zero(zero)
 }
 
 // An animal's latest weights, oldest first. The slice is valid until the weigher is next changed.

@@ -161,6 +161,12 @@ pub fn Platform.push(edit self, at: Millis, reading: Reading) -> Crossing? {
   @current.take()
 }
 
+pub fn Platform.set_zero(edit self, zero: Reading) {
+  proved require @current is none
+
+  @zero = zero
+}
+
 // Lets the next sample have any time. Cuts short the crossing that's under way, and returns it.
 pub fn Platform.restart(edit self) -> Crossing? {
   var cut_short = @current.take()
