@@ -35,7 +35,43 @@ line 3: the time is negative
 line 4: the load doesn't fit in 32 bits
 line 5: expected two numbers
 line 6: the tag is negative
-line 7: expected load or tag
+line 7: expected load, tag, zero or flush
+END
+
+# The zero can't be set during a crossing, and can be once that's flushed.
+status=0
+dist/station > dist/zero.out 2> dist/zero.err <<END || status=$?
+load 0 25000
+zero 25000
+flush
+zero 25000
+load 20 25000
+END
+test $status = 1
+echo '#1 at 0.0 s: rejected (interrupted)' | diff - dist/zero.out
+echo 'line 2: a crossing is under way' | diff - dist/zero.err
+
+# A bad zero or flush does nothing, so the two loads are one crossing. Line 2 is 2^32 + 25000.
+status=0
+dist/station > dist/bad_zero.out 2> dist/bad_zero.err <<END || status=$?
+zero 3000001
+zero 4294992296
+zero 25000 0
+zero mud
+load 0 25000
+flush 0
+flushed
+load 20 25000
+END
+test $status = 1
+echo '#1 at 0.0 s: rejected (interrupted)' | diff - dist/bad_zero.out
+diff - dist/bad_zero.err <<END
+line 1: the zero is outside the sensor's range
+line 2: the zero is outside the sensor's range
+line 3: expected one number
+line 4: expected one number
+line 6: expected load, tag, zero or flush
+line 7: expected load, tag, zero or flush
 END
 
 # A second tag counts, whichever of its 64 bits are set.

@@ -3,6 +3,8 @@
 //
 //   load MILLISECONDS GRAMS
 //   tag MILLISECONDS NUMBER
+//   zero GRAMS
+//   flush
 
 #include <errno.h>
 #include <inttypes.h>
@@ -37,6 +39,11 @@ static const char *const bad_times[] = {
   [weigher_BadTime_too_late] = "the tag read came too late",
 };
 
+static const char *const bad_zeros[] = {
+  [weigher_BadZero_out_of_range] = "the zero is outside the sensor's range",
+  [weigher_BadZero_crossing_under_way] = "a crossing is under way",
+};
+
 static void send_outcomes(weigher_Weigher *weigher) {
   for (weigher_OutcomeOrNone next; (next = weigher_Weigher_next_outcome(weigher)).is_some;) {
     weigher_Outcome outcome = next.value;
@@ -62,7 +69,7 @@ static bool read_number(char **text, long long *number) {
 
 static bool is_blank(const char *text) { return !text[strspn(text, " \r\n")]; }
 
-// These three push what they're given, and return what was wrong with it, or NULL.
+// These four pass on what they're given, and return what was wrong with it, or NULL.
 
 static const char *push_load(weigher_Weigher *weigher, int64_t at, char *text) {
   long long grams;
@@ -84,9 +91,24 @@ static const char *push_tag(weigher_Weigher *weigher, int64_t at, char *text) {
   return pushed.kind == weigher_NothingOrBadTime_failed ? bad_times[pushed.failed] : NULL;
 }
 
+static const char *set_zero(weigher_Weigher *weigher, char *text) {
+  long long grams;
+  if (!read_number(&text, &grams) || !is_blank(text)) return "expected one number";
+  if (grams < INT32_MIN || grams > INT32_MAX) return bad_zeros[weigher_BadZero_out_of_range];
+
+  weigher_NothingOrBadZero set = weigher_Weigher_set_zero(weigher, (int32_t)grams);
+  return set.kind == weigher_NothingOrBadZero_failed ? bad_zeros[set.failed] : NULL;
+}
+
 static const char *push_line(weigher_Weigher *weigher, char *line) {
+  if (strncmp(line, "zero ", 5) == 0) return set_zero(weigher, line + 5);
+  if (strncmp(line, "flush", 5) == 0 && is_blank(line + 5)) {
+    weigher_Weigher_flush(weigher);
+    return NULL;
+  }
+
   bool is_load = strncmp(line, "load ", 5) == 0;
-  if (!is_load && strncmp(line, "tag ", 4) != 0) return "expected load or tag";
+  if (!is_load && strncmp(line, "tag ", 4) != 0) return "expected load, tag, zero or flush";
 
   char *rest = strchr(line, ' ');
   long long at;
