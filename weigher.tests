@@ -581,6 +581,24 @@ test "a zero outside the sensor's range is refused as that, even during a crossi
   expect weigher.set_zero(3_000_001) fails :out_of_range
 }
 
+// Walks `count` cattle over, one every 20 s, with tags from 0 up. The reader's clock is `ahead_ms`
+// fast, and the host drops a read that's refused.
+fn Weigher.cross_with_fast_reader(edit self, count: Int, ahead_ms: Int) {
+  for animal in 0..count {
+    start = @now()
+    @push_tag(start + ahead_ms, Tag(animal)) catch _ {}
+    @cross([])
+    @hold(0, start + 20_000 - @now())
+  }
+}
+
+test "a reader that's an hour ahead doesn't put one animal's tag on another's weight" {
+  var weigher = started()
+  weigher.cross_with_fast_reader(190, 3_600_000)
+  expect weigher.verdicts().count(verdict => verdict == :rejected(:no_tag)) == 190
+  expect weigher.reads.held.is_empty()
+}
+
 type Step =
   | sample(u8, Reading)
   | hold(u8, Reading)
