@@ -20,6 +20,9 @@ pub type BadTime =
   | out_of_order
   // The read is no later than the end of a crossing that already has its outcome.
   | too_late
+  // The read is over `tag_ahead_ms` after the latest sample. Either the reader's clock is wrong, or
+  // the samples are behind and you can push it again once they catch up.
+  | too_early
 
 // Why a new zero was refused. A refusal changes nothing.
 pub type BadZero =
@@ -301,7 +304,12 @@ export fn Weigher.push_sample(edit self, at_ms: Int, reading: Reading) -> State 
 export fn Weigher.push_tag(edit self, at_ms: Int, tag: Tag) fails BadTime {
   claim terminates
   claim never panics
-  claim fails == (at_ms <= (old @judged_until else -1))
+
+  // A read from a clock that's far ahead would lie in wait, and name some later animal's weight.
+  spec is_far_ahead = old @platform.last_sample is some(latest)
+    and at_ms > latest + old @platform.settings.tag_ahead_ms
+
+  claim fails == (at_ms <= (old @judged_until else -1) or is_far_ahead)
   claim if fails { identical(self, old self) }
   claim if succeeds { @reads.heard == old @reads.heard + [Read { at: at_ms, tag }] }
   claim @ready.size == old @ready.size

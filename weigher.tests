@@ -599,6 +599,38 @@ test "a reader that's an hour ahead doesn't put one animal's tag on another's we
   expect weigher.reads.held.is_empty()
 }
 
+test "a reader that's ahead by more than the limit never names a weight" (seed: u32) {
+  var rng = random.new(seed)
+  ahead_ms = rng.between(1, 200_000)
+  var weigher = started(Settings { tag_ahead_ms: u32(rng.below(ahead_ms)) })
+  weigher.cross_with_fast_reader(12, ahead_ms)
+  expect weigher.verdicts().count(verdict => verdict == :rejected(:no_tag)) == 12
+  expect weigher.reads.held.is_empty()
+}
+
+test "a read may be a minute ahead of the latest sample, or any distance if there's none" {
+  var weigher = Weigher.new(standard_settings(), 0)
+  weigher.push_tag(36_000_000, daisy)
+  _ = weigher.push_sample(1000, 0)
+  weigher.push_tag(61_000, daisy)
+  expect weigher.push_tag(each(61_001, Int.max_value()), daisy) fails :too_early
+  _ = weigher.push_sample(1020, 0)
+  weigher.push_tag(61_001, daisy)
+  weigher.flush()
+  weigher.push_tag(36_000_000, daisy)
+}
+
+test "a read that was too early only counts if it's pushed again" {
+  var weigher = started(Settings { tag_ahead_ms: 0 })
+  expect weigher.push_tag(3000, maisie) fails :too_early
+  weigher.cross([daisy])
+  is_pushed_again = each(false, true)
+  if is_pushed_again { weigher.push_tag(3000, maisie) }
+  weigher.hold(0, 3000)
+  expect weigher.verdicts()
+    == [if is_pushed_again { :rejected(:several_tags) } else { good(daisy) }]
+}
+
 type Step =
   | sample(u8, Reading)
   | hold(u8, Reading)

@@ -20,6 +20,8 @@ pub data Settings {
   tag_delay_ms: u32 = 2000,
   // How many weights are kept for each animal.
   history_size: u16 = 32,
+  // A tag read that's further ahead of the latest sample is refused, since its clock may be wrong.
+  tag_ahead_ms: u32 = 60_000,
 }
 
 pub type BadSettings =

@@ -37,6 +37,7 @@ static const char *const bad_times[] = {
   [weigher_BadTime_negative] = "the time is negative",
   [weigher_BadTime_out_of_order] = "the sample is out of order",
   [weigher_BadTime_too_late] = "the tag read came too late",
+  [weigher_BadTime_too_early] = "the tag read is too far ahead of the samples",
 };
 
 static const char *const bad_zeros[] = {
