@@ -26,7 +26,7 @@ Start from station.c. The header, out/weigher.h, explains every setting and reas
 | `weigher_standard_settings()` | Gives settings to adjust. Set `max_animal_grams` just above your heaviest animal. |
 | `weigher_Weigher_new(&settings, zero)` | Makes a weigher. `zero` is what the empty platform reads. |
 | `weigher_Weigher_push_sample(&w, ms, grams)` | Takes a sample, and says whether the platform is `empty`, `occupied` or `blocked`. Push at least 10 a second, in order. |
-| `weigher_Weigher_push_tag(&w, ms, tag)` | Takes a read. It may come before its samples, or up to 2 s after them. |
+| `weigher_Weigher_push_tag(&w, ms, tag)` | Takes a read. It may come up to 60 s before its samples, or 2 s after them. One that's further ahead is refused as `too_early`, and counts for nothing unless you push it again once the samples catch up. With no sample since the start or the last flush, there's no such limit. |
 | `weigher_Weigher_next_outcome(&w)` | Gives the oldest outcome that you haven't taken. One is ready 2 s after its crossing ends. |
 | `weigher_Weigher_flush(&w)` | Settles every crossing now. Call it before you shut down or set the clock back. Push every sample and read that you have first, since it doesn't wait for a second tag. |
 | `weigher_Weigher_set_zero(&w, grams)` | Puts a wrong zero right, given what the empty platform reads. It refuses a value outside the sensor's range, and any other while the platform is `occupied` or `blocked`. To free a blocked platform that you know is empty, flush and then set the zero, with no sample in between. |
@@ -34,7 +34,7 @@ Start from station.c. The header, out/weigher.h, explains every setting and reas
 | `weigher_Weigher_restore(&w, ms, &weight)` | Puts a weight that you saved back in a history. The library saves nothing itself. |
 | `weigher_drop_Weigher(&w)` | Frees the weigher. |
 
-The 2 s and the 32 are settings. Use a weigher from one thread at a time, and not from an interrupt, since it allocates. A week of 100 samples a second with 500 cattle takes about 2 s of processor time and 160 KB of heap.
+The 60 s, the 2 s and the 32 are the settings `tag_ahead_ms`, `tag_delay_ms` and `history_size`. Use a weigher from one thread at a time, and not from an interrupt, since it allocates. A week of 100 samples a second with 500 cattle takes about 2 s of processor time and 160 KB of heap.
 
 ## Grades
 One animal loads the platform in three steps: front feet, all four, hind feet. Its weight is the mean of the middle stretch.
@@ -48,7 +48,7 @@ Anything worse is rejected. Either grade becomes `suspect` if the weight is over
 
 ## What's proved
 These hold for any settings, samples and reads, in any order:
-- **One tag.** If an outcome has a weight, its tag was read in the outcome's span, after `tags_after` and up to `end`, and no other tag was. That counts every read accepted since the last flush. A read is only refused if its time is negative, or no later than the end of a crossing that has had its outcome since then.
+- **One tag.** If an outcome has a weight, its tag was read in the outcome's span, after `tags_after` and up to `end`, and no other tag was. That counts every read accepted since the last flush. A read is refused exactly when its time is negative, or no later than the end of a crossing that has had its outcome since then, or over `tag_ahead_ms` after the latest sample since then.
 - **Whole span.** That span begins exactly `tag_lead_ms` before the crossing's first load, and ends with its last. It begins later only to leave out the crossing before, so between flushes no read fits two crossings.
 - **No lost weight.** A crossing does get a weight if exactly one tag fits it, its load passes as one animal's, and its samples are sound: all in range, with no gap over 200 ms, for no longer than `max_crossing_ms`, not cut short by a flush, and begun more than `tag_lead_ms` after the first sample that followed one. Which loads pass is only tested.
 - **Three steps.** A weight is from `detect_grams` to `max_animal_grams`. The recorded load stayed within a quarter of it for half a second, and at 25% to 76% of it for 0.3 s both before and after. It never fell to a tenth of the weight between two loads of over a fifth. That doesn't prove that it was one whole animal, and recording the load from the samples is only tested.
@@ -77,3 +77,5 @@ All of this is tested on simulated cattle. **Nothing has been tried on a real pl
 Two animals that step on and off together look like one. In the tests, under 4% of the calves that walk over with a cow go unnoticed in the load. An animal that runs past while another is aboard can go unnoticed too, and gets the other's weight if only its own tag is read. Only a second tag, `max_animal_grams` or the `suspect` grade can catch those.
 
 **An animal that baulks hoof by hoof is weighed by her front half.** If a 510 kg cow puts one front hoof on, then the other, and backs off the same way, the load is 140, 280 and 140 kg. That's just what a 280 kg animal makes, so she gets 280 kg, and with no weight in the last 14 days it's `good`. Once she has a history it's `suspect`, unless half of her recent weights are such baulks too. If most are, it's her whole weight that's `suspect`. So don't rely on an animal's first weight alone.
+
+**An error in the reader's clock that's no more than `tag_ahead_ms` isn't caught.** Its reads fit whichever crossing falls at their times, so a weight can get another animal's tag. Nor is a larger error caught in a read that's pushed with no sample since the start or the last flush, or pushed again when its time comes. If you get `too_early` while the samples are up to date, mend the reader's clock and drop the read.

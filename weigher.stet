@@ -299,8 +299,9 @@ export fn Weigher.push_sample(edit self, at_ms: Int, reading: Reading) -> State 
   @state()
 }
 
-// Takes one read of an ear tag, with the time when it was read. Reads may come in any order, ahead
-// of the samples or up to `tag_delay_ms` behind them.
+// Takes one read of an ear tag, with the time when it was read. Reads may come in any order, up to
+// `tag_ahead_ms` ahead of the samples or `tag_delay_ms` behind them. With no sample since the start
+// or the last flush, a read may be any distance ahead.
 export fn Weigher.push_tag(edit self, at_ms: Int, tag: Tag) fails BadTime {
   claim terminates
   claim never panics
@@ -316,6 +317,10 @@ export fn Weigher.push_tag(edit self, at_ms: Int, tag: Tag) fails BadTime {
 
   at = Millis.of(at_ms) else fail :negative
   if @judged_until is some(end) and at <= end { fail :too_late }
+  if @platform.last_sample is some(now) and at - now > @platform.settings.tag_ahead_ms {
+    fail :too_early
+  }
+
   @reads.add(Read { at, tag })
 }
 

@@ -101,7 +101,7 @@ test "mud isn't weighed with the animal" {
 }
 
 test "a read may come long before its samples" {
-  var weigher = started()
+  var weigher = started(Settings { tag_ahead_ms: 61_000 })
   weigher.push_tag(62_000, daisy)
   weigher.hold(0, 60_000)
   weigher.cross([])
@@ -122,7 +122,7 @@ test "a second tag that comes late still counts, until the crossing is judged" {
 test "a second tag counts from exactly the lead, however many sweeps ago that was" {
   lead = each(0, 500, 30_000)
   is_in_lead = each(false, true)
-  var weigher = started(Settings { tag_lead_ms: u32(lead) })
+  var weigher = started(Settings { tag_lead_ms: u32(lead), tag_ahead_ms: 61_000 })
   start = 61_020
   weigher.push_tag(start - lead - if is_in_lead { 0 } else { 1 }, maisie)
   weigher.hold(0, 60_000)

@@ -26,6 +26,7 @@ load 99999999999999999999 0
 tag 120 -7
 moo
 load 120 400000
+tag 60121 7
 END
 test $status = 1
 echo '#1 at 0.1 s: rejected (interrupted)' | diff - dist/bad.out
@@ -36,6 +37,7 @@ line 4: the load doesn't fit in 32 bits
 line 5: expected two numbers
 line 6: the tag is negative
 line 7: expected load, tag, zero or flush
+line 9: the tag read is too far ahead of the samples
 END
 
 # The zero can't be set during a crossing, and can be once that's flushed.
