@@ -11,6 +11,9 @@ compile() {
 compile week
 dist/week
 
+compile saved
+dist/saved
+
 compile station
 awk -f hosts/c/morning.awk | dist/station > dist/morning.out
 diff hosts/c/morning.expected dist/morning.out

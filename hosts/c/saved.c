@@ -1,0 +1,42 @@
+// Tests the built library on weights that were damaged in storage. Only C can pass it any bytes.
+
+#include <assert.h>
+
+#include "weigher.h"
+
+static weigher_Weigher new_weigher(void) {
+  weigher_Settings settings = weigher_standard_settings();
+  weigher_WeigherOrBadSettings made = weigher_Weigher_new(&settings, 0);
+  assert(made.kind == weigher_WeigherOrBadSettings_ok);
+  return made.ok;
+}
+
+enum { restored = -1 };
+
+// Returns why the weight was refused, or `restored`.
+static int restore(weigher_Weigher *weigher, int64_t at, weigher_Weight weight) {
+  weigher_NothingOrBadWeight result = weigher_Weigher_restore(weigher, at, &weight);
+  return result.kind == weigher_NothingOrBadWeight_failed ? result.failed : restored;
+}
+
+static weigher_Weight saved(int32_t grams, uint8_t grade) {
+  return (weigher_Weight){.tag = 7, .grams = grams, .grade = grade};
+}
+
+static void check_bad_grades(void) {
+  weigher_Weigher weigher = new_weigher();
+  assert(restore(&weigher, 0, saved(500000, 3)) != restored);
+  assert(restore(&weigher, 0, saved(500000, 255)) != restored);
+  assert(restore(&weigher, 0, saved(0, 3)) == weigher_BadWeight_not_positive);
+  assert(restore(&weigher, -1, saved(0, 3)) == weigher_BadWeight_negative_time);
+  assert(weigher_Weigher_history(&weigher, 7).size == 0);
+
+  assert(restore(&weigher, 0, saved(500000, 2)) == restored);
+  weigher_WeighingSlice history = weigher_Weigher_history(&weigher, 7);
+  assert(history.size == 1 && history.data[0].grade == weigher_Grade_suspect);
+  weigher_drop_Weigher(&weigher);
+}
+
+int main(void) {
+  check_bad_grades();
+}
