@@ -1,6 +1,7 @@
 #!/bin/sh
 # A release's header calls the `every method` claims "not proved", and README.md says that they are.
-# This checks README.md's side of that. It runs in the package's folder.
+# This checks README.md's side of that, and that no argument can abort the host. It runs in the
+# package's folder.
 set -e
 
 work=$(mktemp -d)
@@ -10,6 +11,12 @@ if [ -d proofs ]; then cp -R proofs "$work"; fi
 cd "$work"
 
 stet release weigher.stet --lib c -o out
+
+# An export that tests an argument on the way in aborts on a bad one, and no claim covers that.
+if grep 'in its entry point' out/weigher.h; then
+  echo "take that argument as plain numbers, and refuse a bad one"
+  exit 1
+fi
 
 # The header has the correction, and it lists no other kind of claim as not proved.
 grep -q 'claims as "not proved". That.s wrong' out/weigher.h

@@ -37,6 +37,31 @@ static void check_bad_grades(void) {
   weigher_drop_Weigher(&weigher);
 }
 
+typedef struct {
+  int64_t at;
+  weigher_Weight weight;
+} Record;
+
+// A record that could be real is restored as it is, and any other is refused.
+static void check_damaged_byte(size_t offset, uint8_t value) {
+  Record record = {.at = 1000, .weight = saved(500000, weigher_Grade_fair)};
+  ((unsigned char *)&record)[offset] = value;
+  bool could_be_real = record.at >= 0 && record.weight.grams > 0 && record.weight.grade <= 2;
+
+  weigher_Weigher weigher = new_weigher();
+  assert((restore(&weigher, record.at, record.weight) == restored) == could_be_real);
+  weigher_WeighingSlice history = weigher_Weigher_history(&weigher, record.weight.tag);
+  assert(history.size == (could_be_real ? 1 : 0));
+  if (could_be_real) {
+    assert(history.data[0].at == record.at && history.data[0].grams == record.weight.grams);
+    assert(history.data[0].grade == record.weight.grade);
+  }
+  weigher_drop_Weigher(&weigher);
+}
+
 int main(void) {
   check_bad_grades();
+  for (size_t offset = 0; offset < sizeof(Record); offset++) {
+    for (int value = 0; value <= UINT8_MAX; value++) check_damaged_byte(offset, value);
+  }
 }
