@@ -5,7 +5,6 @@
 - **Can anything show that a cow baulked?** One that puts her front feet on a hoof at a time, and backs off the same way, makes the three steps of a light animal. The load can't tell them apart, so the library doesn't guess. A sensor at the exit could.
 - **Where is the tag reader?** It's taken to be beside the platform, so a read fits from `tag_lead_ms` before a crossing until its end. If the animal's own tag is missed and a bystander's is read, or that of the animal that has just stepped off, exactly one tag fits, and only the `suspect` grade can show the mistake.
 - **Should a flush weigh a crossing that's still waiting for late reads?** It does, so that the last animal before a shutdown isn't lost. A second tag that the host hasn't pushed yet is then missed. The alternative is to reject that crossing.
-- **Should `restore` refuse a grade that doesn't exist?** It aborts, so the host has to check what it reads back from storage. To refuse one, it would have to take the grade as a plain number.
 - **Should an unlikely weight be rejected?** It's graded `suspect` and kept in the history. Rejections can't alter a history, so otherwise one wrong first weight would shut out the right ones. The cost is that after one whole weight, a second baulk is `good`, and her next whole weight is `suspect`.
 
 ## Rules that must always hold
@@ -16,6 +15,7 @@
 5. **No borrowed tag.** A weight is never named by a read that fits another crossing.
 6. **Four feet.** A weight is that of one whole animal, as far as the load can show: not of its front half, nor of it and a calf. The limit is an animal that baulks hoof by hoof. Her front half gets a weight, which has to be `suspect` if most of her recent weights are whole ones.
 7. **Only the zero.** Setting the zero loses or alters no outcome, tag read or history.
+8. **Harmless refusal.** A refused zero, read or saved weight changes nothing, and never aborts the host.
 
 ## Other rules
 - A crossing is one unbroken spell of load, however many animals make it. It ends after half a second below `detect_grams`. Even a knock is a crossing, and gets its rejection.

@@ -31,7 +31,7 @@ Start from station.c. The header, out/weigher.h, explains every setting and reas
 | `weigher_Weigher_flush(&w)` | Settles every crossing now. Call it before you shut down or set the clock back. Push every sample and read that you have first, since it doesn't wait for a second tag. |
 | `weigher_Weigher_set_zero(&w, grams)` | Puts a wrong zero right, given what the empty platform reads. It refuses a value outside the sensor's range, and any other while the platform is `occupied` or `blocked`. To free a blocked platform that you know is empty, flush and then set the zero, with no sample in between. |
 | `weigher_Weigher_zero(&w)`, `weigher_Weigher_history(&w, tag)` | Give the zero, and an animal's last 32 weights. |
-| `weigher_Weigher_restore(&w, ms, &weight)` | Puts a weight that you saved back in a history. The library saves nothing itself. |
+| `weigher_Weigher_restore(&w, ms, &saved)` | Puts a weight that you saved back in a history, from a `weigher_SavedWeight`. It refuses a negative time, then a weight that isn't positive, and then a grade that doesn't exist. Other damage goes unnoticed. The library saves nothing itself. |
 | `weigher_drop_Weigher(&w)` | Frees the weigher. |
 
 The 60 s, the 2 s and the 32 are the settings `tag_ahead_ms`, `tag_delay_ms` and `history_size`. Use a weigher from one thread at a time, and not from an interrupt, since it allocates. A week of 100 samples a second with 500 cattle takes about 2 s of processor time and 160 KB of heap.
@@ -56,9 +56,10 @@ These hold for any settings, samples and reads, in any order:
 - **Only the zero.** `set_zero` succeeds exactly when its value is in the sensor's range and no crossing is under way, and none is just after a flush. It changes the zero and nothing else, so a crossing that's over keeps the zero that it was measured from.
 - **One result.** Outcomes come out numbered 1, 2, 3 and so on, with none skipped or repeated. A crossing is over at the first sample that finds the platform empty half a second or more after its last load. It has its outcome once it's over and a sample is more than `tag_delay_ms` past its end, and no sooner unless you flush. After a flush, every crossing that began has one.
 - **Clean history.** Histories start empty. Each weight, from a crossing or from `restore`, is added once to its own animal's history, which drops its oldest if it's full. Nothing else changes any history.
+- **Harmless refusal.** A refused sample, read, zero or saved weight changes nothing.
 - **No abort.** Every call comes to an end, and none panics: no index is out of range and no arithmetic overflows, short of 2^56 crossings.
 
-The proofs are about the Stet source. They don't cover the generated C, your own C, or running out of memory or stack, which aborts the process. One thing is checked at run time: it also aborts if you pass `restore` a grade that doesn't exist.
+The proofs are about the Stet source. They don't cover the generated C, your own C, or running out of memory or stack, which aborts the process.
 
 **If you read out/weigher.h,** it seems to disagree in two places:
 - It lists the weigher's `every method` claims under "stated in the Stet source, and not proved". They are proved, and the heading is a mistake in how Stet writes headers. `stet prove --list-claims` gives each one's verdict, and [test/header.sh](test/header.sh) shows that a method which breaks one is refused. A header from `stet build`, which proves nothing, puts every claim under that heading.

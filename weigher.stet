@@ -6,7 +6,7 @@ must only panic explicitly
 
 import ./src/herd { Herd, Weighing, with_entry }
 import ./src/judge
-import ./src/outcome { Outcome, Weight }
+import ./src/outcome { Grade, Outcome, Weight }
 import ./src/platform { Crossing, Platform }
 import ./src/site { BadSettings, Settings }
 import ./src/tags { Read, Reads, is_only_tag }
@@ -31,8 +31,12 @@ pub type BadZero =
   // The platform is `occupied` or `blocked`. If you know that it's empty, call `flush` first.
   | crossing_under_way
 
-// Why a saved weight was refused.
-pub type BadWeight = negative_time | not_positive
+// A `Weight` as it was read back from storage. Its grade is a plain number, since a `Grade` that
+// doesn't exist would abort the host before it could be refused.
+pub data SavedWeight { tag: Tag, grams: i32, grade: u8 }
+
+// Why a saved weight was refused: the first of these that applies. A refusal changes nothing.
+pub type BadWeight = negative_time | not_positive | unknown_grade
 
 pub type State =
   // No crossing is under way, and the zero is following the readings.
@@ -400,27 +404,30 @@ export fn Weigher.history(self, tag: Tag) -> [Weighing] {
 }
 
 // Puts a weight from before a restart back in its animal's history. Restore the oldest first.
-export fn Weigher.restore(edit self, at_ms: Int, weight: Weight) fails BadWeight {
+export fn Weigher.restore(edit self, at_ms: Int, saved: SavedWeight) fails BadWeight {
   claim terminates
   claim never panics
-  claim fails == (at_ms < 0 or weight.grams <= 0)
+  claim fails == (at_ms < 0 or saved.grams <= 0 or saved.grade > 2)
   claim if fails { identical(self, old self) }
 
   // **Clean history.** The weight is added to its animal's history, and the others are left alone.
   claim if succeeds {
-    @history(weight.tag)
-      == with_entry((old self).history(weight.tag), at_ms, weight, @herd.history_size)
+    spec grade = [Grade.good, :fair, :suspect][saved.grade]
+    spec weight = Weight { tag: saved.tag, grams: saved.grams, grade }
+    @history(saved.tag)
+      == with_entry((old self).history(saved.tag), at_ms, weight, @herd.history_size)
   }
 
   claim every other: Tag {
-    other == weight.tag or @history(other) == (old self).history(other)
+    other == saved.tag or @history(other) == (old self).history(other)
   }
 
   claim @ready.size == old @ready.size
 
   at = Millis.of(at_ms) else fail :negative_time
-  if weight.grams <= 0 { fail :not_positive }
-  @herd.record(at, weight)
+  if saved.grams <= 0 { fail :not_positive }
+  grade = Grade.all.get(saved.grade) else fail :unknown_grade
+  @herd.record(at, Weight { tag: saved.tag, grams: saved.grams, grade })
 }
 
 fn Weigher.state(self) -> State {

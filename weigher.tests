@@ -39,6 +39,10 @@ fn started(settings: Settings = standard_settings()) -> Weigher {
 
 fn good(tag: Tag, grams: i32 = 500_000) -> Verdict { :weighed(Weight { tag, grams, grade: :good }) }
 
+fn saved(tag: Tag, grams: i32, grade: Grade = :good) -> SavedWeight {
+  SavedWeight { tag, grams, grade: u8(Int(grade)) }
+}
+
 test "a crossing's outcome is given once, when the tag delay has passed" {
   var weigher = started()
   weigher.cross([daisy])
@@ -202,7 +206,7 @@ test "a weight goes in its animal's history, and a rejected crossing in nobody's
 
 test "a weight that's far from a restored history is suspect" {
   var weigher = started()
-  weigher.restore(0, Weight { tag: daisy, grams: 410_000, grade: :fair })
+  weigher.restore(0, saved(daisy, 410_000, :fair))
   weigher.cross([daisy])
   weigher.hold(0, 3000)
   expect weigher.verdicts() == [:weighed(Weight { tag: daisy, grams: 500_000, grade: :suspect })]
@@ -211,10 +215,8 @@ test "a weight that's far from a restored history is suspect" {
 
 test "a full history loses its oldest weight, and the other animals keep theirs" {
   var weigher = started(Settings { history_size: 2 })
-  weigher.restore(1, Weight { tag: maisie, grams: 300_000, grade: :good })
-  for at in 2..=4 {
-    weigher.restore(at, Weight { tag: daisy, grams: 490_000, grade: :good })
-  }
+  weigher.restore(1, saved(maisie, 300_000))
+  for at in 2..=4 { weigher.restore(at, saved(daisy, 490_000)) }
 
   weigher.cross([daisy])
   weigher.hold(0, 3000)
@@ -224,17 +226,15 @@ test "a full history loses its oldest weight, and the other animals keep theirs"
 
 test "the standard settings keep an animal's last 32 weights" {
   var weigher = started()
-  for at in 0..40 {
-    weigher.restore(at, Weight { tag: daisy, grams: 500_000, grade: :good })
-  }
+  for at in 0..40 { weigher.restore(at, saved(daisy, 500_000)) }
 
   expect weigher.history(daisy).size == 32
 }
 
 test "a weight that no crossing could have given isn't restored" {
   var weigher = started()
-  expect weigher.restore(-1, Weight { tag: daisy, grams: 1, grade: :good }) fails :negative_time
-  expect weigher.restore(0, Weight { tag: daisy, grams: 0, grade: :good }) fails :not_positive
+  expect weigher.restore(-1, saved(daisy, 1)) fails :negative_time
+  expect weigher.restore(0, saved(daisy, 0)) fails :not_positive
   expect weigher.history(daisy).is_empty()
 }
 
@@ -319,9 +319,7 @@ test "a cow that baulks hoof by hoof is suspect once she has a history" {
 
 test "a baulk stops being suspect once half of her recent weights are baulks" {
   var weigher = started()
-  for _ in 0..5 {
-    weigher.restore(0, Weight { tag: daisy, grams: 510_000, grade: :good })
-  }
+  for _ in 0..5 { weigher.restore(0, saved(daisy, 510_000)) }
 
   for _ in 0..3 { expect weigher.baulk() == [suspect(daisy, 280_000)] }
   expect weigher.baulk() == [good(daisy, 280_000)]
@@ -528,7 +526,7 @@ fn Weigher.cross_flatly(edit self, grams: Reading, from: Int, mud: Reading = 0) 
 
 test "a flush and a new zero free a blocked platform, and keep the histories and the numbering" {
   var weigher = Weigher.new(standard_settings(), 0)
-  weigher.restore(0, Weight { tag: daisy, grams: 500_000, grade: :good })
+  weigher.restore(0, saved(daisy, 500_000))
   weigher.hold_between(0, 0, 980)
   weigher.hold_between(25_000, 1000, 130_000)
   expect weigher.state() == :blocked

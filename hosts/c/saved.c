@@ -14,19 +14,19 @@ static weigher_Weigher new_weigher(void) {
 enum { restored = -1 };
 
 // Returns why the weight was refused, or `restored`.
-static int restore(weigher_Weigher *weigher, int64_t at, weigher_Weight weight) {
+static int restore(weigher_Weigher *weigher, int64_t at, weigher_SavedWeight weight) {
   weigher_NothingOrBadWeight result = weigher_Weigher_restore(weigher, at, &weight);
   return result.kind == weigher_NothingOrBadWeight_failed ? result.failed : restored;
 }
 
-static weigher_Weight saved(int32_t grams, uint8_t grade) {
-  return (weigher_Weight){.tag = 7, .grams = grams, .grade = grade};
+static weigher_SavedWeight saved(int32_t grams, uint8_t grade) {
+  return (weigher_SavedWeight){.tag = 7, .grams = grams, .grade = grade};
 }
 
 static void check_bad_grades(void) {
   weigher_Weigher weigher = new_weigher();
-  assert(restore(&weigher, 0, saved(500000, 3)) != restored);
-  assert(restore(&weigher, 0, saved(500000, 255)) != restored);
+  assert(restore(&weigher, 0, saved(500000, 3)) == weigher_BadWeight_unknown_grade);
+  assert(restore(&weigher, 0, saved(500000, 255)) == weigher_BadWeight_unknown_grade);
   assert(restore(&weigher, 0, saved(0, 3)) == weigher_BadWeight_not_positive);
   assert(restore(&weigher, -1, saved(0, 3)) == weigher_BadWeight_negative_time);
   assert(weigher_Weigher_history(&weigher, 7).size == 0);
@@ -39,7 +39,7 @@ static void check_bad_grades(void) {
 
 typedef struct {
   int64_t at;
-  weigher_Weight weight;
+  weigher_SavedWeight weight;
 } Record;
 
 // A record that could be real is restored as it is, and any other is refused.

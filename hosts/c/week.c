@@ -81,7 +81,7 @@ int main(void) {
   assert(made.kind == weigher_WeigherOrBadSettings_ok);
   weigher = made.ok;
 
-  weigher_Weight saved = {.tag = first_tag, .grams = 149000, .grade = weigher_Grade_fair};
+  weigher_SavedWeight saved = {.tag = first_tag, .grams = 149000, .grade = weigher_Grade_fair};
   weigher_NothingOrBadWeight restored = weigher_Weigher_restore(&weigher, 0, &saved);
   assert(restored.kind == weigher_NothingOrBadWeight_ok);
 
