@@ -238,6 +238,11 @@ export fn Weigher.push_sample(edit self, at_ms: Int, reading: Reading) -> State 
 
   claim min(old @zero(), reading) <= @zero() <= max(old @zero(), reading)
 
+  // A crossing with a flaw makes up nothing, since its trace doesn't show what it left behind.
+  claim if old @platform.current is some(was) and @zero() != old @zero() {
+    @platform.ended[was.number - 1].flaw is none
+  }
+
   // **One result.** Each spell of load counts as one crossing.
   claim @platform.crossings_begun - old @platform.crossings_begun
     == if old @platform.current is none and @platform.current is not none { 1 } else { 0 }

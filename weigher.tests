@@ -629,6 +629,16 @@ test "a read that was too early only counts if it's pushed again" {
     == [if is_pushed_again { :rejected(:several_tags) } else { good(daisy) }]
 }
 
+test "the zero makes up no time for a crossing with a sensor fault" {
+  var weigher = Weigher.new(standard_settings(), 0)
+  weigher.hold_between(0, 0, 980)
+  weigher.hold_between(400_000, 1000, 10_980)
+  _ = weigher.push_sample(11_000, 3_000_001)
+  weigher.hold_between(10_000, 11_020, 11_480)
+  expect weigher.push_sample(11_500, 10_000) == :empty
+  expect weigher.zero() == 0
+}
+
 type Step =
   | sample(u8, Reading)
   | hold(u8, Reading)

@@ -55,6 +55,20 @@ test "once a crossing is over, the zero makes up 200 g for each of its seconds, 
   expect platform.zero == sign * step
 }
 
+test "the zero makes up nothing after a crossing with a flaw, however much of it was traced" {
+  var platform = empty_platform()
+  flaw = each(Reason.sensor_fault, :interrupted, :too_long)
+  _ = platform.hold(400_000, 4000)
+  _ = match flaw {
+    :sensor_fault => platform.hold(3_000_001, 20)
+    :interrupted => platform.hold(400_000, 201, 201)
+    else => platform.hold(400_000, 120_000)
+  }
+
+  expect platform.hold(10_000, 500) is [crossing] and crossing.flaw == flaw
+  expect platform.zero == 0
+}
+
 test "neither a lingering hoof nor one odd reading is taken for what a crossing left behind" {
   var platform = empty_platform()
   (earlier, last) = each((15_000, 0), (0, 19_000), (0, -50_000))
