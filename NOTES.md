@@ -12,7 +12,7 @@
 2. **Frozen zero.** The zero is never adjusted while an animal is detected on the platform, or at any other time that a crossing is under way, whoever asks.
 3. **One result.** Each crossing yields one result: none is lost, and none is given twice.
 4. **Clean history.** A rejected crossing never alters an animal's history.
-5. **No borrowed tag.** A weight is never named by a read that fits another crossing.
+5. **No borrowed tag.** Between flushes, one read never fits two crossings. Even across a flush, a weight is never named by a read that fits another crossing.
 6. **Four feet.** A weight is that of one whole animal, as far as the load can show: not of its front half, nor of it and a calf. The limit is an animal that baulks hoof by hoof. Her front half gets a weight, which has to be `suspect` if most of her recent weights are whole ones.
 7. **Only the zero.** Setting the zero loses or alters no outcome, tag read or history.
 8. **Harmless refusal.** A refused zero, read or saved weight changes nothing, and never aborts the host.

@@ -112,6 +112,16 @@ pub spec fn Platform.has_whole_span(self, index: Int, crossing: Crossing) -> Boo
   crossing.tags_after == max(crossing.start - @settings.tag_lead_ms - 1, @end_before(index))
 }
 
+// **No borrowed tag.** One read never fits two crossings, unless there was a restart between them.
+pub proof fn spans_are_apart(platform: Platform, earlier: Size, later: Size) {
+  require earlier < later < platform.ended.size
+  require every count in platform.restarts { not earlier < count <= later }
+  claim platform.ended[earlier].end <= platform.ended[later].tags_after
+  decreases later
+
+  if earlier + 1 < later { spans_are_apart(platform, earlier, later - 1) }
+}
+
 pub spec fn Platform.with_zero(self, zero: Reading) -> Platform { Platform { ..self, zero } }
 
 pub fn Platform.new(settings: Settings, zero: Reading) -> Platform {
