@@ -44,7 +44,7 @@ One animal loads the platform in three steps: front feet, all four, hind feet. I
 | `good` | 1 s or more | up to 15% of the weight | up to 3% | by up to 1% |
 | `fair` | 0.5 s or more | up to 25% | up to 6% | by up to 3% |
 
-Anything worse is rejected. Either grade becomes `suspect` if the weight is over 10% away from most of the animal's recent ones.
+Anything worse is rejected. Either grade becomes `suspect` if the weight is over 10% away from most of the animal's recent ones. A `suspect` weight is still given, and kept in the history, or one wrong first weight would shut out the right ones.
 
 ## What's proved
 These hold for any settings, samples and reads, in any order:
@@ -72,11 +72,25 @@ All of this is tested on simulated cattle. **Nothing has been tried on a real pl
 - That a flush neither hides a tag that was read before it, nor lends one to a later crossing.
 - That a calm animal's load passes, and that its weight is within 2%.
 - That old reads are dropped, and a crossing that's too long stops taking memory.
+- That a damaged saved weight can't abort a host on its way in from C.
 - Each limit in the table of grades, and when a weight is `suspect`.
 - Which reason a rejection gets, including telling one animal from two, or from a front half that steps on and off as one.
 
-Two animals that step on and off together look like one. In the tests, under 4% of the calves that walk over with a cow go unnoticed in the load. An animal that runs past while another is aboard can go unnoticed too, and gets the other's weight if only its own tag is read. Only a second tag, `max_animal_grams` or the `suspect` grade can catch those.
+## Limits
+**The thresholds come from a simulated walk,** on a platform that's long enough for all four feet, and stay until there are real recordings. So some lone animals are `crowded`:
+- One that pauses for about 0.3 s on one hoof, or on three.
+- One whose load dips and rises again, as when it steps back and tries again. A dip counts if on both sides the load is over half as high again, and higher by over a tenth of the weight.
+
+**A second animal can go unnoticed.** Two that step on and off together look like one. In the tests, under 4% of the calves that walk over with a cow go unnoticed in the load. An animal that runs past while another is aboard can go unnoticed too, and gets the other's weight if only its own tag is read. Only a second tag, `max_animal_grams` or the `suspect` grade can catch those.
 
 **An animal that baulks hoof by hoof is weighed by her front half.** If a 510 kg cow puts one front hoof on, then the other, and backs off the same way, the load is 140, 280 and 140 kg. That's just what a 280 kg animal makes, so she gets 280 kg, and with no weight in the last 14 days it's `good`. Once she has a history it's `suspect`, unless half of her recent weights are such baulks too. If most are, it's her whole weight that's `suspect`. So don't rely on an animal's first weight alone.
+
+**A load that never leaves is never zeroed away, unless you say so.** A 20 kg clod can't be told from a sleeping calf. The platform is `blocked` until it's cleared, or you flush and set the zero.
+
+**The zero follows at 200 g a second, up or down.** It takes five minutes to catch up after 60 kg of mud is cleared. Crossings in that time may be `zero_shifted`, and at first a calf under 80 kg crosses with no outcome. A reading that's 20 kg low for 100 s leaves the platform `blocked` once it recovers. `set_zero` mends both, but takes your word: a zero that's `detect_grams` too low blocks the platform, and one that's too high hides light animals.
+
+**A flush weighs a crossing that's still waiting for late reads,** so that the last animal before a shutdown isn't lost. A second tag that you haven't pushed yet is missed.
+
+**The reader has to be beside the platform.** A read fits from `tag_lead_ms` before a crossing until its end. If the animal's own tag is missed and a bystander's is read, or that of the animal that has just stepped off, exactly one tag fits, and only the `suspect` grade can show the mistake.
 
 **An error in the reader's clock that's no more than `tag_ahead_ms` isn't caught.** Its reads fit whichever crossing falls at their times, so a weight can get another animal's tag. Nor is a larger error caught in a read that's pushed with no sample since the start or the last flush, or pushed again when its time comes. If you get `too_early` while the samples are up to date, mend the reader's clock and drop the read.
