@@ -52,7 +52,7 @@ These hold for any settings, samples and reads, in any order:
 - **Whole span.** That span begins exactly `tag_lead_ms` before the crossing's first load, and ends with its last. It begins later only to leave out the crossing before, so between flushes no read fits two crossings.
 - **No lost weight.** A crossing does get a weight if exactly one tag fits it, its load passes as one animal's, and its samples are sound: all in range, with no gap over 200 ms, for no longer than `max_crossing_ms`, not cut short by a flush, and begun more than `tag_lead_ms` after the first sample that followed one. Which loads pass is only tested.
 - **Three steps.** A weight is from `detect_grams` to `max_animal_grams`. The recorded load stayed within a quarter of it for half a second, and at 25% to 76% of it for 0.3 s both before and after. It never fell to a tenth of the weight between two loads of over a fifth. That doesn't prove that it was one whole animal, and recording the load from the samples is only tested.
-- **Frozen zero.** A sample that's `detect_grams` or more above the zero, or outside the sensor's range, begins or continues a crossing, and no call can change the zero until that crossing is over or flushed. The sample that shows it's over may move the zero by 200 g for each second that the crossing lasted, up to a quarter of `detect_grams`, and only if the crossing's samples were sound. Any other sample moves it by at most 40 g. It only ever moves toward the reading.
+- **Frozen zero.** A sample that's `detect_grams` or more above the zero, or outside the sensor's range, begins or continues a crossing, and no call can change the zero until that crossing is over or flushed. The sample that shows it's over may move the zero by 200 g for each second that the crossing lasted, up to a quarter of `detect_grams`, and only if the crossing's samples were sound. Any other sample moves it by at most 40 g. A sample only ever moves it toward the reading, and nothing else but `set_zero` moves it.
 - **Only the zero.** `set_zero` succeeds exactly when its value is in the sensor's range and no crossing is under way, and none is just after a flush. It changes the zero and nothing else, so a crossing that's over keeps the zero that it was measured from.
 - **One result.** Outcomes come out numbered 1, 2, 3 and so on, with none skipped or repeated. A crossing is over at the first sample that finds the platform empty half a second or more after its last load. It has its outcome once it's over and a sample is more than `tag_delay_ms` past its end, and no sooner unless you flush. After a flush, every crossing that began has one.
 - **Clean history.** Histories start empty. Each weight, from a crossing or from `restore`, is added once to its own animal's history, which drops its oldest if it's full. Nothing else changes any history.
@@ -74,6 +74,7 @@ All of this is tested on simulated cattle. **Nothing has been tried on a real pl
 - That old reads are dropped, and a crossing that's too long stops taking memory.
 - That a damaged saved weight can't abort a host on its way in from C.
 - Each limit in the table of grades, and when a weight is `suspect`.
+- Which reason a refused read or saved weight gets.
 - Which reason a rejection gets, including telling one animal from two, or from a front half that steps on and off as one.
 
 ## Limits
