@@ -11,7 +11,10 @@ None. README.md has the limits that the owner has accepted.
 5. **No borrowed tag.** Between flushes, one read never fits two crossings. Even across a flush, a weight is never named by a read that fits another crossing.
 6. **Four feet.** A weight is that of one whole animal, as far as the load can show: not of its front half, nor of it and a calf. The limit is an animal that baulks hoof by hoof. Her front half gets a weight, which has to be `suspect` if most of her recent weights are whole ones.
 7. **Only the zero.** Setting the zero loses or alters no outcome, tag read or history.
-8. **Harmless refusal.** A refused zero, read or saved weight changes nothing, and never aborts the host.
+8. **Harmless refusal.** A refused zero, read, saved weight, last-seen time or report changes nothing, and never aborts the host.
+9. **Whole roll.** Every animal on the roll is in every report exactly once.
+10. **One wrong weight** never puts an animal's reported weight outside the range of its other usable ones.
+11. **Only the roll.** Neither a report nor setting last seen ever alters an outcome, a history or the zero, then or later.
 
 ## Other rules
 - A crossing is one unbroken spell of load, however many animals make it. It ends after half a second below `detect_grams`. Even a knock is a crossing, and gets its rejection.
@@ -24,3 +27,10 @@ None. README.md has the limits that the owner has accepted.
 - Samples may share a time. An older one is refused, and so is a read that's no later than the end of a crossing that already has its outcome. An outcome is never taken back.
 - Time only passes with samples, so without them outcomes wait and reads are kept. A flush drops the reads that are left over.
 - An animal's recent weights are those of its last five that are within 14 days of the crossing.
+- An animal joins the roll for good with an accepted read, a restored weight of any grade, or a last-seen time that the host sets.
+- Setting last seen replaces the time. A read or a restored weight only moves it later than it then stands. A crossing's weight never moves it, so it can be a little before that weight's time.
+- An animal is overdue if it was last seen over `overdue_ms` before or after now. That's 48 hours as standard.
+- A usable weight is in the history, which holds 128 as standard, isn't `suspect`, and is no later than now.
+- An animal's reported weight is the median of its usable ones that are at most 7 days old, if there are three or more.
+- Its gain is between the medians of the oldest and newest thirds of those at most 42 days old, if there are nine or more and the median times are at least 14 days apart.
+- The herd's means are over the animals that have the figure, overdue or not. Medians round down, and gains and means toward zero.
