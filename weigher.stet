@@ -8,11 +8,12 @@ import ./src/herd { Herd, Weighing, with_entry }
 import ./src/judge
 import ./src/outcome { Grade, Outcome, Weight }
 import ./src/platform { Crossing, Platform }
+import ./src/roll { Roll }
 import ./src/site { BadSettings, Settings }
 import ./src/tags { Read, Reads, is_only_tag }
 import ./src/units { Millis, Reading, Tag }
 
-// Why a sample or a tag read was refused. A refusal changes nothing.
+// Why a call was refused for its time. A refusal changes nothing.
 pub type BadTime =
   // Times start at 0.
   | negative
@@ -49,13 +50,14 @@ pub type State =
 // Old reads are swept out this often, since a sweep visits every read.
 const sweep_ms = 1000
 
-// One platform, and the histories of the animals that cross it.
+// One platform, and the roll and histories of the animals that cross it.
 //
 // A release's C header lists this type's `every method` claims as "not proved". That's wrong: each
 // is proved for each method that it covers, and the release isn't built if one of them fails.
 pub type Weigher {
   platform: Platform,
   herd: Herd,
+  roll: Roll = Roll.new(),
   reads: Reads = Reads.new(),
   // Crossings that are over, oldest first, and are waiting for late tag reads.
   waiting: Deque<Crossing> = Deque(),
@@ -331,6 +333,7 @@ export fn Weigher.push_tag(edit self, at_ms: Int, tag: Tag) fails BadTime {
   }
 
   @reads.add(Read { at, tag })
+  @roll.see(at, tag)
 }
 
 // Gives every crossing its outcome now, and rejects one that's under way. Call it before you shut
@@ -433,6 +436,14 @@ export fn Weigher.restore(edit self, at_ms: Int, saved: SavedWeight) fails BadWe
   if saved.grams <= 0 { fail :not_positive }
   grade = Grade.all.get(saved.grade) else fail :unknown_grade
   @herd.record(at, Weight { tag: saved.tag, grams: saved.grams, grade })
+  @roll.see(at, saved.tag)
+}
+
+// Replaces the time when an animal was last seen, even with an earlier one, and puts a new animal
+// on the roll. It isn't a read, and fits no crossing. After a restart, call it after `restore`.
+export fn Weigher.set_last_seen(edit self, at_ms: Int, tag: Tag) fails BadTime {
+  at = Millis.of(at_ms) else fail :negative
+  @roll.set_last_seen(at, tag)
 }
 
 fn Weigher.state(self) -> State {

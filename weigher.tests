@@ -701,3 +701,41 @@ test "whatever went before, a flush and the right zero get a cow weighed" (steps
     and outcome.number == earlier.size + 1
     and outcome.verdict == good(newcomer)
 }
+
+test "an animal was last seen at its latest read or restored weight, even a suspect one" {
+  var weigher = started(Settings { history_size: each(0, 2) })
+  weigher.push_tag(100, daisy)
+  weigher.restore(50, saved(daisy, 500_000))
+  expect weigher.roll.last_seen(daisy) == 100
+  weigher.restore(200, saved(daisy, 280_000, :suspect))
+  weigher.push_tag(150, daisy)
+  weigher.flush()
+  expect weigher.roll.last_seen(daisy) == 200
+  expect weigher.roll.last_seen(maisie) is none
+}
+
+test "a read that's too late puts nobody on the roll" {
+  var weigher = started()
+  weigher.cross([daisy])
+  weigher.hold(0, 3000)
+  expect weigher.push_tag(4000, each(daisy, maisie)) fails :too_late
+  expect weigher.roll.last_seen(daisy) == 3000 and weigher.roll.last_seen(maisie) is none
+}
+
+test "a last-seen time that's set back stays so through a waiting weight, until the next read" {
+  var weigher = started()
+  weigher.cross([daisy])
+  weigher.set_last_seen(10, daisy)
+  weigher.hold(0, 3000)
+  expect weigher.verdicts() == [good(daisy)] and weigher.roll.last_seen(daisy) == 10
+  weigher.push_tag(9000, daisy)
+  expect weigher.roll.last_seen(daisy) == 9000
+}
+
+test "setting last seen doesn't name a crossing" {
+  var weigher = started()
+  weigher.set_last_seen(3000, daisy)
+  weigher.cross([])
+  weigher.hold(0, 3000)
+  expect weigher.verdicts() == [:rejected(:no_tag)] and weigher.roll.last_seen(daisy) == 3000
+}
