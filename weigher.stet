@@ -6,6 +6,7 @@ must only panic explicitly
 
 import ./src/herd { Herd, Weighing, with_entry }
 import ./src/judge
+import ./src/muster { Report }
 import ./src/outcome { Grade, Outcome, Weight }
 import ./src/platform { Crossing, Platform }
 import ./src/roll { Roll }
@@ -444,6 +445,13 @@ export fn Weigher.restore(edit self, at_ms: Int, saved: SavedWeight) fails BadWe
 export fn Weigher.set_last_seen(edit self, at_ms: Int, tag: Tag) fails BadTime {
   at = Millis.of(at_ms) else fail :negative
   @roll.set_last_seen(at, tag)
+}
+
+// Reports on the herd as of `now_ms`. It changes nothing, so you may ask during a crossing. The
+// report is yours to free, and outlasts the weigher.
+export fn Weigher.report(self, now_ms: Int) -> Report fails BadTime {
+  now = Millis.of(now_ms) else fail :negative
+  muster.report(@roll, now, @platform.settings.overdue_ms)
 }
 
 fn Weigher.state(self) -> State {

@@ -516,11 +516,11 @@ fn Weigher.hold_between(edit self, reading: Reading, from: Int, to: Int) {
   for at in from..=to by 20 { _ = @push_sample(at, reading) }
 }
 
-// Walks Daisy over in three flat steps, whose last sample is at `from` + 3980.
-fn Weigher.cross_flatly(edit self, grams: Reading, from: Int, mud: Reading = 0) {
+// Walks an animal over in three flat steps, whose last sample is at `from` + 3980.
+fn Weigher.cross_flatly(edit self, grams: Reading, from: Int, mud: Reading = 0, tag: Tag = daisy) {
   @hold_between(mud + grams / 2, from, from + 980)
   @hold_between(mud + grams, from + 1000, from + 2980)
-  @push_tag(from + 2000, daisy)
+  @push_tag(from + 2000, tag)
   @hold_between(mud + grams / 2, from + 3000, from + 3980)
 }
 
@@ -738,4 +738,58 @@ test "setting last seen doesn't name a crossing" {
   weigher.cross([])
   weigher.hold(0, 3000)
   expect weigher.verdicts() == [:rejected(:no_tag)] and weigher.roll.last_seen(daisy) == 3000
+}
+
+const day = 86_400_000
+
+// Each reported animal's tag, when it was last seen and whether it's overdue.
+fn Weigher.sightings(self, now: Int) -> List<(Tag, Int, Bool)> {
+  @report(now).animals.map(animal => (animal.tag, Int(animal.last_seen), animal.is_overdue))
+}
+
+test "nothing that's refused puts an animal in a report" {
+  var weigher = Weigher.new(standard_settings(), 0)
+  expect weigher.report(-1) fails :negative
+  expect weigher.set_last_seen(-1, 7) fails :negative
+  expect weigher.push_tag(-1, 7) fails :negative
+  expect weigher.restore(0, SavedWeight { tag: 7, grams: 500_000, grade: 3 }) fails :unknown_grade
+  _ = weigher.push_sample(0, 0)
+  expect weigher.push_tag(60_001, 7) fails :too_early
+  expect weigher.report(0) == Report { animals: [], head_count: 0, overdue_count: 0 }
+}
+
+test "animals that were read and never weighed are reported, and overdue after 48 hours" {
+  var weigher = Weigher.new(standard_settings(), 0)
+  weigher.push_tag(3500, 9)
+  weigher.push_tag(100, 3)
+  weigher.push_tag(50, 3)
+  weigher.hold_between(0, 0, 980)
+  weigher.cross_flatly(500_000, 1000, tag: 7)
+  weigher.hold_between(0, 5000, 8000)
+  weigher.flush()
+  expect weigher.verdicts() == [:rejected(:several_tags)]
+  expect weigher.sightings(172_803_000) == [(3, 100, true), (7, 3000, false), (9, 3500, false)]
+  expect weigher.sightings(172_803_001) == [(3, 100, true), (7, 3000, true), (9, 3500, false)]
+
+  report = weigher.report(172_803_000)
+  expect report.head_count == 3 and report.overdue_count == 1
+  for animal in report.animals { expect weigher.history(animal.tag).is_empty() }
+}
+
+test "an animal that was last seen far in the future is overdue, until that's put right" {
+  var weigher = Weigher.new(standard_settings(), 0)
+  weigher.push_tag(10 * day, 7)
+  weigher.push_tag(day, 7)
+  expect weigher.sightings(day) == [(7, 10 * day, true)]
+  weigher.set_last_seen(day, 7)
+  expect weigher.sightings(day) == [(7, day, false)]
+}
+
+test "overdue_ms is the limit in both directions" {
+  limit = each(0, 1000, 60 * day)
+  var weigher = started(Settings { overdue_ms: u64(limit) })
+  weigher.set_last_seen(100 * day, 7)
+  direction = each(-1, 1)
+  expect weigher.report(100 * day + direction * limit).overdue_count == 0
+  expect weigher.report(100 * day + direction * (limit + 1)).overdue_count == 1
 }

@@ -10,6 +10,9 @@ pub fn Roll.new() -> Roll { Roll {} }
 // It's none if the animal isn't on the roll.
 pub fn Roll.last_seen(self, tag: Tag) -> Millis? { @times.get(tag) }
 
+// In rising order.
+pub fn Roll.tags(self) -> List<Tag> { @times.keys().sorted() }
+
 pub fn Roll.set_last_seen(edit self, at: Millis, tag: Tag) { @times[tag] = at }
 
 // Sightings may come in any order, and the latest counts.

@@ -22,6 +22,8 @@ pub data Settings {
   history_size: u16 = 32,
   // A tag read that's further ahead of the latest sample is refused, since its clock may be wrong.
   tag_ahead_ms: u32 = 60_000,
+  // A report calls an animal overdue if it was last seen more than this long before it, or after.
+  overdue_ms: u64 = 48 * 3_600_000,
 }
 
 pub type BadSettings =
