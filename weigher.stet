@@ -451,7 +451,7 @@ export fn Weigher.set_last_seen(edit self, at_ms: Int, tag: Tag) fails BadTime {
 // report is yours to free, and outlasts the weigher.
 export fn Weigher.report(self, now_ms: Int) -> Report fails BadTime {
   now = Millis.of(now_ms) else fail :negative
-  muster.report(@roll, now, @platform.settings.overdue_ms)
+  muster.report(@roll, @herd, now, @platform.settings.overdue_ms)
 }
 
 fn Weigher.state(self) -> State {

@@ -1,4 +1,5 @@
 import random
+import ./src/muster { Animal }
 import ./src/outcome { Verdict, Weight }
 import ./src/walks { Walk }
 
@@ -773,7 +774,10 @@ test "animals that were read and never weighed are reported, and overdue after 4
 
   report = weigher.report(172_803_000)
   expect report.head_count == 3 and report.overdue_count == 1
-  for animal in report.animals { expect weigher.history(animal.tag).is_empty() }
+  for animal in report.animals {
+    expect animal.grams is none
+    expect weigher.history(animal.tag).is_empty()
+  }
 }
 
 test "an animal that was last seen far in the future is overdue, until that's put right" {
@@ -792,4 +796,33 @@ test "overdue_ms is the limit in both directions" {
   direction = each(-1, 1)
   expect weigher.report(100 * day + direction * limit).overdue_count == 0
   expect weigher.report(100 * day + direction * (limit + 1)).overdue_count == 1
+}
+
+test "a weight counts in a report as soon as it's judged, whether or not its outcome is taken" {
+  var weigher = Weigher.new(standard_settings(), 0)
+  weigher.set_last_seen(3000, 9)
+  weigher.hold_between(0, 0, 980)
+  weigher.cross_flatly(500_000, 1000, tag: 7)
+  weigher.hold_between(0, 5000, 8980)
+  weigher.cross_flatly(520_000, 9000, tag: 7)
+  weigher.hold_between(0, 13_000, 16_980)
+  weigher.cross_flatly(510_000, 17_000, tag: 7)
+  weigher.hold_between(0, 21_000, 22_980)
+  expect weigher.report(22_980).animals[0] is Animal { tag: 7, last_seen: 19_000, grams: none, .. }
+  _ = weigher.push_sample(23_000, 0)
+  expect weigher.report(23_000).animals[0].grams == 510_000
+  expect weigher.verdicts() == [good(7, 500_000), good(7, 520_000), good(7, 510_000)]
+}
+
+test "the reported weight leaves out what's suspect, in the future or over 7 days old" {
+  var weigher = Weigher.new(standard_settings(), 0)
+  weigher.restore(day, saved(7, 500_000))
+  weigher.restore(2 * day, saved(7, 280_000, :suspect))
+  weigher.restore(3 * day, saved(7, 510_001, :fair))
+  weigher.restore(4 * day, saved(7, 490_000))
+  weigher.restore(5 * day, saved(7, 900_000))
+  expect weigher.report(3 * day).animals[0].grams is none
+  expect weigher.report(4 * day).animals[0].grams == 500_000
+  expect weigher.report(8 * day).animals[0].grams == 505_000
+  expect weigher.report(8 * day + 1).animals[0].grams == 510_001
 }

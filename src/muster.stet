@@ -1,5 +1,7 @@
 // Reports on every animal on the roll, and on the herd as a whole.
 
+import ./growth
+import ./herd { Herd }
 import ./roll { Roll }
 import ./units { Millis, Tag }
 
@@ -10,18 +12,27 @@ pub data Report {
   overdue_count: Size,
 }
 
+// A weight is usable if it's in the history, isn't `suspect` and is no later than the report.
 pub data Animal {
   tag: Tag,
   last_seen: Millis,
   // Whether `last_seen` is more than `overdue_ms` from the report's time. It may be in the future,
   // so that a wrong clock can't hide a missing animal.
   is_overdue: Bool,
+  // The median of its usable weights that are at most 7 days old, or none with fewer than three.
+  grams: i32?,
 }
 
-pub fn report(roll: Roll, now: Millis, overdue_ms: u64) -> Report {
+pub fn report(roll: Roll, herd: Herd, now: Millis, overdue_ms: u64) -> Report {
   animals = roll.tags().map(tag => {
     last_seen = roll.last_seen(tag) else never
-    Animal { tag, last_seen, is_overdue: u64((now - last_seen).abs()) > overdue_ms }
+    history = herd.history(tag)
+    Animal {
+      tag,
+      last_seen,
+      is_overdue: u64((now - last_seen).abs()) > overdue_ms,
+      grams: growth.weight(history, now),
+    }
   })
 
   Report {
