@@ -775,7 +775,7 @@ test "animals that were read and never weighed are reported, and overdue after 4
   report = weigher.report(172_803_000)
   expect report.head_count == 3 and report.overdue_count == 1
   for animal in report.animals {
-    expect animal.grams is none
+    expect animal.grams is none and animal.gain is none
     expect weigher.history(animal.tag).is_empty()
   }
 }
@@ -825,4 +825,34 @@ test "the reported weight leaves out what's suspect, in the future or over 7 day
   expect weigher.report(4 * day).animals[0].grams == 500_000
   expect weigher.report(8 * day).animals[0].grams == 505_000
   expect weigher.report(8 * day + 1).animals[0].grams == 510_001
+}
+
+const nine_days = [0, 1, 2, 7, 8, 9, 14, 15, 16]
+const growing_kilos = [400, 401, 402, 404, 404, 404, 408, 411, 250]
+
+// A time and a weight for each of the nine days.
+fn on_nine_days(tag: Tag, kilos: [Int]) -> List<(Int, SavedWeight)> {
+  List.filled_by(9, i => (nine_days[i] * day, saved(tag, i32(kilos[i] * 1000))))
+}
+
+fn restored_from(records: [(Int, SavedWeight)]) -> Weigher {
+  var weigher = Weigher.new(standard_settings(), 0)
+  for (at, weight) in records { weigher.restore(at, weight) }
+  weigher
+}
+
+test "a gain needs nine weights in 42 days, which may be restored in either order" {
+  records = on_nine_days(7, growing_kilos)
+  weigher = restored_from(each(records, records.reversed()))
+  expect weigher.report(16 * day).animals
+    == [Animal { tag: 7, last_seen: 16 * day, is_overdue: false, grams: 406_000, gain: 500 }]
+  expect weigher.report(42 * day).animals
+    == [Animal { tag: 7, last_seen: 16 * day, is_overdue: true, grams: none, gain: 500 }]
+  expect weigher.report(42 * day + 1).animals[0].gain is none
+}
+
+test "a gain needs its median times to be a full 14 days apart" {
+  var records = on_nine_days(7, growing_kilos)
+  records[7].0 = 15 * day - 1
+  expect restored_from(records).report(16 * day).animals[0].gain is none
 }

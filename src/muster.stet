@@ -21,6 +21,10 @@ pub data Animal {
   is_overdue: Bool,
   // The median of its usable weights that are at most 7 days old, or none with fewer than three.
   grams: i32?,
+  // In grams a day, from the oldest third to the newest of its usable weights that are at most 42
+  // days old. It's none with fewer than nine, or if the thirds' median times are under 14 days
+  // apart.
+  gain: i32?,
 }
 
 pub fn report(roll: Roll, herd: Herd, now: Millis, overdue_ms: u64) -> Report {
@@ -32,6 +36,7 @@ pub fn report(roll: Roll, herd: Herd, now: Millis, overdue_ms: u64) -> Report {
       last_seen,
       is_overdue: u64((now - last_seen).abs()) > overdue_ms,
       grams: growth.weight(history, now),
+      gain: growth.gain(history, now),
     }
   })
 
