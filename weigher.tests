@@ -756,7 +756,8 @@ test "nothing that's refused puts an animal in a report" {
   expect weigher.restore(0, SavedWeight { tag: 7, grams: 500_000, grade: 3 }) fails :unknown_grade
   _ = weigher.push_sample(0, 0)
   expect weigher.push_tag(60_001, 7) fails :too_early
-  expect weigher.report(0) == Report { animals: [], head_count: 0, overdue_count: 0 }
+  expect weigher.report(0)
+    == Report { animals: [], head_count: 0, overdue_count: 0, mean_grams: none, mean_gain: none }
 }
 
 test "animals that were read and never weighed are reported, and overdue after 48 hours" {
@@ -855,4 +856,25 @@ test "a gain needs its median times to be a full 14 days apart" {
   var records = on_nine_days(7, growing_kilos)
   records[7].0 = 15 * day - 1
   expect restored_from(records).report(16 * day).animals[0].gain is none
+}
+
+test "the herd's means are over the animals that have each figure, overdue or not" {
+  wasting_kilos = [300, 300, 300, 298, 298, 298, 288, 288, 288]
+  var weigher = restored_from(on_nine_days(8, wasting_kilos) + on_nine_days(7, growing_kilos))
+  long_tag: Tag = 18_446_744_073_709_551_615
+  weigher.set_last_seen(0, long_tag)
+  expect weigher.report(16 * day) == Report {
+    animals: [
+      Animal { tag: 7, last_seen: 16 * day, is_overdue: false, grams: 406_000, gain: 500 },
+      Animal { tag: 8, last_seen: 16 * day, is_overdue: false, grams: 288_000, gain: -857 },
+      Animal { tag: long_tag, last_seen: 0, is_overdue: true, grams: none, gain: none },
+    ],
+    head_count: 3,
+    overdue_count: 1,
+    mean_grams: 347_000,
+    mean_gain: -178,
+  }
+
+  later = weigher.report(19 * day)
+  expect later.overdue_count == 3 and later.mean_grams == 348_000 and later.mean_gain == -178
 }

@@ -10,6 +10,9 @@ pub data Report {
   animals: List<Animal>,
   head_count: Size,
   overdue_count: Size,
+  // Each mean is over the animals that have that figure, overdue or not, and is none if none has.
+  mean_grams: i32?,
+  mean_gain: i32?,
 }
 
 // A weight is usable if it's in the history, isn't `suspect` and is no later than the report.
@@ -43,6 +46,17 @@ pub fn report(roll: Roll, herd: Herd, now: Millis, overdue_ms: u64) -> Report {
   Report {
     head_count: animals.size,
     overdue_count: animals.count(animal => animal.is_overdue),
+    mean_grams: mean(animals.filter_map(animal => animal.grams)),
+    mean_gain: mean(animals.filter_map(animal => animal.gain)),
     animals,
   }
+}
+
+// It rounds toward zero.
+fn mean(figures: [i32]) -> i32? {
+  if figures.is_empty() { return none }
+
+  var total: i128 = 0
+  for figure in figures { total += figure }
+  i32(total / figures.size)
 }
