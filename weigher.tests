@@ -225,11 +225,11 @@ test "a full history loses its oldest weight, and the other animals keep theirs"
   expect weigher.history(maisie) == [Weighing { at: 1, grams: 300_000, grade: :good }]
 }
 
-test "the standard settings keep an animal's last 32 weights" {
+test "the standard settings keep an animal's last 128 weights" {
   var weigher = started()
-  for at in 0..40 { weigher.restore(at, saved(daisy, 500_000)) }
+  for at in 0..140 { weigher.restore(at, saved(daisy, 500_000)) }
 
-  expect weigher.history(daisy).size == 32
+  expect weigher.history(daisy).size == 128
 }
 
 test "a weight that no crossing could have given isn't restored" {

@@ -19,7 +19,7 @@ pub data Settings {
   // A result waits this long after its crossing's end, for tag reads that are still on their way.
   tag_delay_ms: u32 = 2000,
   // How many weights are kept for each animal.
-  history_size: u16 = 32,
+  history_size: u16 = 128,
   // A tag read that's further ahead of the latest sample is refused, since its clock may be wrong.
   tag_ahead_ms: u32 = 60_000,
   // A report calls an animal overdue if it was last seen more than this long before it, or after.

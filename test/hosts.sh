@@ -14,6 +14,9 @@ dist/week
 compile saved
 dist/saved
 
+compile muster
+dist/muster
+
 compile station
 awk -f hosts/c/morning.awk | dist/station > dist/morning.out
 diff hosts/c/morning.expected dist/morning.out
