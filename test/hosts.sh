@@ -42,7 +42,7 @@ line 3: the time is negative
 line 4: the load doesn't fit in 32 bits
 line 5: expected two numbers
 line 6: the tag is negative
-line 7: expected load, tag, zero or flush
+line 7: expected load, tag, zero, flush, seen or report
 line 9: the tag read is too far ahead of the samples
 END
 
@@ -78,8 +78,8 @@ line 1: the zero is outside the sensor's range
 line 2: the zero is outside the sensor's range
 line 3: expected one number
 line 4: expected one number
-line 6: expected load, tag, zero or flush
-line 7: expected load, tag, zero or flush
+line 6: expected load, tag, zero, flush, seen or report
+line 7: expected load, tag, zero, flush, seen or report
 END
 
 # A second tag counts, whichever of its 64 bits are set.
@@ -108,3 +108,74 @@ for log in 'awk -f hosts/c/morning.awk' 'echo load 0 400000'; do
   test $status = 1
   grep -q '^sending an outcome: ' dist/closed.err
 done
+
+# A report lists animals that were never weighed, and one at a negative time is refused.
+status=0
+dist/station > dist/roll.out 2> dist/roll.err <<END || status=$?
+seen 0 9
+tag 1000 7
+report -1
+report 172801000
+END
+test $status = 1
+echo 'line 3: the time is negative' | diff - dist/roll.err
+diff - dist/roll.out <<END
+7: no weight, no gain, last seen at 1.0 s
+9: no weight, no gain, last seen at 0.0 s, overdue
+herd: 2 head, 1 overdue, no weight, no gain
+END
+
+# Three 400 kg cattle cross three times on day 0, and six times on day 14. A gain always has a sign.
+awk 'BEGIN {
+  split("407000 400000 386000", later)
+  for (walk = 0; walk < 27; walk++) {
+    tag = walk % 3 + 1
+    grams = walk < 9 ? 400000 : later[tag]
+    start = walk < 9 ? walk * 8000 : 14 * 86400000 + (walk - 18) * 8000
+    for (ms = 0; ms < 8000; ms += 20) {
+      halves = (ms >= 1000 && ms < 4000) + (ms >= 2000 && ms < 5000)
+      printf "load %d %d\n", start + ms, grams * halves / 2
+      if (ms == 3000) printf "tag %d %d\n", start + ms, tag
+    }
+  }
+  print "report 1209700000"
+}' | dist/station > dist/gain.out
+grep -v '(good)$' dist/gain.out > dist/gain_report.out
+diff - dist/gain_report.out <<END
+1: 407.0 kg, +500 g/day, last seen at 1209651.0 s
+2: 400.0 kg, +0 g/day, last seen at 1209659.0 s
+3: 386.0 kg, -1000 g/day, last seen at 1209667.0 s
+herd: 3 head, 0 overdue, 397.7 kg, -166 g/day
+END
+
+# A bad seen or report does nothing.
+status=0
+dist/station > dist/bad_seen.out 2> dist/bad_seen.err <<END || status=$?
+seen -1 7
+seen 0 -7
+seen 0
+seen 0 18446744073709551616
+report 0 0
+report 0
+seen 0 18446744073709551615
+report 0
+END
+test $status = 1
+diff - dist/bad_seen.out <<END
+herd: 0 head, 0 overdue, no weight, no gain
+18446744073709551615: no weight, no gain, last seen at 0.0 s
+herd: 1 head, 0 overdue, no weight, no gain
+END
+diff - dist/bad_seen.err <<END
+line 1: the time is negative
+line 2: the tag is negative
+line 3: expected two numbers
+line 4: expected two numbers
+line 5: expected one number
+END
+
+# A report that can't be sent is reported.
+status=0
+echo 'report 0' | dist/station >&- 2> dist/closed.err || status=$?
+test $status = 1
+grep -q '^sending a report: ' dist/closed.err

@@ -5,6 +5,8 @@
 //   tag MILLISECONDS NUMBER
 //   zero GRAMS
 //   flush
+//   seen MILLISECONDS NUMBER
+//   report MILLISECONDS
 
 #include <errno.h>
 #include <inttypes.h>
@@ -60,6 +62,36 @@ static void send_outcomes(weigher_Weigher *weigher) {
   }
 }
 
+static void print_figures(weigher_I32OrNone grams, weigher_I32OrNone gain) {
+  if (grams.is_some) {
+    printf("%.1f kg, ", grams.value / 1000.0);
+  } else {
+    printf("no weight, ");
+  }
+
+  if (gain.is_some) {
+    printf("%+" PRId32 " g/day", gain.value);
+  } else {
+    printf("no gain");
+  }
+}
+
+static void send_report(const weigher_Report *report) {
+  for (size_t i = 0; i < report->animals.size; i++) {
+    weigher_Animal animal = report->animals.data[i];
+    printf("%" PRIu64 ": ", animal.tag);
+    print_figures(animal.grams, animal.gain);
+    printf(", last seen at %.1f s%s\n", animal.last_seen / 1000.0,
+           animal.is_overdue ? ", overdue" : "");
+  }
+
+  printf("herd: %" PRId64 " head, %" PRId64 " overdue, ", report->head_count,
+         report->overdue_count);
+  print_figures(report->mean_grams, report->mean_gain);
+  printf("\n");
+  if (fflush(stdout)) perror("sending a report");
+}
+
 // Reads a number, and moves `text` past it.
 static bool read_number(char **text, long long *number) {
   char *start = *text;
@@ -70,7 +102,7 @@ static bool read_number(char **text, long long *number) {
 
 static bool is_blank(const char *text) { return !text[strspn(text, " \r\n")]; }
 
-// These four pass on what they're given, and return what was wrong with it, or NULL.
+// These five pass on what they're given, and return what was wrong with it, or NULL.
 
 static const char *push_load(weigher_Weigher *weigher, int64_t at, char *text) {
   long long grams;
@@ -81,14 +113,15 @@ static const char *push_load(weigher_Weigher *weigher, int64_t at, char *text) {
   return pushed.kind == weigher_StateOrBadTime_failed ? bad_times[pushed.failed] : NULL;
 }
 
-static const char *push_tag(weigher_Weigher *weigher, int64_t at, char *text) {
+static const char *push_tag(weigher_Weigher *weigher, int64_t at, char *text, bool is_read) {
   char *end;
   errno = 0;
   uint64_t tag = strtoull(text, &end, 10);
   if (errno || end == text || !is_blank(end)) return "expected two numbers";
   if (strchr(text, '-')) return "the tag is negative";
 
-  weigher_NothingOrBadTime pushed = weigher_Weigher_push_tag(weigher, at, tag);
+  weigher_NothingOrBadTime pushed = is_read ? weigher_Weigher_push_tag(weigher, at, tag)
+                                            : weigher_Weigher_set_last_seen(weigher, at, tag);
   return pushed.kind == weigher_NothingOrBadTime_failed ? bad_times[pushed.failed] : NULL;
 }
 
@@ -101,20 +134,35 @@ static const char *set_zero(weigher_Weigher *weigher, char *text) {
   return set.kind == weigher_NothingOrBadZero_failed ? bad_zeros[set.failed] : NULL;
 }
 
+static const char *report(const weigher_Weigher *weigher, char *text) {
+  long long now;
+  if (!read_number(&text, &now) || !is_blank(text)) return "expected one number";
+
+  weigher_ReportOrBadTime made = weigher_Weigher_report(weigher, now);
+  if (made.kind == weigher_ReportOrBadTime_failed) return bad_times[made.failed];
+  send_report(&made.ok);
+  weigher_drop_Report(&made.ok);
+  return NULL;
+}
+
 static const char *push_line(weigher_Weigher *weigher, char *line) {
   if (strncmp(line, "zero ", 5) == 0) return set_zero(weigher, line + 5);
+  if (strncmp(line, "report ", 7) == 0) return report(weigher, line + 7);
   if (strncmp(line, "flush", 5) == 0 && is_blank(line + 5)) {
     weigher_Weigher_flush(weigher);
     return NULL;
   }
 
   bool is_load = strncmp(line, "load ", 5) == 0;
-  if (!is_load && strncmp(line, "tag ", 4) != 0) return "expected load, tag, zero or flush";
+  bool is_read = strncmp(line, "tag ", 4) == 0;
+  if (!is_load && !is_read && strncmp(line, "seen ", 5) != 0) {
+    return "expected load, tag, zero, flush, seen or report";
+  }
 
   char *rest = strchr(line, ' ');
   long long at;
   if (!read_number(&rest, &at)) return "expected two numbers";
-  return is_load ? push_load(weigher, at, rest) : push_tag(weigher, at, rest);
+  return is_load ? push_load(weigher, at, rest) : push_tag(weigher, at, rest, is_read);
 }
 
 int main(void) {
