@@ -878,3 +878,18 @@ test "the herd's means are over the animals that have each figure, overdue or no
   later = weigher.report(19 * day)
   expect later.overdue_count == 3 and later.mean_grams == 348_000 and later.mean_gain == -178
 }
+
+test "reports and last-seen times never alter an outcome, a history or the zero" (
+  steps: Steps,
+  seed: u32,
+) {
+  var rng = random.new(seed), asked = started(), left_alone = started()
+  for step in steps + [:rest(50), :cross(true), :rest(150), :flush] {
+    for tag in [daisy, maisie, 7] { asked.set_last_seen(rng.below(asked.now() + 5000), tag) }
+    expect asked.report(asked.now() + rng.below(2) * 50 * day).head_count == 3
+    asked.follow([step])
+    left_alone.follow([step])
+    expect asked.ready == left_alone.ready and asked.zero() == left_alone.zero()
+    for tag in [daisy, maisie, 7] { expect asked.history(tag) == left_alone.history(tag) }
+  }
+}
