@@ -4,6 +4,7 @@
 // A panic would abort a host that's a day's drive from anyone.
 must only panic explicitly
 
+import ./src/growth { is_middle_weight, outvotes_any_one }
 import ./src/herd { Herd, Weighing, with_entry }
 import ./src/judge
 import ./src/muster { Report }
@@ -152,6 +153,8 @@ pub type Weigher {
   // **Frozen zero.** Only a sample or `set_zero` can move it, and neither can during a crossing.
   claim every method except [push_sample, set_zero] { @zero() == old @zero() }
   claim every method { @platform.current is none or @zero() == old @zero() }
+  // No sample, crossing or flush changes the roll.
+  claim every method except [push_tag, restore, set_last_seen] { identical(@roll, old @roll) }
 
 spec fn is_same_crossing(a: Crossing, b: Crossing) -> Bool {
   a.start == b.start and a.end == b.end and a.zero == b.zero
@@ -209,7 +212,9 @@ export fn Weigher.new(settings: Settings, zero: Reading) -> Weigher fails BadSet
       and result.platform.resumed_at is none
       and result.reads.heard.is_empty()
       and result.judged_until is none
-      and every tag: Tag { result.history(tag).is_empty() }
+      and every tag: Tag {
+        result.history(tag).is_empty() and result.roll.last_seen(tag) is none
+      }
   }
 
   settings.check(zero)
@@ -325,6 +330,7 @@ export fn Weigher.push_tag(edit self, at_ms: Int, tag: Tag) fails BadTime {
   claim fails == (at_ms <= (old @judged_until else -1) or is_far_ahead)
   claim if fails { identical(self, old self) }
   claim if succeeds { @reads.heard == old @reads.heard + [Read { at: at_ms, tag }] }
+  claim if succeeds { @roll.is_after_sighting(old @roll, at_ms, tag) }
   claim @ready.size == old @ready.size
 
   at = Millis.of(at_ms) else fail :negative
@@ -431,6 +437,7 @@ export fn Weigher.restore(edit self, at_ms: Int, saved: SavedWeight) fails BadWe
     other == saved.tag or @history(other) == (old self).history(other)
   }
 
+  claim if succeeds { @roll.is_after_sighting(old @roll, at_ms, saved.tag) }
   claim @ready.size == old @ready.size
 
   at = Millis.of(at_ms) else fail :negative_time
@@ -443,6 +450,15 @@ export fn Weigher.restore(edit self, at_ms: Int, saved: SavedWeight) fails BadWe
 // Replaces the time when an animal was last seen, even with an earlier one, and puts a new animal
 // on the roll. It isn't a read, and fits no crossing. After a restart, call it after `restore`.
 export fn Weigher.set_last_seen(edit self, at_ms: Int, tag: Tag) fails BadTime {
+  claim terminates
+  claim never panics
+  claim fails == (at_ms < 0)
+  claim if fails { identical(self, old self) }
+  claim if succeeds { @roll.is_updated(old @roll, at_ms, tag) }
+
+  // **Only the roll.**
+  claim identical(self, Weigher { ..old self, roll: @roll })
+
   at = Millis.of(at_ms) else fail :negative
   @roll.set_last_seen(at, tag)
 }
@@ -450,6 +466,19 @@ export fn Weigher.set_last_seen(edit self, at_ms: Int, tag: Tag) fails BadTime {
 // Reports on the herd as of `now_ms`. It changes nothing, so you may ask during a crossing. The
 // report is yours to free, and outlasts the weigher.
 export fn Weigher.report(self, now_ms: Int) -> Report fails BadTime {
+  claim terminates
+  claim never panics
+  claim fails == (now_ms < 0)
+  claim if succeeds { result.lists(@roll) and result.adds_up() }
+  claim if succeeds {
+    every animal in result.animals {
+      @roll.last_seen(animal.tag) == animal.last_seen
+        and animal.is_overdue == ((now_ms - animal.last_seen).abs() > @platform.settings.overdue_ms)
+        and is_middle_weight(animal.grams, @history(animal.tag), now_ms)
+        and outvotes_any_one(animal.grams, @history(animal.tag), now_ms)
+    }
+  }
+
   now = Millis.of(now_ms) else fail :negative
   muster.report(@roll, @herd, now, @platform.settings.overdue_ms)
 }

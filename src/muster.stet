@@ -30,7 +30,32 @@ pub data Animal {
   gain: i32?,
 }
 
+// **Whole roll.** It has every animal on the roll and no other. The tags rise, so none is repeated.
+pub spec fn Report.lists(self, roll: Roll) -> Bool {
+  (every tag: Tag {
+    (any animal in @animals { animal.tag == tag }) == (roll.last_seen(tag) is not none)
+  })
+    and every i, animal in @animals {
+      every earlier in @animals[..i] { earlier.tag < animal.tag }
+    }
+}
+
+pub spec fn Report.adds_up(self) -> Bool {
+  @head_count == @animals.size
+    and @overdue_count == @animals.count(animal => animal.is_overdue)
+    and is_mean(@mean_grams, @animals.filter_map(animal => animal.grams))
+    and is_mean(@mean_gain, @animals.filter_map(animal => animal.gain))
+}
+
+spec fn is_mean(given: i32?, figures: [i32]) -> Bool {
+  value = given else return figures.is_empty()
+  figures.size > 0 and value == figures.sum() / figures.size
+}
+
 pub fn report(roll: Roll, herd: Herd, now: Millis, overdue_ms: u64) -> Report {
+  claim result.lists(roll)
+  claim result.adds_up()
+
   animals = roll.tags().map(tag => {
     last_seen = roll.last_seen(tag) else never
     history = herd.history(tag)
@@ -54,9 +79,17 @@ pub fn report(roll: Roll, herd: Herd, now: Millis, overdue_ms: u64) -> Report {
 
 // It rounds toward zero.
 fn mean(figures: [i32]) -> i32? {
+  claim is_mean(result, figures)
+
   if figures.is_empty() { return none }
 
   var total: i128 = 0
-  for figure in figures { total += figure }
+  for done, figure in figures {
+    invariant total == figures[..done].sum()
+    invariant i32.min_value() * done <= total <= i32.max_value() * done
+
+    total += figure
+  }
+
   i32(total / figures.size)
 }

@@ -5,13 +5,30 @@ import ./units { Millis, Tag }
 
 pub type Roll { times: Map<Tag, Millis> = Map() }
 
+// Whether this is the roll `before`, but with `tag` on it and last seen at `at`.
+pub spec fn Roll.is_updated(self, before: Roll, at: Int, tag: Tag) -> Bool {
+  (@last_seen(tag) is some(time) and time == at)
+    and every other: Tag { other == tag or @last_seen(other) == before.last_seen(other) }
+}
+
+pub spec fn Roll.is_after_sighting(self, before: Roll, at: Int, tag: Tag) -> Bool {
+  @is_updated(before, max(at, before.last_seen(tag) else at), tag)
+}
+
 pub fn Roll.new() -> Roll { Roll {} }
 
 // It's none if the animal isn't on the roll.
 pub fn Roll.last_seen(self, tag: Tag) -> Millis? { @times.get(tag) }
 
 // In rising order.
-pub fn Roll.tags(self) -> List<Tag> { @times.keys().sorted() }
+pub fn Roll.tags(self) -> List<Tag> {
+  claim every tag: Tag { result.has(tag) == (@last_seen(tag) is not none) }
+  claim every i, tag in result {
+    every earlier in result[..i] { earlier < tag }
+  }
+
+  @times.keys().sorted()
+}
 
 pub fn Roll.set_last_seen(edit self, at: Millis, tag: Tag) { @times[tag] = at }
 
