@@ -155,6 +155,8 @@ pub type Weigher {
   claim every method { @platform.current is none or @zero() == old @zero() }
   // No sample, crossing or flush changes the roll.
   claim every method except [push_tag, restore, set_last_seen] { identical(@roll, old @roll) }
+  // **Only the roll.** Only a report looks at it, so a last-seen time can't alter anything later.
+  claim every method except [report] { Roll.last_seen never called and Roll.tags never called }
 
 spec fn is_same_crossing(a: Crossing, b: Crossing) -> Bool {
   a.start == b.start and a.end == b.end and a.zero == b.zero
