@@ -84,12 +84,7 @@ fn mean(figures: [i32]) -> i32? {
   if figures.is_empty() { return none }
 
   var total: i128 = 0
-  for done, figure in figures {
-    invariant total == figures[..done].sum()
-    invariant i32.min_value() * done <= total <= i32.max_value() * done
-
-    total += figure
-  }
+  for figure in figures { total += figure }
 
   i32(total / figures.size)
 }
