@@ -27,10 +27,5 @@ None. README.md has the limits that the owner has accepted.
 - Samples may share a time. An older one is refused, and so is a read that's no later than the end of a crossing that already has its outcome. An outcome is never taken back.
 - Time only passes with samples, so without them outcomes wait and reads are kept. A flush drops the reads that are left over.
 - An animal's recent weights are those of its last five that are within 14 days of the crossing.
-- An animal joins the roll for good with an accepted read, a restored weight of any grade, or a last-seen time that the host sets.
-- Setting last seen replaces the time. A read or a restored weight only moves it later than it then stands. A crossing's weight never moves it, so it can be a little before that weight's time.
-- An animal is overdue if it was last seen over `overdue_ms` before or after now. That's 48 hours as standard.
-- A usable weight is in the history, which holds 128 as standard, isn't `suspect`, and is no later than now.
-- An animal's reported weight is the median of its usable ones that are at most 7 days old, if there are three or more.
-- Its gain is between the medians of the oldest and newest thirds of those at most 42 days old, if there are nine or more and the median times are at least 14 days apart.
-- The herd's means are over the animals that have the figure, overdue or not. Medians round down, and gains and means toward zero.
+- A crossing's weight never moves last seen, so a time that the host sets back stands until the next read or restored weight.
+- A weight counts in a report once its outcome is ready, whether or not the host has taken it.

@@ -1,5 +1,5 @@
 # Walk-over cattle weigher
-A library that weighs cattle as they walk over a platform on their way to water. Your C program keeps the hardware and the uplink, and pushes load samples and timed ear tag reads. The library finds the crossings, follows the empty weight as mud builds up, and gives one outcome for each crossing: a tagged weight with a grade, or the reason why it couldn't be used.
+A library that weighs cattle as they walk over a platform on their way to water. Your C program keeps the hardware and the uplink, and pushes load samples and timed ear tag reads. The library finds the crossings, follows the empty weight as mud builds up, and gives one outcome for each crossing: a tagged weight with a grade, or the reason why it couldn't be used. It also reports on the herd: each animal's weight and gain, and who hasn't come to water.
 
 ## Try it
 ```sh
@@ -17,6 +17,12 @@ That runs a small caller, [station.c](hosts/c/station.c), on a simulated minute 
 #6 at 42.0 s: 982000123456006 weighs 890.2 kg (good)
 #7 at 50.0 s: rejected (no tag)
 ```
+Its log's lines are `load MILLISECONDS GRAMS`, `tag MILLISECONDS TAG`, `zero GRAMS`, `flush`, `seen MILLISECONDS TAG` and `report MILLISECONDS`. A report looks like this:
+```
+7: 406.0 kg, +500 g/day, last seen at 1382400.0 s
+9: no weight, no gain, last seen at 0.0 s, overdue
+herd: 2 head, 1 overdue, 406.0 kg, +500 g/day
+```
 
 ## Calling it
 Start from station.c. The header, out/weigher.h, explains every setting and reason. Loads are in grams, and times are in milliseconds on one clock. Use Unix time if histories are to outlast a restart.
@@ -30,11 +36,13 @@ Start from station.c. The header, out/weigher.h, explains every setting and reas
 | `weigher_Weigher_next_outcome(&w)` | Gives the oldest outcome that you haven't taken. One is ready 2 s after its crossing ends. |
 | `weigher_Weigher_flush(&w)` | Settles every crossing now. Call it before you shut down or set the clock back. Push every sample and read that you have first, since it doesn't wait for a second tag. |
 | `weigher_Weigher_set_zero(&w, grams)` | Puts a wrong zero right, given what the empty platform reads. It refuses a value outside the sensor's range, and any other while the platform is `occupied` or `blocked`. To free a blocked platform that you know is empty, flush and then set the zero, with no sample in between. |
-| `weigher_Weigher_zero(&w)`, `weigher_Weigher_history(&w, tag)` | Give the zero, and an animal's last 32 weights. |
+| `weigher_Weigher_zero(&w)`, `weigher_Weigher_history(&w, tag)` | Give the zero, and an animal's last 128 weights. |
 | `weigher_Weigher_restore(&w, ms, &saved)` | Puts a weight that you saved back in a history, from a `weigher_SavedWeight`. It refuses a negative time, then a weight that isn't positive, and then a grade that doesn't exist. Other damage goes unnoticed. The library saves nothing itself. |
+| `weigher_Weigher_set_last_seen(&w, ms, tag)` | Replaces the time when an animal was last seen, even with an earlier one, and enrolls it if it's new. Use it after a restart, and for new cattle that may never find the water. It isn't a read, and fits no crossing. It refuses a negative time. |
+| `weigher_Weigher_report(&w, now_ms)` | Reports on the herd, even during a crossing. It refuses a negative time. Free the report with `weigher_drop_Report`. |
 | `weigher_drop_Weigher(&w)` | Frees the weigher. |
 
-The 60 s, the 2 s and the 32 are the settings `tag_ahead_ms`, `tag_delay_ms` and `history_size`. Use a weigher from one thread at a time, and not from an interrupt, since it allocates. A week of 100 samples a second with 500 cattle takes about 2 s of processor time and 160 KB of heap.
+The 60 s, the 2 s and the 128 are the settings `tag_ahead_ms`, `tag_delay_ms` and `history_size`. Use a weigher from one thread at a time, and not from an interrupt, since it allocates. A week of 100 samples a second with 500 cattle takes about 2 s of processor time and 250 KB of heap. 5,000 full histories take 22 MB, and a report on them takes about 30 ms.
 
 ## Grades
 One animal loads the platform in three steps: front feet, all four, hind feet. Its weight is the mean of the middle stretch.
@@ -46,6 +54,24 @@ One animal loads the platform in three steps: front feet, all four, hind feet. I
 
 Anything worse is rejected. Either grade becomes `suspect` if the weight is over 10% away from most of the animal's recent ones. A `suspect` weight is still given, and kept in the history, or one wrong first weight would shut out the right ones.
 
+## The report
+An animal joins the roll, and stays, once a read of its tag is accepted, a weight is restored for it or you set its last seen. A read counts at once, even if it fits a rejected crossing or none, and still counts after a flush. A read or a restored weight only ever moves last seen later.
+
+A report has each animal on the roll, in rising order of tag, with its `tag`, its `last_seen` and these:
+
+| Field | What it is | It's none with |
+|-|-|-|
+| `is_overdue` | Whether last seen is more than `overdue_ms` from now, which is 48 hours as standard. That's in either direction, so that a wrong clock can't hide a missing animal. | |
+| `grams` | The median of its usable weights that are at most 7 days old. | Fewer than three weights. |
+| `gain` | Grams a day, from its usable weights that are at most 42 days old, in order of time, with ties in the history's order. The oldest third and the newest, rounding that count down, each give a median weight and a median time. It's the change in weight over the days between those times, fractions included. | Fewer than nine weights, or those times under 14 days apart. |
+
+A usable weight is in the history, isn't `suspect`, and is no later than now. For the herd, there's `head_count`, `overdue_count`, `mean_grams` and `mean_gain`. Each mean is over the animals that have that figure, overdue or not, and is none if no animal has it. In C, none is an `is_some` of false. The median of an even count is the mean of the middle two, rounded down. Gains and means are rounded toward zero.
+
+## What to save for a restart
+Flush and take the outcomes. Then save the zero, each `tag` and `last_seen` in a report, and each of those animals' `history`. An animal with no weights needs saving too, or it drops off the roll and is never overdue.
+
+To start again, make a weigher with your settings and that zero, and `restore` each history in the order that it had. Call `set_last_seen` for each animal **last**. A weight's time is the start of its crossing, which may be later than last seen, so restoring it afterward could move that time.
+
 ## What's proved
 These hold for any settings, samples and reads, in any order:
 - **One tag.** If an outcome has a weight, its tag was read in the outcome's span, after `tags_after` and up to `end`, and no other tag was. That counts every read accepted since the last flush. A read is refused exactly when its time is negative, or no later than the end of a crossing that has had its outcome since then, or over `tag_ahead_ms` after the latest sample since then.
@@ -56,7 +82,10 @@ These hold for any settings, samples and reads, in any order:
 - **Only the zero.** `set_zero` succeeds exactly when its value is in the sensor's range and no crossing is under way, and none is just after a flush. It changes the zero and nothing else, so a crossing that's over keeps the zero that it was measured from.
 - **One result.** Outcomes come out numbered 1, 2, 3 and so on, with none skipped or repeated. A crossing is over at the first sample that finds the platform empty half a second or more after its last load. It has its outcome once it's over and a sample is more than `tag_delay_ms` past its end, and no sooner unless you flush. After a flush, every crossing that began has one.
 - **Clean history.** Histories start empty. Each weight, from a crossing or from `restore`, is added once to its own animal's history, which drops its oldest if it's full. Nothing else changes any history.
-- **Harmless refusal.** A refused sample, read, zero or saved weight changes nothing.
+- **Whole roll.** The roll starts empty. An accepted read or a restored weight puts its animal on it, last seen at that time unless it already had a later one, and `set_last_seen` does so at exactly its time. Nothing else changes the roll. A report has every animal on the roll exactly once and no other, in rising order of tag, with its last seen and whether it's overdue. The herd's counts and means are those of the animals listed. A report or a last-seen time is refused exactly when its time is negative.
+- **One wrong weight.** An animal has a reported weight exactly when it has three or more usable ones that are at most 7 days old. At least half of those are no heavier than it, and at least half no lighter. That's two or more on each side, so whichever one is wrong, it's within the range of the others.
+- **Only the roll.** A report changes nothing, and `set_last_seen` changes only the roll. Only a report asks the roll anything, so neither can alter an outcome, a history or the zero later.
+- **Harmless refusal.** A refused sample, read, zero, saved weight or last-seen time changes nothing.
 - **No abort.** Every call comes to an end, and none panics: no index is out of range and no arithmetic overflows, short of 2^56 crossings.
 
 The proofs are about the Stet source. They don't cover the generated C, your own C, or running out of memory or stack, which aborts the process.
@@ -74,6 +103,8 @@ All of this is tested on simulated cattle. **Nothing has been tried on a real pl
 - That old reads are dropped, and a crossing that's too long stops taking memory.
 - That a damaged saved weight can't abort a host on its way in from C.
 - Each limit in the table of grades, and when a weight is `suspect`.
+- An animal's gain, including when it has none, and where between the middle two weights an even count's median falls. Both are compared with a slow model.
+- That a report on 5,000 full histories takes under 100 ms.
 - Which reason a refused read or saved weight gets.
 - Which reason a rejection gets, including telling one animal from two, or from a front half that steps on and off as one.
 
@@ -95,3 +126,9 @@ All of this is tested on simulated cattle. **Nothing has been tried on a real pl
 **The reader has to be beside the platform.** A read fits from `tag_lead_ms` before a crossing until its end. If the animal's own tag is missed and a bystander's is read, or that of the animal that has just stepped off, exactly one tag fits, and only the `suspect` grade can show the mistake.
 
 **An error in the reader's clock that's no more than `tag_ahead_ms` isn't caught.** Its reads fit whichever crossing falls at their times, so a weight can get another animal's tag. Nor is a larger error caught in a read that's pushed with no sample since the start or the last flush, or pushed again when its time comes. If you get `too_early` while the samples are up to date, mend the reader's clock and drop the read.
+
+**A stray tag joins the roll too,** such as a neighbor's animal, a misread or a tag in someone's pocket. It's in the head count, and soon overdue, as is an animal that's been sold. No call takes a tag off the roll, so leave it out when you next restart.
+
+**A last-seen time in the future hides the reads that follow it,** until the clock catches up. The animal shows as overdue while that time is more than `overdue_ms` ahead, but not once it's nearer, even if it has stopped coming. Put it right with `set_last_seen`.
+
+**A gain needs a history that spans about three weeks,** for its thirds to be 14 days apart. An animal that's weighed more than about six times a day needs a `history_size` above 128.
