@@ -1,10 +1,12 @@
 # Notes
 
 ## Open questions
-None. README.md has the limits that the owner has accepted.
+**Should forgetting one of a crossing's two tags give its weight to the other?** Taken word for word, dropping a forgotten tag's reads would. But the animal on the platform may have been the forgotten one, so that would break rule 1. For now the crossing stays `several_tags`: a forgotten tag's reads name no weight, but still count against any other tag's. It costs the other animal one weight, which it wouldn't have had anyway.
+
+README.md has the limits that the owner has accepted.
 
 ## Rules that must always hold
-1. **One tag.** A weight is assigned only when exactly one tag fits the crossing.
+1. **One tag.** A weight is assigned only when exactly one tag fits the crossing. A tag that was read counts here even if it has since been forgotten.
 2. **Frozen zero.** The zero is never adjusted while an animal is detected on the platform, or at any other time that a crossing is under way, whoever asks.
 3. **One result.** Each crossing yields one result: none is lost, and none is given twice.
 4. **Clean history.** A rejected crossing never alters an animal's history.
@@ -15,6 +17,8 @@ None. README.md has the limits that the owner has accepted.
 9. **Whole roll.** Every animal on the roll is in every report exactly once.
 10. **One wrong weight** never puts an animal's reported weight outside the range of its other usable ones.
 11. **Only the roll.** Neither a report nor setting last seen ever alters an outcome, a history or the zero, then or later.
+12. **Forgotten.** A forgotten tag is in no report, and has no history, until it's enrolled again. So a read from before it was forgotten never names a weight.
+13. **Only that tag.** Forgetting a tag takes no other animal off the roll, and loses none of their recorded weights.
 
 ## Other rules
 - A crossing is one unbroken spell of load, however many animals make it. It ends after half a second below `detect_grams`. Even a knock is a crossing, and gets its rejection.
@@ -29,3 +33,5 @@ None. README.md has the limits that the owner has accepted.
 - An animal's recent weights are those of its last five that are within 14 days of the crossing.
 - A crossing's weight never moves last seen, so a time that the host sets back stands until the next read or restored weight.
 - A weight counts in a report once its outcome is ready, whether or not the host has taken it.
+- Forgetting a tag alters no outcome that's ready, taken or not. A crossing that could be weighed is `no_tag` if all of its reads are from before their tags were forgotten.
+- A forgotten tag is enrolled as a new animal by a read, a restored weight or a last-seen time that's accepted afterward, whatever its time.
