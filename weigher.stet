@@ -465,6 +465,17 @@ export fn Weigher.set_last_seen(edit self, at_ms: Int, tag: Tag) fails BadTime {
   @roll.set_last_seen(at, tag)
 }
 
+// Takes an animal off the roll and empties its history, even during a crossing. Its reads so far
+// name no weight, though a crossing that they share with another tag is still `several_tags`. An
+// outcome that's ready stays as it is, and a tag that isn't on the roll is ignored.
+//
+// It isn't a ban: a later read, restored weight or last-seen time enrolls the tag as a new animal.
+export fn Weigher.forget(edit self, tag: Tag) {
+  @roll.remove(tag)
+  @herd.remove(tag)
+  @reads.void(tag)
+}
+
 // Reports on the herd as of `now_ms`. It changes nothing, so you may ask during a crossing. The
 // report is yours to free, and outlasts the weigher.
 export fn Weigher.report(self, now_ms: Int) -> Report fails BadTime {

@@ -893,3 +893,144 @@ test "reports and last-seen times never alter an outcome, a history or the zero"
     for tag in [daisy, maisie, 7] { expect asked.history(tag) == left_alone.history(tag) }
   }
 }
+
+test "a forgotten tag leaves the report and loses its history, and the other animals don't" {
+  var weigher = Weigher.new(standard_settings(), 0)
+  for days in 1..=3 {
+    weigher.restore(days * day, saved(7, 500_000))
+    weigher.restore(days * day, saved(8, 300_000))
+  }
+
+  weigher.set_last_seen(0, 9)
+  expect weigher.report(3 * day)
+    is Report { head_count: 3, overdue_count: 1, mean_grams: some(400_000), .. }
+
+  // The second time, neither tag is on the roll.
+  rounds: List<List<Tag>> = [[7, 9], [7, 5]]
+  for tags in rounds {
+    for tag in tags { weigher.forget(tag) }
+    expect weigher.report(3 * day) == Report {
+      animals: [
+        Animal { tag: 8, last_seen: 3 * day, is_overdue: false, grams: 300_000, gain: none },
+      ],
+      head_count: 1,
+      overdue_count: 0,
+      mean_grams: 300_000,
+      mean_gain: none,
+    }
+
+    expect weigher.history(7).is_empty()
+    expect weigher.history(8)
+      == [1, 2, 3].map(days => Weighing { at: days * day, grams: 300_000, grade: :good })
+  }
+}
+
+// Pushes the samples from `from` to `to` of a 500 kg animal's walk, which lasts from 1000 to 4980
+// and has its outcome at 7000. The tags are read at 3000.
+fn Weigher.walk_between(edit self, from: Int, to: Int, tags: [Tag] = [7]) {
+  for at in from..=to by 20 {
+    reading: Reading = match at {
+      2000..=3980 => 500_000
+      1000..=4980 => 250_000
+      else => 0
+    }
+
+    _ = @push_sample(at, reading)
+    if at == 3000 {
+      for tag in tags { @push_tag(at, tag) }
+    }
+  }
+}
+
+const walk_weighing = Weighing { at: 1000, grams: 500_000, grade: :good }
+
+test "a forgotten tag comes back as a new animal, whatever its old weights and last seen" {
+  var weigher = Weigher.new(standard_settings(), 0)
+  for _ in 0..3 { weigher.restore(0, saved(7, 300_000)) }
+  weigher.set_last_seen(10 * day, 7)
+  weigher.forget(7)
+  weigher.walk_between(0, 8000)
+  expect weigher.verdicts() == [good(7)] and weigher.history(7) == [walk_weighing]
+  expect weigher.sightings(8000) == [(7, 3000, false)]
+}
+
+test "a tag that's forgotten before its crossing has an outcome gets no weight" {
+  var weigher = Weigher.new(standard_settings(), 0)
+  forget_at = each(3500, 6980)
+  weigher.walk_between(0, forget_at)
+  weigher.forget(7)
+  weigher.walk_between(forget_at + 20, 8000)
+  expect weigher.verdicts() == [:rejected(:no_tag)]
+  expect weigher.history(7).is_empty() and weigher.sightings(8000).is_empty()
+}
+
+test "an outcome that's ready keeps its weight when its tag is forgotten" {
+  var weigher = Weigher.new(standard_settings(), 0)
+  weigher.walk_between(0, 7000)
+  weigher.forget(7)
+  weigher.walk_between(7020, 8000)
+  expect weigher.verdicts() == [good(7)]
+  expect weigher.history(7).is_empty() and weigher.sightings(8000).is_empty()
+}
+
+test "a tag that's forgotten and read again in one crossing gets its weight" {
+  var weigher = Weigher.new(standard_settings(), 0)
+  weigher.walk_between(0, 3500)
+  weigher.forget(7)
+  weigher.push_tag(3500, 7)
+  weigher.walk_between(3520, 8000)
+  expect weigher.verdicts() == [good(7)] and weigher.history(7) == [walk_weighing]
+  expect weigher.sightings(8000) == [(7, 3500, false)]
+}
+
+test "a forgotten tag's read names no weight, even if it came ahead of its samples" {
+  var weigher = Weigher.new(standard_settings(), 0)
+  weigher.push_tag(3000, 7)
+  weigher.forget(7)
+  weigher.walk_between(0, 8000, tags: [])
+  expect weigher.verdicts() == [:rejected(:no_tag)] and weigher.sightings(8000).is_empty()
+}
+
+test "enrolling a forgotten tag again doesn't bring back its reads" {
+  var weigher = Weigher.new(standard_settings(), 0)
+  weigher.walk_between(0, 3500)
+  weigher.forget(7)
+  match each(0..3) {
+    0 => weigher.push_tag(100, 7)
+    1 => weigher.restore(100, saved(7, 500_000))
+    else => weigher.set_last_seen(100, 7)
+  }
+
+  weigher.walk_between(3520, 8000)
+  expect weigher.verdicts() == [:rejected(:no_tag)]
+  expect weigher.sightings(8000) == [(7, 100, false)]
+}
+
+test "forgetting a stray doesn't give its weight to a bystander, whenever that's read" {
+  var weigher = Weigher.new(standard_settings(), 0)
+  is_read_first = each(false, true)
+  weigher.walk_between(0, 3500, tags: if is_read_first { [8, 7] } else { [7] })
+  weigher.forget(7)
+  if not is_read_first { weigher.push_tag(3000, 8) }
+  weigher.walk_between(3520, 8000)
+  expect weigher.verdicts() == [:rejected(:several_tags)] and weigher.history(8).is_empty()
+  expect weigher.sightings(8000) == [(8, 3000, false)]
+}
+
+test "a crossing whose tags are both forgotten has no tag, even if it's a flush that judges it" {
+  var weigher = Weigher.new(standard_settings(), 0)
+  weigher.walk_between(0, 6000, tags: [7, 8])
+  weigher.forget(7)
+  weigher.forget(8)
+  weigher.flush()
+  expect weigher.verdicts() == [:rejected(:no_tag)] and weigher.sightings(8000).is_empty()
+}
+
+test "forgetting a tag that was read outside a crossing doesn't cost that crossing its weight" {
+  var weigher = Weigher.new(standard_settings(), 0)
+  weigher.push_tag(each(499, 4981), 8)
+  weigher.walk_between(0, 3500)
+  weigher.forget(8)
+  weigher.walk_between(3520, 8000)
+  expect weigher.verdicts() == [good(7)] and weigher.history(7) == [walk_weighing]
+}

@@ -44,6 +44,8 @@ pub fn Herd.record(edit self, at: Millis, weight: Weight) {
   if history.size > @history_size { history.remove(0) }
 }
 
+pub fn Herd.remove(edit self, tag: Tag) { @histories.swap_remove(tag) }
+
 // Whether most of the animal's recent weights disagree with this one. It's the only sign of a calf
 // that walks in step with its mother, or of a tag that belongs to a bystander.
 pub fn Herd.doubts(self, at: Millis, weight: Weight) -> Bool {

@@ -37,3 +37,5 @@ pub fn Roll.see(edit self, at: Millis, tag: Tag) {
   edit latest = @times.get_or_insert(tag, at)
   latest = max(latest, at)
 }
+
+pub fn Roll.remove(edit self, tag: Tag) { @times.swap_remove(tag) }

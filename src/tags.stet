@@ -3,9 +3,11 @@
 import ./platform { Crossing }
 import ./units { Millis, Tag }
 
-pub data Read { at: Millis, tag: Tag }
+// A read is void once its tag has been forgotten. It then names no weight, but is still a rival to
+// any other tag, since the animal on the platform may have been the forgotten one.
+pub data Read { at: Millis, tag: Tag, is_void: Bool = false }
 
-// How many different tags fit a crossing.
+// How many different tags fit a crossing. It's `nobody` if every read that fits is void.
 pub type Fit = nobody | only(Tag) | several
 
 // The reads are in the order that they were pushed, which needn't be that of their times.
@@ -38,13 +40,19 @@ pub fn Reads.forget_until(edit self, time: Int) {
   @forgotten_until = proof_only(max(@forgotten_until, time))
 }
 
+pub fn Reads.void(edit self, tag: Tag) {
+  for edit read in @held {
+    if read.tag == tag { read.is_void = true }
+  }
+}
+
 pub fn Reads.fit(self, crossing: Crossing) -> Fit {
   proved require @forgotten_until <= crossing.tags_after
   claim every tag: Tag {
     (result == :only(tag)) == is_only_tag(tag, @heard, crossing.tags_after, crossing.end)
   }
 
-  first = @held.first_where(read => crossing.fits(read.at)) else return :nobody
+  first = @held.first_where(read => crossing.fits(read.at) and not read.is_void) else return :nobody
   has_rival = @held.any(read => crossing.fits(read.at) and read.tag != first.tag)
   if has_rival { :several } else { :only(first.tag) }
 }
