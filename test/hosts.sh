@@ -42,7 +42,7 @@ line 3: the time is negative
 line 4: the load doesn't fit in 32 bits
 line 5: expected two numbers
 line 6: the tag is negative
-line 7: expected load, tag, zero, flush, seen or report
+line 7: expected load, tag, zero, flush, seen, report or forget
 line 9: the tag read is too far ahead of the samples
 END
 
@@ -78,8 +78,8 @@ line 1: the zero is outside the sensor's range
 line 2: the zero is outside the sensor's range
 line 3: expected one number
 line 4: expected one number
-line 6: expected load, tag, zero, flush, seen or report
-line 7: expected load, tag, zero, flush, seen or report
+line 6: expected load, tag, zero, flush, seen, report or forget
+line 7: expected load, tag, zero, flush, seen, report or forget
 END
 
 # A second tag counts, whichever of its 64 bits are set.
@@ -179,3 +179,34 @@ status=0
 echo 'report 0' | dist/station >&- 2> dist/closed.err || status=$?
 test $status = 1
 grep -q '^sending a report: ' dist/closed.err
+
+# A forgotten tag is in no report, and a bad forget does nothing.
+status=0
+dist/station > dist/forget.out 2> dist/forget.err <<END || status=$?
+seen 0 9
+tag 1000 18446744073709551615
+forget 18446744073709551615
+forget -9
+forget 9 9
+report 1000
+END
+test $status = 1
+diff - dist/forget.out <<END
+9: no weight, no gain, last seen at 0.0 s
+herd: 1 head, 0 overdue, no weight, no gain
+END
+diff - dist/forget.err <<END
+line 4: the tag is negative
+line 5: expected one number
+END
+
+# Nor is a missing tag taken for 0, or one that's too long for the largest.
+status=0
+printf '%s\n' 'seen 0 0' 'seen 0 18446744073709551615' 'forget ' 'forget 18446744073709551616' \
+  'report 0' | dist/station > dist/bad_forget.out 2> dist/bad_forget.err || status=$?
+test $status = 1
+grep -q '^herd: 2 head' dist/bad_forget.out
+diff - dist/bad_forget.err <<END
+line 3: expected one number
+line 4: expected one number
+END

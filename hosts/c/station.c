@@ -7,6 +7,7 @@
 //   flush
 //   seen MILLISECONDS NUMBER
 //   report MILLISECONDS
+//   forget NUMBER
 
 #include <errno.h>
 #include <inttypes.h>
@@ -102,7 +103,16 @@ static bool read_number(char **text, long long *number) {
 
 static bool is_blank(const char *text) { return !text[strspn(text, " \r\n")]; }
 
-// These five pass on what they're given, and return what was wrong with it, or NULL.
+// Reads a tag that ends its line. Returns what was wrong with it, or NULL.
+static const char *read_tag(const char *text, uint64_t *tag, const char *if_malformed) {
+  char *end;
+  errno = 0;
+  *tag = strtoull(text, &end, 10);
+  if (errno || end == text || !is_blank(end)) return if_malformed;
+  return strchr(text, '-') ? "the tag is negative" : NULL;
+}
+
+// These six pass on what they're given, and return what was wrong with it, or NULL.
 
 static const char *push_load(weigher_Weigher *weigher, int64_t at, char *text) {
   long long grams;
@@ -114,11 +124,9 @@ static const char *push_load(weigher_Weigher *weigher, int64_t at, char *text) {
 }
 
 static const char *push_tag(weigher_Weigher *weigher, int64_t at, char *text, bool is_read) {
-  char *end;
-  errno = 0;
-  uint64_t tag = strtoull(text, &end, 10);
-  if (errno || end == text || !is_blank(end)) return "expected two numbers";
-  if (strchr(text, '-')) return "the tag is negative";
+  uint64_t tag;
+  const char *problem = read_tag(text, &tag, "expected two numbers");
+  if (problem) return problem;
 
   weigher_NothingOrBadTime pushed = is_read ? weigher_Weigher_push_tag(weigher, at, tag)
                                             : weigher_Weigher_set_last_seen(weigher, at, tag);
@@ -145,9 +153,19 @@ static const char *report(const weigher_Weigher *weigher, char *text) {
   return NULL;
 }
 
+static const char *forget(weigher_Weigher *weigher, char *text) {
+  uint64_t tag;
+  const char *problem = read_tag(text, &tag, "expected one number");
+  if (problem) return problem;
+
+  weigher_Weigher_forget(weigher, tag);
+  return NULL;
+}
+
 static const char *push_line(weigher_Weigher *weigher, char *line) {
   if (strncmp(line, "zero ", 5) == 0) return set_zero(weigher, line + 5);
   if (strncmp(line, "report ", 7) == 0) return report(weigher, line + 7);
+  if (strncmp(line, "forget ", 7) == 0) return forget(weigher, line + 7);
   if (strncmp(line, "flush", 5) == 0 && is_blank(line + 5)) {
     weigher_Weigher_flush(weigher);
     return NULL;
@@ -156,7 +174,7 @@ static const char *push_line(weigher_Weigher *weigher, char *line) {
   bool is_load = strncmp(line, "load ", 5) == 0;
   bool is_read = strncmp(line, "tag ", 4) == 0;
   if (!is_load && !is_read && strncmp(line, "seen ", 5) != 0) {
-    return "expected load, tag, zero, flush, seen or report";
+    return "expected load, tag, zero, flush, seen, report or forget";
   }
 
   char *rest = strchr(line, ' ');
