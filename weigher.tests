@@ -1034,3 +1034,60 @@ test "forgetting a tag that was read outside a crossing doesn't cost that crossi
   weigher.walk_between(3520, 8000)
   expect weigher.verdicts() == [good(7)] and weigher.history(7) == [walk_weighing]
 }
+
+// A slow model of the walk's verdict, from every tag that was read during it, and those of them
+// that were read since they were last forgotten.
+fn expected_verdict(ever_read: Set<Tag>, still_read: Set<Tag>) -> Verdict {
+  tag = still_read.keys().first() else return :rejected(:no_tag)
+  if ever_read.size == 1 { good(tag) } else { :rejected(:several_tags) }
+}
+
+test "tags may be enrolled and forgotten in any order, before, in or after a crossing" (seed: u32) {
+  var rng = random.new(seed), weigher = Weigher.new(standard_settings(), 0)
+  var ever_read = Set<Tag>(), still_read = Set<Tag>(), verdict: Verdict? = none
+  var last_seen = Map<Tag, Int>(), histories = Map<Tag, List<Weighing>>()
+  for now in 0..=8000 by 500 {
+    weigher.walk_between(max(now - 480, 0), now, tags: [])
+    if now == 7000 {
+      verdict = expected_verdict(ever_read, still_read)
+      if verdict is some(:weighed(weight)) {
+        histories.get_or_insert(weight.tag, []).push(walk_weighing)
+      }
+    }
+
+    tag = Tag(rng.below(3))
+    at = rng.between(if now < 7000 { 0 } else { 4981 }, 8000)
+    match rng.below(6) {
+      0 | 1 => {
+        weigher.push_tag(at, tag)
+        last_seen[tag] = max(at, last_seen.get(tag) else at)
+        if 500 <= at <= 4980 {
+          ever_read.add(tag)
+          still_read.add(tag)
+        }
+      }
+      2 => {
+        weigher.restore(at, saved(tag, 490_000))
+        last_seen[tag] = max(at, last_seen.get(tag) else at)
+        histories.get_or_insert(tag, []).push(Weighing { at, grams: 490_000, grade: :good })
+      }
+      3 => {
+        weigher.set_last_seen(at, tag)
+        last_seen[tag] = at
+      }
+      else => {
+        weigher.forget(tag)
+        last_seen.swap_remove(tag)
+        histories.swap_remove(tag)
+        still_read.swap_remove(tag)
+      }
+    }
+
+    expect weigher.sightings(now) == last_seen.map((known, time) => (known, time, false)).sorted()
+    for known in Tag(0)..3 {
+      expect weigher.history(known) == (histories.get(known) else [])
+    }
+  }
+
+  expect weigher.verdicts() is [given] and given == verdict
+}

@@ -1,5 +1,6 @@
 // Tests that the built library reports on 5,000 full histories without holding up the samples. The
-// tags, times and weights are all out of order, so that every sort has work to do.
+// tags, times and weights are all out of order, so that every sort has work to do. It then
+// forgets half of that herd.
 
 #include <assert.h>
 #include <stdio.h>
@@ -66,7 +67,30 @@ static void check_report(int hours, int32_t grams, bool has_gain) {
   weigher_drop_Weigher(&weigher);
 }
 
+// Each animal has a read waiting too, since forgetting one looks at them all.
+static void check_sale(void) {
+  weigher_Weigher weigher = full_herd(1);
+  weigher_ReportOrBadTime before = weigher_Weigher_report(&weigher, 0);
+  assert(before.kind == weigher_ReportOrBadTime_ok && before.ok.animals.size == herd_size);
+  const weigher_Animal *animals = before.ok.animals.data;
+  for (int i = 0; i < herd_size; i++) weigher_Weigher_push_tag(&weigher, 0, animals[i].tag);
+  for (int i = 1; i < herd_size; i += 2) weigher_Weigher_forget(&weigher, animals[i].tag);
+
+  weigher_ReportOrBadTime after = weigher_Weigher_report(&weigher, 0);
+  assert(after.kind == weigher_ReportOrBadTime_ok && after.ok.animals.size == herd_size / 2);
+  for (int i = 0; i < herd_size; i++) {
+    bool is_sold = i % 2 == 1;
+    assert(weigher_Weigher_history(&weigher, animals[i].tag).size == (is_sold ? 0 : history_size));
+    assert(is_sold || after.ok.animals.data[i / 2].tag == animals[i].tag);
+  }
+
+  weigher_drop_Report(&before.ok);
+  weigher_drop_Report(&after.ok);
+  weigher_drop_Weigher(&weigher);
+}
+
 int main(void) {
   check_report(1, 301587, false);
   check_report(4, 310600, true);
+  check_sale();
 }
