@@ -12,7 +12,7 @@ import ./src/outcome { Grade, Outcome, Weight }
 import ./src/platform { Crossing, Platform }
 import ./src/roll { Roll }
 import ./src/site { BadSettings, Settings }
-import ./src/tags { Read, Reads, is_only_tag }
+import ./src/tags { Read, Reads, may_name, with_void }
 import ./src/units { Millis, Reading, Tag }
 
 // Why a call was refused for its time. A refusal changes nothing.
@@ -108,8 +108,8 @@ pub type Weigher {
         old @judged_until
       }
   }
-  // **One tag.** No read is forgotten while it could matter, and each new weight has one tag.
-  claim every method except [push_tag, flush] { @reads.heard == old @reads.heard }
+  // **One tag.** No read is lost while it could matter, and each new weight has one tag.
+  claim every method except [push_tag, flush, forget] { @reads.heard == old @reads.heard }
   claim @reads.forgotten_until <= max(@platform.needs_tags_after(), -1)
   claim every crossing in @waiting.items() {
     crossing.flaw is not none or @reads.forgotten_until <= crossing.tags_after
@@ -117,7 +117,8 @@ pub type Weigher {
   claim every method except [next_outcome] {
     every outcome in @ready.items()[old @ready.size..] { has_one_tag(outcome, old @reads.heard) }
   }
-  // **No lost weight.** A crossing that can be weighed, and has one tag, does get its weight.
+  // **No lost weight.** A crossing that can be weighed, and has one tag that may name it, gets its
+  // weight.
   claim every method except [next_outcome] {
     every i in old @ready.size..@ready.size {
       judge.is_right(
@@ -129,7 +130,7 @@ pub type Weigher {
     }
   }
   // **Clean history.** An animal's history only changes along with a new weight that has its tag.
-  claim every method except [restore] {
+  claim every method except [restore, forget] {
     every tag: Tag {
       @history(tag) == (old self).history(tag)
         or any i in old @ready.size..@ready.size { is_weight_of(tag, @ready.items()[i]) }
@@ -137,7 +138,7 @@ pub type Weigher {
   }
   // Each new weight is added to its animal's history, and nothing else is.
   claim @herd.history_size == @platform.settings.history_size
-  claim every method except [restore, next_outcome] {
+  claim every method except [restore, forget, next_outcome] {
     every tag: Tag {
       @history(tag) == history_after(
         (old self).history(tag),
@@ -154,7 +155,12 @@ pub type Weigher {
   claim every method except [push_sample, set_zero] { @zero() == old @zero() }
   claim every method { @platform.current is none or @zero() == old @zero() }
   // No sample, crossing or flush changes the roll.
-  claim every method except [push_tag, restore, set_last_seen] { identical(@roll, old @roll) }
+  claim every method except [push_tag, restore, set_last_seen, forget] {
+    identical(@roll, old @roll)
+  }
+  // **Forgotten.** A tag that's off the roll has no history, and no read that could give it one.
+  claim every tag: Tag { @roll.last_seen(tag) is not none or not @herd.has(tag) }
+  claim every read in @reads.heard { read.is_void or @roll.last_seen(read.tag) is not none }
   // **Only the roll.** Only a report looks at it, so a last-seen time can't alter anything later.
   claim every method except [report] { Roll.last_seen never called and Roll.tags never called }
 
@@ -171,7 +177,7 @@ spec fn is_outcome_of(crossing: Crossing, outcome: Outcome) -> Bool {
 
 spec fn has_one_tag(outcome: Outcome, heard: [Read]) -> Bool {
   :weighed(weight) = outcome.verdict else return true
-  is_only_tag(weight.tag, heard, outcome.tags_after, outcome.end)
+  may_name(weight.tag, heard, outcome.tags_after, outcome.end)
 }
 
 // What an animal's history becomes with these outcomes.
@@ -471,6 +477,21 @@ export fn Weigher.set_last_seen(edit self, at_ms: Int, tag: Tag) fails BadTime {
 //
 // It isn't a ban: a later read, restored weight or last-seen time enrolls the tag as a new animal.
 export fn Weigher.forget(edit self, tag: Tag) {
+  claim terminates
+  claim never panics
+  claim @roll.last_seen(tag) is none and @history(tag).is_empty()
+  claim @reads.heard == with_void(old @reads.heard, tag)
+  claim if (old @roll).last_seen(tag) is none { identical(self, old self) }
+
+  // **Only that tag.** No other animal changes, and nor does any outcome, crossing or the zero.
+  claim every other: Tag {
+    other == tag
+      or (@roll.last_seen(other) == (old @roll).last_seen(other)
+        and @history(other) == (old self).history(other))
+  }
+
+  claim identical(self, Weigher { ..old self, roll: @roll, herd: @herd, reads: @reads })
+
   @roll.remove(tag)
   @herd.remove(tag)
   @reads.void(tag)

@@ -25,6 +25,9 @@ pub spec fn with_entry(history: [Weighing], at: Millis, weight: Weight, limit: I
   if longer.size > limit { longer[1..] } else { longer }
 }
 
+// Whether anything is kept for this tag, even an empty history.
+pub spec fn Herd.has(self, tag: Tag) -> Bool { @histories.has(tag) }
+
 pub fn Herd.new(history_size: u16) -> Herd { Herd { history_size } }
 
 // Oldest first.

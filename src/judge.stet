@@ -5,11 +5,12 @@ import ./outcome { Verdict, Weight }
 import ./platform { Crossing }
 import ./shape
 import ./site { Settings }
-import ./tags { Read, Reads, is_only_tag }
+import ./tags { Read, Reads, may_name }
 import ./units { Tag }
 
 // The right verdict is a weight if the samples are sound, the load can be measured and exactly one
-// tag fits, and otherwise a rejection. The weight is the one measured, though it may be suspect.
+// tag fits, with a read that isn't void. Otherwise it's a rejection. The weight is the one
+// measured, though it may be suspect.
 pub spec fn is_right(
   given: Verdict,
   crossing: Crossing,
@@ -22,13 +23,11 @@ pub spec fn is_right(
   if shape.measure(crossing.loads(), crossing.residue(), settings) returns measurement {
     match given {
       :weighed(weight) => {
-        is_only_tag(weight.tag, heard, crossing.tags_after, crossing.end)
+        may_name(weight.tag, heard, crossing.tags_after, crossing.end)
           and weight.grams == measurement.grams
           and (weight.grade == measurement.grade or weight.grade is :suspect)
       }
-      :rejected(_) => every tag: Tag {
-        not is_only_tag(tag, heard, crossing.tags_after, crossing.end)
-      }
+      :rejected(_) => every tag: Tag { not may_name(tag, heard, crossing.tags_after, crossing.end) }
     }
   } else {
     given is :rejected(_)
@@ -39,7 +38,7 @@ pub fn verdict(crossing: Crossing, reads: Reads, herd: Herd, settings: Settings)
   proved require crossing.flaw is not none or reads.forgotten_until <= crossing.tags_after
   proved require crossing.is_complete()
   claim if result is :weighed(weight) {
-    is_only_tag(weight.tag, reads.heard, crossing.tags_after, crossing.end)
+    may_name(weight.tag, reads.heard, crossing.tags_after, crossing.end)
   }
 
   claim is_right(result, crossing, reads.heard, settings)

@@ -13,19 +13,39 @@ pub type Fit = nobody | only(Tag) | several
 // The reads are in the order that they were pushed, which needn't be that of their times.
 pub type Reads {
   pub readonly held: List<Read> = [],
-  // Every read that was ever added, so that a claim covers those that were forgotten too.
+  // Every read that was ever added, so that a claim covers those that were swept out too.
   pub readonly heard: ProofOnly<List<Read>> = proof_only([]),
   pub readonly forgotten_until: ProofOnly<Int> = proof_only(-1),
 }
   claim every read in @held { @heard.has(read) }
   claim every read in @heard { read.at <= @forgotten_until or @held.has(read) }
 
-// Whether `tag` was read in a span of time, and no other tag was.
+// Whether `tag` was read in a span of time, and no other tag was. Void reads count.
 pub spec fn is_only_tag(tag: Tag, heard: [Read], after: Int, until: Int) -> Bool {
   (any read in heard { after < read.at <= until and read.tag == tag })
     and (every read in heard {
       if after < read.at <= until { read.tag == tag }
     })
+}
+
+// Whether a weight in that span may have `tag`: it's the only one, and has a read that isn't void.
+pub spec fn may_name(tag: Tag, heard: [Read], after: Int, until: Int) -> Bool {
+  is_only_tag(tag, heard, after, until) and any read in heard {
+    after < read.at <= until and read.tag == tag and not read.is_void
+  }
+}
+
+// The same reads, but with those of `tag` void.
+pub spec fn with_void(reads: [Read], tag: Tag) -> [Read] {
+  reads.map(read => Read { ..read, is_void: read.is_void or read.tag == tag })
+}
+
+// **One tag.** Forgetting a tag never lets a weight be named that couldn't have been before.
+pub proof fn voiding_names_nobody(heard: [Read], forgotten: Tag, after: Int, until: Int) {
+  claim every tag: Tag {
+    may_name(tag, with_void(heard, forgotten), after, until)
+      == (tag != forgotten and may_name(tag, heard, after, until))
+  }
 }
 
 pub fn Reads.new() -> Reads { Reads {} }
@@ -44,12 +64,14 @@ pub fn Reads.void(edit self, tag: Tag) {
   for edit read in @held {
     if read.tag == tag { read.is_void = true }
   }
+
+  @heard = proof_only(with_void(@heard, tag))
 }
 
 pub fn Reads.fit(self, crossing: Crossing) -> Fit {
   proved require @forgotten_until <= crossing.tags_after
   claim every tag: Tag {
-    (result == :only(tag)) == is_only_tag(tag, @heard, crossing.tags_after, crossing.end)
+    (result == :only(tag)) == may_name(tag, @heard, crossing.tags_after, crossing.end)
   }
 
   first = @held.first_where(read => crossing.fits(read.at) and not read.is_void) else return :nobody
