@@ -17,7 +17,7 @@ That runs a small caller, [station.c](hosts/c/station.c), on a simulated minute 
 #6 at 42.0 s: 982000123456006 weighs 890.2 kg (good)
 #7 at 50.0 s: rejected (no tag)
 ```
-Its log's lines are `load MILLISECONDS GRAMS`, `tag MILLISECONDS TAG`, `zero GRAMS`, `flush`, `seen MILLISECONDS TAG` and `report MILLISECONDS`. A report looks like this:
+Its log's lines are `load MILLISECONDS GRAMS`, `tag MILLISECONDS TAG`, `zero GRAMS`, `flush`, `seen MILLISECONDS TAG`, `forget TAG` and `report MILLISECONDS`. A report looks like this:
 ```
 7: 406.0 kg, +500 g/day, last seen at 1382400.0 s
 9: no weight, no gain, last seen at 0.0 s, overdue
@@ -39,6 +39,7 @@ Start from station.c. The header, out/weigher.h, explains every setting and reas
 | `weigher_Weigher_zero(&w)`, `weigher_Weigher_history(&w, tag)` | Give the zero, and an animal's last 128 weights. |
 | `weigher_Weigher_restore(&w, ms, &saved)` | Puts a weight that you saved back in a history, from a `weigher_SavedWeight`. It refuses a negative time, then a weight that isn't positive, and then a grade that doesn't exist. Other damage goes unnoticed. The library saves nothing itself. |
 | `weigher_Weigher_set_last_seen(&w, ms, tag)` | Replaces the time when an animal was last seen, even with an earlier one, and enrolls it if it's new. Use it after a restart, and for new cattle that may never find the water. It isn't a read, and fits no crossing. It refuses a negative time. |
+| `weigher_Weigher_forget(&w, tag)` | Takes an animal off the roll and empties its history, even during a crossing. It does nothing if the tag isn't on the roll. |
 | `weigher_Weigher_report(&w, now_ms)` | Reports on the herd, even during a crossing. It refuses a negative time. Free the report with `weigher_drop_Report`. |
 | `weigher_drop_Weigher(&w)` | Frees the weigher. |
 
@@ -55,7 +56,7 @@ One animal loads the platform in three steps: front feet, all four, hind feet. I
 Anything worse is rejected. Either grade becomes `suspect` if the weight is over 10% away from most of the animal's recent ones. A `suspect` weight is still given, and kept in the history, or one wrong first weight would shut out the right ones.
 
 ## The report
-An animal joins the roll, and stays, once a read of its tag is accepted, a weight is restored for it or you set its last seen. A read counts at once, even if it fits a rejected crossing or none, and still counts after a flush. A read or a restored weight only ever moves last seen later.
+An animal joins the roll once a read of its tag is accepted, a weight is restored for it or you set its last seen. It stays until you forget it. A read counts at once, even if it fits a rejected crossing or none, and still counts after a flush. A read or a restored weight only ever moves last seen later.
 
 A report has each animal on the roll, in rising order of tag, with its `tag`, its `last_seen` and these:
 
@@ -67,6 +68,13 @@ A report has each animal on the roll, in rising order of tag, with its `tag`, it
 
 A usable weight is in the history, isn't `suspect`, and is no later than now. For the herd, there's `head_count`, `overdue_count`, `mean_grams` and `mean_gain`. Each mean is over the animals that have that figure, overdue or not, and is none if no animal has it. In C, none is an `is_some` of false. The median of an even count is the mean of the middle two, rounded down. Gains and means are rounded toward zero.
 
+## Taking an animal off the roll
+Call `forget` with the tag of an animal that's been sold, or of a stray. It leaves the report and the herd's counts and means, and its history is emptied for good. **If you want that history, save it first.** Copy the entries that `history` gives, since its slice isn't valid once the weigher changes. Remove the animal from what you've saved for a restart too, or restoring that brings it back.
+
+The reads of it that were accepted so far no longer name a weight, whatever their times. A crossing that has no outcome yet, and could be weighed, is `no_tag` if it has only such reads. If another tag fits it too, and that one's read stands, it's still `several_tags`, since the animal aboard may have been the forgotten one. An outcome that's already ready stays as it is, so you may still take one with the forgotten tag.
+
+It isn't a ban. A read, a restored weight or a last-seen time that's accepted afterward enrolls the tag as a new animal, with none of its old weights or its old last seen. That includes a late read from before you forgot it.
+
 ## What to save for a restart
 Flush and take the outcomes. Then save the zero, each `tag` and `last_seen` in a report, and each of those animals' `history`. An animal with no weights needs saving too, or it drops off the roll and is never overdue.
 
@@ -74,17 +82,19 @@ To start again, make a weigher with your settings and that zero, and `restore` e
 
 ## What's proved
 These hold for any settings, samples and reads, in any order:
-- **One tag.** If an outcome has a weight, its tag was read in the outcome's span, after `tags_after` and up to `end`, and no other tag was. That counts every read accepted since the last flush. A read is refused exactly when its time is negative, or no later than the end of a crossing that has had its outcome since then, or over `tag_ahead_ms` after the latest sample since then.
+- **One tag.** If an outcome has a weight, its tag was read in the outcome's span, after `tags_after` and up to `end`, and no other tag was. That counts every read accepted since the last flush, even of a tag that was then forgotten. A read is refused exactly when its time is negative, or no later than the end of a crossing that has had its outcome since then, or over `tag_ahead_ms` after the latest sample since then.
 - **Whole span.** That span begins exactly `tag_lead_ms` before the crossing's first load, and ends with its last. It begins later only to leave out the crossing before, so between flushes no read fits two crossings.
-- **No lost weight.** A crossing does get a weight if exactly one tag fits it, its load passes as one animal's, and its samples are sound: all in range, with no gap over 200 ms, for no longer than `max_crossing_ms`, not cut short by a flush, and begun more than `tag_lead_ms` after the first sample that followed one. Which loads pass is only tested.
+- **No lost weight.** A crossing does get a weight if exactly one tag fits it, by a read that was accepted since that tag was last forgotten, its load passes as one animal's, and its samples are sound: all in range, with no gap over 200 ms, for no longer than `max_crossing_ms`, not cut short by a flush, and begun more than `tag_lead_ms` after the first sample that followed one. Which loads pass is only tested.
 - **Three steps.** A weight is from `detect_grams` to `max_animal_grams`. The recorded load stayed within a quarter of it for half a second, and at 25% to 76% of it for 0.3 s both before and after. It never fell to a tenth of the weight between two loads of over a fifth. That doesn't prove that it was one whole animal, and recording the load from the samples is only tested.
 - **Frozen zero.** A sample that's `detect_grams` or more above the zero, or outside the sensor's range, begins or continues a crossing, and no call can change the zero until that crossing is over or flushed. The sample that shows it's over may move the zero by 200 g for each second that the crossing lasted, up to a quarter of `detect_grams`, and only if the crossing's samples were sound. Any other sample moves it by at most 40 g. A sample only ever moves it toward the reading, and nothing else but `set_zero` moves it.
 - **Only the zero.** `set_zero` succeeds exactly when its value is in the sensor's range and no crossing is under way, and none is just after a flush. It changes the zero and nothing else, so a crossing that's over keeps the zero that it was measured from.
 - **One result.** Outcomes come out numbered 1, 2, 3 and so on, with none skipped or repeated. A crossing is over at the first sample that finds the platform empty half a second or more after its last load. It has its outcome once it's over and a sample is more than `tag_delay_ms` past its end, and no sooner unless you flush. After a flush, every crossing that began has one.
-- **Clean history.** Histories start empty. Each weight, from a crossing or from `restore`, is added once to its own animal's history, which drops its oldest if it's full. Nothing else changes any history.
-- **Whole roll.** The roll starts empty. An accepted read or a restored weight puts its animal on it, last seen at that time unless it already had a later one, and `set_last_seen` does so at exactly its time. Nothing else changes the roll. A report has every animal on the roll exactly once and no other, in rising order of tag, with its last seen and whether it's overdue. The herd's counts and means are those of the animals listed. A report or a last-seen time is refused exactly when its time is negative.
+- **Clean history.** Histories start empty. Each weight, from a crossing or from `restore`, is added once to its own animal's history, which drops its oldest if it's full. `forget` empties its tag's history, and nothing else changes any.
+- **Whole roll.** The roll starts empty. An accepted read or a restored weight puts its animal on it, last seen at that time unless it already had a later one, and `set_last_seen` does so at exactly its time. `forget` takes its tag off, and nothing else changes the roll. A report has every animal on the roll exactly once and no other, in rising order of tag, with its last seen and whether it's overdue. The herd's counts and means are those of the animals listed. A report or a last-seen time is refused exactly when its time is negative.
 - **One wrong weight.** An animal has a reported weight exactly when it has three or more usable ones that are at most 7 days old. At least half of those are no heavier than it, and at least half no lighter. That's two or more on each side, so whichever one is wrong, it's within the range of the others.
 - **Only the roll.** A report changes nothing, and `set_last_seen` changes only the roll. Only a report asks the roll anything, so neither can alter an outcome, a history or the zero later.
+- **Forgotten.** A forgotten tag is in no report, and has no history, until it's enrolled again. Even then, a crossing that had no outcome when it was forgotten only gets that tag from a read that was accepted afterward.
+- **Only that tag.** Forgetting a tag leaves every other animal's last seen and history as they were, along with the zero and the outcomes that are ready. It never lets another tag name a weight that it couldn't have, nor stops one that could. If the tag isn't on the roll, nothing changes at all.
 - **Harmless refusal.** A refused sample, read, zero, saved weight or last-seen time changes nothing.
 - **No abort.** Every call comes to an end, and none panics: no index is out of range and no arithmetic overflows, short of 2^56 crossings.
 
@@ -127,7 +137,7 @@ All of this is tested on simulated cattle. **Nothing has been tried on a real pl
 
 **An error in the reader's clock that's no more than `tag_ahead_ms` isn't caught.** Its reads fit whichever crossing falls at their times, so a weight can get another animal's tag. Nor is a larger error caught in a read that's pushed with no sample since the start or the last flush, or pushed again when its time comes. If you get `too_early` while the samples are up to date, mend the reader's clock and drop the read.
 
-**A stray tag joins the roll too,** such as a neighbor's animal, a misread or a tag in someone's pocket. It's in the head count, and soon overdue, as is an animal that's been sold. No call takes a tag off the roll, so leave it out when you next restart.
+**A stray tag joins the roll too,** such as a neighbor's animal, a misread or a tag in someone's pocket. It's in the head count, and soon overdue, as is an animal that's been sold. Take it off with `forget`. It joins again if it's read again.
 
 **A last-seen time in the future hides the reads that follow it,** until the clock catches up. The animal shows as overdue while that time is more than `overdue_ms` ahead, but not once it's nearer, even if it has stopped coming. Put it right with `set_last_seen`.
 
