@@ -31,10 +31,13 @@ awk '
   }
 ' out/weigher.h
 
-# This method has no claims of its own, so only the `every method` claims can refuse it.
+# This method has no claims of its own, and gives no history to a tag that's off the roll, so only
+# the `every method` claims can refuse it.
 cat >> weigher.stet <<'END'
 
-export fn Weigher.tamper(edit self, weight: Weight) { @herd.record(0, weight) }
+export fn Weigher.tamper(edit self, weight: Weight) {
+  if not @history(weight.tag).is_empty() { @herd.record(0, weight) }
+}
 END
 
 if stet release weigher.stet --lib c -o tampered > refusal 2>&1; then
