@@ -81,22 +81,26 @@ Flush and take the outcomes. Then save the zero, each `tag` and `last_seen` in a
 To start again, make a weigher with your settings and that zero, and `restore` each history in the order that it had. Call `set_last_seen` for each animal **last**. A weight's time is the start of its crossing, which may be later than last seen, so restoring it afterward could move that time.
 
 ## What's proved
-These hold for any settings, samples and reads, in any order:
-- **One tag.** If an outcome has a weight, its tag was read in the outcome's span, after `tags_after` and up to `end`, and no other tag was. That counts every read accepted since the last flush, even of a tag that was then forgotten. A read is refused exactly when its time is negative, or no later than the end of a crossing that has had its outcome since then, or over `tag_ahead_ms` after the latest sample since then.
+These hold for any settings, samples and reads, in any order. Only reads that were accepted since the last flush count toward a crossing. A flush drops the rest, even those that were pushed ahead of their samples.
+- **One tag.** If an outcome has a weight, its tag was read in the outcome's span, after `tags_after` and up to `end`. No other tag was, not even one that has since been forgotten.
 - **Whole span.** That span begins exactly `tag_lead_ms` before the crossing's first load, and ends with its last. It begins later only to leave out the crossing before, so between flushes no read fits two crossings.
-- **No lost weight.** A crossing does get a weight if exactly one tag fits it, by a read that was accepted since that tag was last forgotten, its load passes as one animal's, and its samples are sound: all in range, with no gap over 200 ms, for no longer than `max_crossing_ms`, not cut short by a flush, and begun more than `tag_lead_ms` after the first sample that followed one. Which loads pass is only tested.
-- **Three steps.** A weight is from `detect_grams` to `max_animal_grams`. The recorded load stayed within a quarter of it for half a second, and at 25% to 76% of it for 0.3 s both before and after. It never fell to a tenth of the weight between two loads of over a fifth. That doesn't prove that it was one whole animal, and recording the load from the samples is only tested.
+- **No lost weight.** A crossing does get a weight if its samples are sound, its load passes as one animal's, and exactly one tag fits it. If that tag was forgotten, it has to fit by a read that was accepted afterward.
+- **Sound samples.** A crossing's samples are sound if they're all in range, with no gap over 200 ms in the crossing or at either end of it. The crossing also has to last no longer than `max_crossing_ms`, and not be cut short by a flush. It can't begin with the very first sample, nor within `tag_lead_ms` of the first after a flush.
+- **No lost read.** A read is refused exactly when its time is negative, no later than the end of a crossing that has its outcome, or over `tag_ahead_ms` after the latest sample. Crossings and samples from before the last flush don't count.
+- **Three steps.** A weight is from `detect_grams` to `max_animal_grams`. The recorded load, which is a mean for each 50 ms, stayed within a quarter of the weight for half a second, and at 25% to 76% of it for 0.3 s both before and after. It never fell to a tenth of the weight between two loads of over a fifth.
 - **Frozen zero.** A sample that's `detect_grams` or more above the zero, or outside the sensor's range, begins or continues a crossing, and no call can change the zero until that crossing is over or flushed. The sample that shows it's over may move the zero by 200 g for each second that the crossing lasted, up to a quarter of `detect_grams`, and only if the crossing's samples were sound. Any other sample moves it by at most 40 g. A sample only ever moves it toward the reading, and nothing else but `set_zero` moves it.
-- **Only the zero.** `set_zero` succeeds exactly when its value is in the sensor's range and no crossing is under way, and none is just after a flush. It changes the zero and nothing else, so a crossing that's over keeps the zero that it was measured from.
+- **Only the zero.** `set_zero` succeeds exactly when its value is in the sensor's range and no crossing is under way. A flush always leaves no crossing under way. `set_zero` changes nothing but the zero, so a crossing that's over keeps the zero that it was measured from.
 - **One result.** Outcomes come out numbered 1, 2, 3 and so on, with none skipped or repeated. A crossing is over at the first sample that finds the platform empty half a second or more after its last load. It has its outcome once it's over and a sample is more than `tag_delay_ms` past its end, and no sooner unless you flush. After a flush, every crossing that began has one.
-- **Clean history.** Histories start empty. Each weight, from a crossing or from `restore`, is added once to its own animal's history, which drops its oldest if it's full. `forget` empties its tag's history, and nothing else changes any.
+- **Clean history.** Histories start empty. Each weight, from a crossing or from `restore`, is added once to its own animal's history. A full history drops the weight that was added first, whatever its time. `forget` empties its tag's history. Nothing else changes one, so a rejected crossing never does.
 - **Whole roll.** The roll starts empty. An accepted read or a restored weight puts its animal on it, last seen at that time unless it already had a later one, and `set_last_seen` does so at exactly its time. `forget` takes its tag off, and nothing else changes the roll. A report has every animal on the roll exactly once and no other, in rising order of tag, with its last seen and whether it's overdue. The herd's counts and means are those of the animals listed. A report or a last-seen time is refused exactly when its time is negative.
-- **One wrong weight.** An animal has a reported weight exactly when it has three or more usable ones that are at most 7 days old. At least half of those are no heavier than it, and at least half no lighter. That's two or more on each side, so whichever one is wrong, it's within the range of the others.
-- **Only the roll.** A report changes nothing, and `set_last_seen` changes only the roll. Only a report asks the roll anything, so neither can alter an outcome, a history or the zero later.
+- **One wrong weight.** An animal has a reported weight exactly when it has three or more usable ones that are at most 7 days old. At least half of those are no heavier than the reported weight, and at least half no lighter. So if any one of them is wrong, the reported weight is still within the range of the others.
+- **Only the roll.** A report changes nothing, and `set_last_seen` changes only the roll. Neither alters an outcome, a history or the zero later either, but for `set_last_seen` that part is only tested.
 - **Forgotten.** A forgotten tag is in no report, and has no history, until it's enrolled again. Even then, a crossing that had no outcome when it was forgotten only gets that tag from a read that was accepted afterward.
 - **Only that tag.** Forgetting a tag leaves every other animal's last seen and history as they were, along with the zero and the outcomes that are ready. It never lets another tag name a weight that it couldn't have, nor stops one that could. If the tag isn't on the roll, nothing changes at all.
 - **Harmless refusal.** A refused sample, read, zero, saved weight or last-seen time changes nothing.
 - **No abort.** Every call comes to an end, and none panics: no index is out of range and no arithmetic overflows, short of 2^56 crossings.
+
+**It isn't proved that a weight is accurate, or that it's one whole animal's.** Recording the load from the samples, deciding which loads pass as one animal's, and grading a weight are only tested.
 
 The proofs are about the Stet source. They don't cover the generated C, your own C, or running out of memory or stack, which aborts the process.
 
@@ -110,6 +114,7 @@ All of this is tested on simulated cattle. **Nothing has been tried on a real pl
 - That a crossing's load is recorded as all of its readings, less the zero.
 - That a flush neither hides a tag that was read before it, nor lends one to a later crossing.
 - That a calm animal's load passes, and that its weight is within 2%.
+- That a last-seen time has no effect on a later outcome, a history or the zero.
 - That old reads are dropped, and a crossing that's too long stops taking memory.
 - That a damaged saved weight can't abort a host on its way in from C.
 - Each limit in the table of grades, and when a weight is `suspect`.
