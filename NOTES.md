@@ -1,9 +1,7 @@
 # Notes
 
 ## Open questions
-**Should forgetting one of a crossing's two tags give its weight to the other?** Taken word for word, dropping a forgotten tag's reads would. But the animal on the platform may have been the forgotten one, so that would break rule 1. For now the crossing stays `several_tags`: a forgotten tag's reads name no weight, but still count against any other tag's. It costs the other animal one weight, which it wouldn't have had anyway.
-
-README.md has the limits that the owner has accepted.
+There are none. README.md has the limits that the owner has accepted.
 
 ## Rules that must always hold
 1. **One tag.** A weight is assigned only when exactly one tag fits the crossing. A tag that was read counts here even if it has since been forgotten.
@@ -33,5 +31,5 @@ README.md has the limits that the owner has accepted.
 - An animal's recent weights are those of its last five that are within 14 days of the crossing.
 - A crossing's weight never moves last seen, so a time that the host sets back stands until the next read or restored weight.
 - A weight counts in a report once its outcome is ready, whether or not the host has taken it.
-- Forgetting a tag alters no outcome that's ready, taken or not. A crossing that could be weighed is `no_tag` if all of its reads are from before their tags were forgotten.
+- Forgetting a tag alters no outcome that's ready, taken or not. Forgetting one of a crossing's two tags leaves it `several_tags`, and forgetting both makes it `no_tag`.
 - A forgotten tag is enrolled as a new animal by a read, a restored weight or a last-seen time that's accepted afterward, whatever its time.
