@@ -1091,3 +1091,69 @@ test "tags may be enrolled and forgotten in any order, before, in or after a cro
 
   expect weigher.verdicts() is [given] and given == verdict
 }
+
+// The load of an animal that puts half of its weight on at `from`, the rest a second later, and
+// takes each half off after three seconds.
+fn flat_walk(grams: Int, from: Int, at: Int) -> Int {
+  grams / 2 * [from, from + 1000].count(on => on <= at < on + 3000)
+}
+
+// Pushes a sample every 20 ms, at both ends too, and each read when its time comes.
+fn Weigher.replay(edit self, from: Int, to: Int, reads: [(Int, Tag)], load_at: fn(Int) -> Int) {
+  for now in from..=to by 20 {
+    _ = @push_sample(now, i32(load_at(now)))
+    for (at, tag) in reads {
+      if now <= at < now + 20 { @push_tag(at, tag) }
+    }
+  }
+}
+
+// Four cows walk over `apart_ms` apart, and each is read just once, 800 ms before she steps on.
+fn after_queue(apart_ms: Int) -> Weigher {
+  var weigher = Weigher.new(Settings { tag_lead_ms: 1000 }, 0)
+  grams = [500_000, 460_000, 480_000, 440_000]
+  reads = List.filled_by(4, cow => (200 + cow * apart_ms, Tag(cow + 1)))
+  weigher.replay(0, 24_000, reads, at => {
+    [0, 1, 2, 3].sum(cow => flat_walk(grams[cow], 1000 + cow * apart_ms, at))
+  })
+
+  weigher
+}
+
+test "a cow that's read while the one ahead is aboard doesn't get that one's weight" {
+  var weigher = after_queue(4600)
+  several = Verdict.rejected(:several_tags)
+  expect weigher.verdicts() == [several, several, several, :rejected(:no_tag)]
+  for tag in Tag(1)..=4 { expect weigher.history(tag).is_empty() }
+}
+
+test "cows that are each read after the one ahead has left get their own weights" {
+  var weigher = after_queue(5000)
+  expect weigher.verdicts() == [good(1), good(2, 460_000), good(3, 480_000), good(4, 440_000)]
+}
+
+fn close_pair(at: Int) -> Int { flat_walk(500_000, 1000, at) + flat_walk(460_000, 5600, at) }
+
+test "a read in the crossing before counts against another tag from exactly the lead" {
+  (lead, again_at, second) = each(
+    (1000, 4599, good(2, 460_000)),
+    (1000, 4600, Verdict.rejected(:several_tags)),
+    (500, 4980, good(2, 460_000)),
+  )
+
+  var weigher = Weigher.new(Settings { tag_lead_ms: u32(lead) }, 0)
+  weigher.replay(0, 8000, [(3000, 1), (again_at, 1), (7600, 2)], close_pair)
+  if each(false, true) { weigher.forget(1) }
+  weigher.replay(8020, 12_000, [], close_pair)
+  expect weigher.verdicts() == [good(1), second]
+}
+
+test "a read in the crossing before names no weight, and doesn't count against its own tag" {
+  var weigher = Weigher.new(Settings { tag_lead_ms: 1000 }, 0)
+  is_read_again = each(false, true)
+  weigher.push_tag(4600, 1)
+  if is_read_again { weigher.push_tag(7600, 1) }
+  weigher.replay(0, 12_000, [(3000, 1)], close_pair)
+  expect weigher.verdicts()
+    == [good(1), if is_read_again { good(1, 460_000) } else { :rejected(:no_tag) }]
+}
