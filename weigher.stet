@@ -117,6 +117,12 @@ pub type Weigher {
   claim every method except [next_outcome] {
     every outcome in @ready.items()[old @ready.size..] { has_one_tag(outcome, old @reads.heard) }
   }
+  // Any animal that was read in the lead may be the one aboard, whatever else its read fits.
+  claim every method except [next_outcome] {
+    every outcome in @ready.items()[old @ready.size..] {
+      has_no_rival(outcome, old @reads.heard, @platform.settings.tag_lead_ms)
+    }
+  }
   // **No lost weight.** A crossing that can be weighed, and has one tag that may name it, gets its
   // weight.
   claim every method except [next_outcome] {
@@ -178,6 +184,13 @@ spec fn is_outcome_of(crossing: Crossing, outcome: Outcome) -> Bool {
 spec fn has_one_tag(outcome: Outcome, heard: [Read]) -> Bool {
   :weighed(weight) = outcome.verdict else return true
   may_name(weight.tag, heard, outcome.tags_after, outcome.end)
+}
+
+spec fn has_no_rival(outcome: Outcome, heard: [Read], lead_ms: Int) -> Bool {
+  :weighed(weight) = outcome.verdict else return true
+  every read in heard {
+    if outcome.start - lead_ms <= read.at <= outcome.end { read.tag == weight.tag }
+  }
 }
 
 // What an animal's history becomes with these outcomes.

@@ -1157,3 +1157,51 @@ test "a read in the crossing before names no weight, and doesn't count against i
   expect weigher.verdicts()
     == [good(1), if is_read_again { good(1, 460_000) } else { :rejected(:no_tag) }]
 }
+
+// Cows that cross one at a time. Each one's tag is her place in the queue.
+data Queue { lead_ms: Int, starts: List<Int>, reads: List<(Int, Tag)> }
+
+// Each cow is read once or twice, between `lead_ms` before she steps on and when she steps off.
+fn Queue.random(edit rng: random.Rng) -> Queue {
+  var queue = Queue { lead_ms: rng.below(2 + 3000 * rng.below(4)), starts: [], reads: [] }
+  var start = 10_000
+  for tag in Tag(0)..5 {
+    queue.starts.push(start)
+    for _ in 0..rng.between(1, 2) {
+      queue.reads.push((rng.between(start - queue.lead_ms, start + 3980), tag))
+    }
+
+    start += 20 * rng.between(225, 400)
+  }
+
+  queue
+}
+
+const queue_end = 50_000
+
+fn grams_of(tag: Tag) -> i32 { i32(400_000 + 10_000 * tag) }
+
+fn Queue.load_at(self, at: Int) -> Int {
+  cow = @starts.find_last_where(start => start <= at) else return 0
+  flat_walk(grams_of(Tag(cow)), @starts[cow], at)
+}
+
+test "a cow that's read within the lead never gets or gives another's weight" (seed: u32) {
+  var rng = random.new(seed)
+  for _ in 0..10 {
+    queue = Queue.random(edit rng)
+    var weigher = Weigher.new(Settings { tag_lead_ms: u32(queue.lead_ms) }, 0)
+    midway = 20 * rng.below(queue_end / 20)
+    weigher.replay(0, midway, queue.reads, at => queue.load_at(at))
+    match rng.below(3) {
+      0 => weigher.flush()
+      1 => weigher.forget(Tag(rng.below(5)))
+      else => {}
+    }
+
+    weigher.replay(midway + 20, queue_end, queue.reads, at => queue.load_at(at))
+    for verdict in weigher.verdicts() {
+      if verdict is :weighed(weight) { expect weight.grams == grams_of(weight.tag) }
+    }
+  }
+}
