@@ -4,7 +4,7 @@
 There are none. README.md has the limits that the owner has accepted.
 
 ## Rules that must always hold
-1. **One tag.** A weight is assigned only when exactly one tag fits the crossing. A tag that was read counts here even if it has since been forgotten.
+1. **One tag.** A weight is assigned only when exactly one tag fits the crossing, and no other was read during it or up to `tag_lead_ms` before it. A tag that was read counts here even if that was in an earlier crossing, or it has since been forgotten.
 2. **Frozen zero.** The zero is never adjusted while an animal is detected on the platform, or at any other time that a crossing is under way, whoever asks.
 3. **One result.** Each crossing yields one result: none is lost, and none is given twice.
 4. **Clean history.** A rejected crossing never alters an animal's history.

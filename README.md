@@ -29,7 +29,7 @@ Start from station.c. The header, out/weigher.h, explains every setting and reas
 
 | Call | What it does |
 |-|-|
-| `weigher_standard_settings()` | Gives settings to adjust. Set `max_animal_grams` just above your heaviest animal. |
+| `weigher_standard_settings()` | Gives settings to adjust. Set `max_animal_grams` just above your heaviest animal, and `tag_lead_ms` to suit your reader (see Limits). |
 | `weigher_Weigher_new(&settings, zero)` | Makes a weigher. `zero` is what the empty platform reads. |
 | `weigher_Weigher_push_sample(&w, ms, grams)` | Takes a sample, and says whether the platform is `empty`, `occupied` or `blocked`. Push at least 10 a second, in order. |
 | `weigher_Weigher_push_tag(&w, ms, tag)` | Takes a read. It may come up to 60 s before its samples, or 2 s after them. One that's further ahead is refused as `too_early`, and counts for nothing unless you push it again once the samples catch up. With no sample since the start or the last flush, there's no such limit. |
@@ -82,9 +82,9 @@ To start again, make a weigher with your settings and that zero, and `restore` e
 
 ## What's proved
 These hold for any settings, samples and reads, in any order. Only reads that were accepted since the last flush count toward a crossing. A flush drops the rest, even those that were pushed ahead of their samples.
-- **One tag.** If an outcome has a weight, its tag was read in the outcome's span, after `tags_after` and up to `end`. No other tag was, not even one that has since been forgotten.
+- **One tag.** If an outcome has a weight, its tag was read in the outcome's span, after `tags_after` and up to `end`. No other tag was read during the crossing or up to `tag_lead_ms` before it, not even in an earlier crossing, or one that has since been forgotten.
 - **Whole span.** That span begins exactly `tag_lead_ms` before the crossing's first load, and ends with its last. It begins later only to leave out the crossing before, so between flushes no read fits two crossings.
-- **No lost weight.** A crossing does get a weight if its samples are sound, its load passes as one animal's, and exactly one tag fits it. If that tag was forgotten, it has to fit by a read that was accepted afterward.
+- **No lost weight.** A crossing does get a weight if its samples are sound, its load passes as one animal's, one tag fits it, and no other was read during it or up to `tag_lead_ms` before it. If that tag was forgotten, it has to fit by a read that was accepted afterward.
 - **Sound samples.** A crossing's samples are sound if they're all in range, with no gap over 200 ms in the crossing or at either end of it. The crossing also has to last no longer than `max_crossing_ms`, and not be cut short by a flush. It can't begin with the very first sample, nor within `tag_lead_ms` of the first after a flush.
 - **No lost read.** A read is refused exactly when its time is negative, no later than the end of a crossing that has its outcome, or over `tag_ahead_ms` after the latest sample. Crossings and samples from before the last flush don't count.
 - **Three steps.** A weight is from `detect_grams` to `max_animal_grams`. The recorded load, which is a mean for each 50 ms, stayed within a quarter of the weight for half a second, and at 25% to 76% of it for 0.3 s both before and after. It never fell to a tenth of the weight between two loads of over a fifth.
@@ -112,6 +112,7 @@ The proofs are about the Stet source. They don't cover the generated C, your own
 All of this is tested on simulated cattle. **Nothing has been tried on a real platform.**
 - That the zero keeps up with mud, even in a close queue that leaves 150 g a second.
 - That a crossing's load is recorded as all of its readings, less the zero.
+- That in a queue whose animals are all read within `tag_lead_ms` of stepping on, or while aboard, none gets another's weight.
 - That a flush neither hides a tag that was read before it, nor lends one to a later crossing.
 - That a calm animal's load passes, and that its weight is within 2%.
 - That a last-seen time has no effect on a later outcome, a history or the zero.
@@ -138,7 +139,9 @@ All of this is tested on simulated cattle. **Nothing has been tried on a real pl
 
 **A flush weighs a crossing that's still waiting for late reads,** so that the last animal before a shutdown isn't lost. A second tag that you haven't pushed yet is missed.
 
-**The reader has to be beside the platform.** A read fits from `tag_lead_ms` before a crossing until its end. If the animal's own tag is missed and a bystander's is read, or that of the animal that has just stepped off, exactly one tag fits, and only the `suspect` grade can show the mistake.
+**The reader has to be beside the platform.** A read fits from `tag_lead_ms` before a crossing until its end. If the animal's own tag is missed and a bystander's is read, or that of the animal that has just stepped off, exactly one tag fits, and only the `suspect` grade can show the mistake. A read that falls in an earlier crossing doesn't fit the later one, so alone it leaves `no_tag`. But if it's within `tag_lead_ms`, any other tag that fits gets `several_tags`.
+
+**A reader that reaches further ahead than `tag_lead_ms` can't be caught.** In a close queue, each animal can then get the weight of the one ahead, graded `good`. So time your slowest animals from their first read until they step on, and set `tag_lead_ms` a little above the longest. Err on the long side, which only costs weights: an animal is `several_tags` if the one ahead was still being read that long before she stepped on. If that loses too many, shorten the reader's reach and then the setting.
 
 **An error in the reader's clock that's no more than `tag_ahead_ms` isn't caught.** Its reads fit whichever crossing falls at their times, so a weight can get another animal's tag. Nor is a larger error caught in a read that's pushed with no sample since the start or the last flush, or pushed again when its time comes. If you get `too_early` while the samples are up to date, mend the reader's clock and drop the read.
 

@@ -12,7 +12,7 @@ import ./src/outcome { Grade, Outcome, Weight }
 import ./src/platform { Crossing, Platform }
 import ./src/roll { Roll }
 import ./src/site { BadSettings, Settings }
-import ./src/tags { Read, Reads, may_name, with_void }
+import ./src/tags { Read, Reads, is_only_tag, with_void }
 import ./src/units { Millis, Reading, Tag }
 
 // Why a call was refused for its time. A refusal changes nothing.
@@ -112,7 +112,7 @@ pub type Weigher {
   claim every method except [push_tag, flush, forget] { @reads.heard == old @reads.heard }
   claim @reads.forgotten_until <= max(@platform.needs_tags_after(), -1)
   claim every crossing in @waiting.items() {
-    crossing.flaw is not none or @reads.forgotten_until <= crossing.tags_after
+    crossing.flaw is not none or @reads.forgotten_until <= crossing.rivals_after
   }
   claim every method except [next_outcome] {
     every outcome in @ready.items()[old @ready.size..] { has_one_tag(outcome, old @reads.heard) }
@@ -183,7 +183,9 @@ spec fn is_outcome_of(crossing: Crossing, outcome: Outcome) -> Bool {
 
 spec fn has_one_tag(outcome: Outcome, heard: [Read]) -> Bool {
   :weighed(weight) = outcome.verdict else return true
-  may_name(weight.tag, heard, outcome.tags_after, outcome.end)
+  is_only_tag(weight.tag, heard, outcome.tags_after, outcome.end) and any read in heard {
+    outcome.tags_after < read.at <= outcome.end and read.tag == weight.tag and not read.is_void
+  }
 }
 
 spec fn has_no_rival(outcome: Outcome, heard: [Read], lead_ms: Int) -> Bool {
@@ -301,8 +303,8 @@ export fn Weigher.push_sample(edit self, at_ms: Int, reading: Reading) -> State 
       == if is_first_after_flush { at_ms } else { old @platform.resumed_at else -1 }
   }
 
-  // Its only flaws are a reading out of range, a gap of over 200 ms, going on too long, and a span
-  // of reads that reaches back to a flush.
+  // Its only flaws are a reading out of range, a gap of over 200 ms, going on too long, and a lead
+  // that reaches back to a flush.
   claim if succeeds and (is_load or old @platform.current is not none) {
     spec crossing = @platform.current else @platform.ended[@platform.ended.size - 1]
     (crossing.flaw is none)
@@ -311,7 +313,7 @@ export fn Weigher.push_sample(edit self, at_ms: Int, reading: Reading) -> State 
         and old @platform.last_sample is some(last)
         and at_ms - last <= 200
         and crossing.end - crossing.start <= settings.max_crossing_ms
-        and crossing.tags_after >= (@platform.resumed_at else -1))
+        and crossing.rivals_after >= (@platform.resumed_at else -1))
   }
 
   // One that's over has its outcome as soon as the tag delay has passed, and no sooner.
@@ -563,6 +565,6 @@ fn Weigher.judge_oldest(edit self) {
 
 fn Weigher.forget_old_reads(edit self) {
   var time = @platform.needs_tags_after()
-  for crossing in @waiting { time = min(time, crossing.tags_after) }
+  for crossing in @waiting { time = min(time, crossing.rivals_after) }
   @reads.forget_until(time)
 }

@@ -1205,3 +1205,11 @@ test "a cow that's read within the lead never gets or gives another's weight" (s
     }
   }
 }
+
+test "a flush doesn't hide a second tag in a lead that reaches back over a whole crossing" {
+  var weigher = Weigher.new(Settings { tag_lead_ms: 6000 }, 0)
+  weigher.replay(0, 200, [(200, 1)], close_pair)
+  weigher.flush()
+  weigher.replay(220, 12_000, [(7600, 2)], close_pair)
+  expect weigher.verdicts() == [:rejected(:interrupted), :rejected(:interrupted)]
+}

@@ -8,9 +8,8 @@ import ./site { Settings }
 import ./tags { Read, Reads, may_name }
 import ./units { Tag }
 
-// The right verdict is a weight if the samples are sound, the load can be measured and exactly one
-// tag fits, with a read that isn't void. Otherwise it's a rejection. The weight is the one
-// measured, though it may be suspect.
+// The right verdict is a weight if the samples are sound, the load can be measured and one tag may
+// name it. Otherwise it's a rejection. The weight is the one measured, though it may be suspect.
 pub spec fn is_right(
   given: Verdict,
   crossing: Crossing,
@@ -23,11 +22,11 @@ pub spec fn is_right(
   if shape.measure(crossing.loads(), crossing.residue(), settings) returns measurement {
     match given {
       :weighed(weight) => {
-        may_name(weight.tag, heard, crossing.tags_after, crossing.end)
+        may_name(weight.tag, heard, crossing)
           and weight.grams == measurement.grams
           and (weight.grade == measurement.grade or weight.grade is :suspect)
       }
-      :rejected(_) => every tag: Tag { not may_name(tag, heard, crossing.tags_after, crossing.end) }
+      :rejected(_) => every tag: Tag { not may_name(tag, heard, crossing) }
     }
   } else {
     given is :rejected(_)
@@ -35,11 +34,9 @@ pub spec fn is_right(
 }
 
 pub fn verdict(crossing: Crossing, reads: Reads, herd: Herd, settings: Settings) -> Verdict {
-  proved require crossing.flaw is not none or reads.forgotten_until <= crossing.tags_after
+  proved require crossing.flaw is not none or reads.forgotten_until <= crossing.rivals_after
   proved require crossing.is_complete()
-  claim if result is :weighed(weight) {
-    may_name(weight.tag, reads.heard, crossing.tags_after, crossing.end)
-  }
+  claim if result is :weighed(weight) { may_name(weight.tag, reads.heard, crossing) }
 
   claim is_right(result, crossing, reads.heard, settings)
 

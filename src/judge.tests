@@ -11,6 +11,7 @@ fn crossing_of(walks: [Walk]) -> Crossing {
     start: 1000,
     end,
     tags_after: 499,
+    rivals_after: 499,
     zero: 0,
     traced_from: 1000,
   }

@@ -9,7 +9,8 @@ pub data Outcome {
   // The times of the first and last samples that didn't show an empty platform.
   start: Millis,
   end: Millis,
-  // A tag fits the crossing if it was read after this time, and no later than `end`.
+  // A tag fits the crossing if it was read after this time, and no later than `end`. An earlier
+  // read names no weight, but counts against other tags from `tag_lead_ms` before `start`.
   tags_after: Int,
   // The zero that the crossing was measured from, in grams.
   zero: Reading,
@@ -41,7 +42,8 @@ pub type Reason =
   | zero_shifted
   // The crossing could be weighed, but no ear tag fits it.
   | no_tag
-  // The crossing could be weighed, but more than one ear tag fits it.
+  // The crossing could be weighed and an ear tag fits it, but another was read during it, or up to
+  // `tag_lead_ms` before it.
   | several_tags
 
 // How far a weight can be trusted.

@@ -22,18 +22,23 @@ pub data Crossing {
   // The first and last samples that didn't show an empty platform.
   start: Millis,
   end: Millis,
-  // A tag read has to be later than this to fit.
+  // A tag read has to be later than this to fit, and so to name the weight.
   tags_after: Int,
+  // One that's later than this counts against any other tag, even if it fits an earlier crossing.
+  rivals_after: Int,
   zero: Reading,
   // The first thing that went wrong with the samples. The trace stops growing there.
   flaw: Reason? = none,
   trace: Trace = Trace.new(),
   // A sample stands for the time since the one before, so the trace begins ahead of `start`.
   traced_from: Millis,
-} where -1 <= tags_after < start <= end and traced_from <= start
+} where -1 <= rivals_after <= tags_after < start <= end and traced_from <= start
 
 // Whether a tag that was read at this time fits the crossing.
 pub fn Crossing.fits(self, at: Millis) -> Bool { @tags_after < at <= @end }
+
+// Whether an animal that was read at this time may have been the one aboard.
+pub fn Crossing.is_near(self, at: Millis) -> Bool { @rivals_after < at <= @end }
 
 pub fn Crossing.is_too_long(self, settings: Settings) -> Bool {
   @end - @start > settings.max_crossing_ms
@@ -106,10 +111,11 @@ pub spec fn Platform.end_before(self, index: Int) -> Int {
   if 0 < index <= @ended.size and not @restarts.has(index) { @ended[index - 1].end } else { -1 }
 }
 
-// Whether the reads that fit the crossing at `index` are all those from `tag_lead_ms` before its
-// start, apart from any that are no later than the crossing before.
+// Whether the reads that count in the crossing at `index` are all those from `tag_lead_ms` before
+// its start, and all of them fit it apart from any that are no later than the crossing before.
 pub spec fn Platform.has_whole_span(self, index: Int, crossing: Crossing) -> Bool {
-  crossing.tags_after == max(crossing.start - @settings.tag_lead_ms - 1, @end_before(index))
+  crossing.rivals_after == max(crossing.start - @settings.tag_lead_ms - 1, -1)
+    and crossing.tags_after == max(crossing.rivals_after, @end_before(index))
 }
 
 // **No borrowed tag.** One read never fits two crossings, unless there was a restart between them.
@@ -159,8 +165,8 @@ pub fn Platform.push(edit self, at: Millis, reading: Reading) -> Crossing? {
     crossing.flaw = crossing.record(reading, previous.map(since => at - since), @settings)
   }
 
-  // A span that reaches back over a restart may lack a rival's tag, or hold the last animal's.
-  if crossing.flaw is none and crossing.tags_after < (@resumed_at else -1) {
+  // A lead that reaches back over a restart may lack a rival's tag, or hold the last animal's.
+  if crossing.flaw is none and crossing.rivals_after < (@resumed_at else -1) {
     crossing.flaw = :interrupted
   }
 
@@ -191,11 +197,11 @@ pub fn Platform.restart(edit self) -> Crossing? {
   cut_short
 }
 
-// Only a tag read after this time can name the weight of the current crossing or a later one.
+// Only a tag read after this time can count in the current crossing or a later one.
 pub fn Platform.needs_tags_after(self) -> Int {
   next = (@last_sample else 0) - @settings.tag_lead_ms - 1
   if @current is some(crossing) and crossing.flaw is none {
-    min(crossing.tags_after, next)
+    min(crossing.rivals_after, next)
   } else {
     next
   }
@@ -215,14 +221,17 @@ fn Platform.looks_empty(self, reading: Reading) -> Bool {
 fn Platform.begin_crossing(edit self, at: Millis, traced_from: Millis) {
   proved require @last_sample == at and @current is none and traced_from <= at
 
-  // The lead stops at the crossing before, or its animal's tag could name this one's weight.
-  tags_after = max(at - @settings.tag_lead_ms - 1, @previous_end else -1)
+  rivals_after = max(at - @settings.tag_lead_ms - 1, -1)
+
+  // No read in the crossing before fits, or its animal's tag could name this one's weight.
+  tags_after = max(rivals_after, @previous_end else -1)
   @crossings_begun = Size.of(@crossings_begun + 1) else out_of_numbers()
   @current = Crossing {
     number: @crossings_begun,
     start: at,
     end: at,
     tags_after,
+    rivals_after,
     zero: @zero,
     traced_from,
   }

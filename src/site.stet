@@ -14,7 +14,8 @@ pub data Settings {
   max_animal_grams: i32 = 1_200_000,
   // A crossing that lasts longer is rejected, which bounds the memory that one can take.
   max_crossing_ms: u32 = 120_000,
-  // The head goes before the feet, so a tag read this long before a crossing still fits it.
+  // The head goes before the feet, so a tag read this long before a crossing still counts. Set it
+  // to the longest that an animal can take to step on after it's read.
   tag_lead_ms: u32 = 500,
   // A result waits this long after its crossing's end, for tag reads that are still on their way.
   tag_delay_ms: u32 = 2000,

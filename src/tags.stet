@@ -7,7 +7,8 @@ import ./units { Millis, Tag }
 // any other tag, since the animal on the platform may have been the forgotten one.
 pub data Read { at: Millis, tag: Tag, is_void: Bool = false }
 
-// How many different tags fit a crossing. It's `nobody` if every read that fits is void.
+// Whose a crossing is. It's `nobody` if every read that fits is void, and otherwise `several` if
+// more than one tag was read near it.
 pub type Fit = nobody | only(Tag) | several
 
 // The reads are in the order that they were pushed, which needn't be that of their times.
@@ -28,10 +29,11 @@ pub spec fn is_only_tag(tag: Tag, heard: [Read], after: Int, until: Int) -> Bool
     })
 }
 
-// Whether a weight in that span may have `tag`: it's the only one, and has a read that isn't void.
-pub spec fn may_name(tag: Tag, heard: [Read], after: Int, until: Int) -> Bool {
-  is_only_tag(tag, heard, after, until) and any read in heard {
-    after < read.at <= until and read.tag == tag and not read.is_void
+// Whether a crossing's weight may have `tag`: it's the only one since the lead began, and has a
+// read that fits and isn't void.
+pub spec fn may_name(tag: Tag, heard: [Read], crossing: Crossing) -> Bool {
+  is_only_tag(tag, heard, crossing.rivals_after, crossing.end) and any read in heard {
+    crossing.tags_after < read.at <= crossing.end and read.tag == tag and not read.is_void
   }
 }
 
@@ -41,10 +43,10 @@ pub spec fn with_void(reads: [Read], tag: Tag) -> [Read] {
 }
 
 // **One tag.** Forgetting a tag never lets a weight be named that couldn't have been before.
-pub proof fn voiding_names_nobody(heard: [Read], forgotten: Tag, after: Int, until: Int) {
+pub proof fn voiding_names_nobody(heard: [Read], forgotten: Tag, crossing: Crossing) {
   claim every tag: Tag {
-    may_name(tag, with_void(heard, forgotten), after, until)
-      == (tag != forgotten and may_name(tag, heard, after, until))
+    may_name(tag, with_void(heard, forgotten), crossing)
+      == (tag != forgotten and may_name(tag, heard, crossing))
   }
 }
 
@@ -69,12 +71,10 @@ pub fn Reads.void(edit self, tag: Tag) {
 }
 
 pub fn Reads.fit(self, crossing: Crossing) -> Fit {
-  proved require @forgotten_until <= crossing.tags_after
-  claim every tag: Tag {
-    (result == :only(tag)) == may_name(tag, @heard, crossing.tags_after, crossing.end)
-  }
+  proved require @forgotten_until <= crossing.rivals_after
+  claim every tag: Tag { (result == :only(tag)) == may_name(tag, @heard, crossing) }
 
   first = @held.first_where(read => crossing.fits(read.at) and not read.is_void) else return :nobody
-  has_rival = @held.any(read => crossing.fits(read.at) and read.tag != first.tag)
+  has_rival = @held.any(read => crossing.is_near(read.at) and read.tag != first.tag)
   if has_rival { :several } else { :only(first.tag) }
 }
