@@ -1213,3 +1213,31 @@ test "a flush doesn't hide a second tag in a lead that reaches back over a whole
   weigher.replay(220, 12_000, [(7600, 2)], close_pair)
   expect weigher.verdicts() == [:rejected(:interrupted), :rejected(:interrupted)]
 }
+
+// When an animal steps on. The first 300 come nose to tail in mobs, and the next comes alone.
+fn mob_start(animal: Int, mob_size: Int) -> Int {
+  if animal < 300 { 1000 + 3000 * animal + 2000 * (animal / mob_size) } else { 1_000_000 }
+}
+
+test "mobs that leave 150 g of mud a second don't block the platform" {
+  mob_size = each(15, 30)
+  var weigher = Weigher.new(standard_settings(), 0), next = 0
+  for now in 0..=1_008_000 by 20 {
+    if next <= 300 and now == mob_start(next, mob_size) + 2000 {
+      weigher.push_tag(now, Tag(next))
+      next += 1
+    }
+
+    var load = 450 * next
+    for animal in max(next - 1, 0)..=min(next, 300) {
+      load += flat_walk(500_000, mob_start(animal, mob_size), now)
+    }
+
+    expect weigher.push_sample(now, i32(load)) != :blocked
+  }
+
+  verdicts = weigher.verdicts()
+  expect verdicts.count(verdict => verdict is :rejected(_)) == 300 / mob_size
+  expect verdicts[300 / mob_size..] == [good(300, 500_225)]
+  expect weigher.zero() == 135_450
+}
