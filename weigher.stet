@@ -174,6 +174,14 @@ spec fn is_same_crossing(a: Crossing, b: Crossing) -> Bool {
   a.start == b.start and a.end == b.end and a.zero == b.zero
 }
 
+// Whether the reading that ended a crossing, and all of its last half second, were at least `grams`
+// above its zero.
+spec fn has_left(crossing: Crossing, reading: Int, grams: Int) -> Bool {
+  spec slots = crossing.trace.slots
+  reading >= crossing.zero + grams
+    and every load in slots[max(slots.size - 10, 0)..] { load >= grams }
+}
+
 spec fn is_outcome_of(crossing: Crossing, outcome: Outcome) -> Bool {
   outcome.start == crossing.start
     and outcome.end == crossing.end
@@ -272,6 +280,16 @@ export fn Weigher.push_sample(edit self, at_ms: Int, reading: Reading) -> State 
   // A crossing with a flaw makes up nothing, since its trace doesn't show what it left behind.
   claim if old @platform.current is some(was) and @zero() != old @zero() {
     @platform.ended[was.number - 1].flaw is none
+  }
+
+  // **Keeps up.** A sound one makes up all that it left behind, as far as that rate allows.
+  claim if old @platform.current is some(was) and @platform.current is none {
+    spec crossing = @platform.ended[was.number - 1]
+    every grams in 0..=(was.end - was.start) / 5 {
+      if crossing.flaw is none and has_left(crossing, reading, grams) {
+        @zero() >= old @zero() + grams
+      }
+    }
   }
 
   // **One result.** Each spell of load counts as one crossing.

@@ -194,3 +194,19 @@ test "a tag fits from the lead until the end, but never back into the crossing b
     for at in 0..6000 { expect crossing.fits(at) == (first <= at <= last) }
   }
 }
+
+test "the zero keeps up with 150 g of mud a second, through crossings of any length" (seed: u32) {
+  var rng = random.new(seed), mud = 0
+  settings = Settings { detect_grams: i32(rng.between(1000, 40_000)) }
+  var platform = empty_platform(settings)
+  period = rng.between(20, 200)
+  for _ in 0..10 {
+    // It's as long as a sound crossing that leaves less than `detect_grams` can be, or shorter.
+    longest = min(Int(settings.max_crossing_ms), (settings.detect_grams - 1) * 1000 / 150)
+    ms = min(rng.between(1000, 2 * longest), longest) / period * period
+    _ = platform.hold(i32(mud + 400_000), ms, period)
+    mud += 150 * ms / 1000
+    expect platform.hold(i32(mud), 1000, period) is [Crossing { flaw: none, .. }]
+    expect platform.zero == mud
+  }
+}
