@@ -88,7 +88,8 @@ These hold for any settings, samples and reads, in any order. Only reads that we
 - **Sound samples.** A crossing's samples are sound if they're all in range, with no gap over 200 ms in the crossing or at either end of it. The crossing also has to last no longer than `max_crossing_ms`, and not be cut short by a flush. It can't begin with the very first sample, nor within `tag_lead_ms` of the first after a flush.
 - **No lost read.** A read is refused exactly when its time is negative, no later than the end of a crossing that has its outcome, or over `tag_ahead_ms` after the latest sample. Crossings and samples from before the last flush don't count.
 - **Three steps.** A weight is from `detect_grams` to `max_animal_grams`. The recorded load, which is a mean for each 50 ms, stayed within a quarter of the weight for half a second, and at 25% to 76% of it for 0.3 s both before and after. It never fell to a tenth of the weight between two loads of over a fifth.
-- **Frozen zero.** A sample that's `detect_grams` or more above the zero, or outside the sensor's range, begins or continues a crossing, and no call can change the zero until that crossing is over or flushed. The sample that shows it's over may move the zero by 200 g for each second that the crossing lasted, up to a quarter of `detect_grams`, and only if the crossing's samples were sound. Any other sample moves it by at most 40 g. A sample only ever moves it toward the reading, and nothing else but `set_zero` moves it.
+- **Frozen zero.** A sample that's `detect_grams` or more above the zero, or outside the sensor's range, begins or continues a crossing, and no call can change the zero until that crossing is over or flushed. The sample that shows it's over may move the zero by 200 g for each second that the crossing lasted, but down by no more than a quarter of `detect_grams`, and only if the crossing's samples were sound. Any other sample moves it by at most 40 g. A sample only ever moves it toward the reading, and nothing else but `set_zero` moves it.
+- **Keeps up.** When a crossing with sound samples is over, the zero does rise by what it left behind, up to 200 g for each second that it lasted. What it left is the least of the latest reading and the last half second's recorded load.
 - **Only the zero.** `set_zero` succeeds exactly when its value is in the sensor's range and no crossing is under way. A flush always leaves no crossing under way. `set_zero` changes nothing but the zero, so a crossing that's over keeps the zero that it was measured from.
 - **One result.** Outcomes come out numbered 1, 2, 3 and so on, with none skipped or repeated. A crossing is over at the first sample that finds the platform empty half a second or more after its last load. It has its outcome once it's over and a sample is more than `tag_delay_ms` past its end, and no sooner unless you flush. After a flush, every crossing that began has one.
 - **Clean history.** Histories start empty. Each weight, from a crossing or from `restore`, is added once to its own animal's history. A full history drops the weight that was added first, whatever its time. `forget` empties its tag's history. Nothing else changes one, so a rejected crossing never does.
@@ -110,7 +111,7 @@ The proofs are about the Stet source. They don't cover the generated C, your own
 
 ## What's only tested
 All of this is tested on simulated cattle. **Nothing has been tried on a real platform.**
-- That the zero keeps up with mud, even in a close queue that leaves 150 g a second.
+- That the zero keeps up with 150 g of mud a second, through sound crossings that each leave less than `detect_grams`, with the platform empty for a second between them.
 - That a crossing's load is recorded as all of its readings, less the zero.
 - That in a queue whose animals are all read within `tag_lead_ms` of stepping on, or while aboard, none gets another's weight.
 - That a flush neither hides a tag that was read before it, nor lends one to a later crossing.
@@ -134,6 +135,11 @@ All of this is tested on simulated cattle. **Nothing has been tried on a real pl
 **An animal that baulks hoof by hoof is weighed by her front half.** If a 510 kg cow puts one front hoof on, then the other, and backs off the same way, the load is 140, 280 and 140 kg. That's just what a 280 kg animal makes, so she gets 280 kg, and with no weight in the last 14 days it's `good`. Once she has a history it's `suspect`, unless half of her recent weights are such baulks too. If most are, it's her whole weight that's `suspect`. So don't rely on an animal's first weight alone.
 
 **A load that never leaves is never zeroed away, unless you say so.** A 20 kg clod can't be told from a sleeping calf. The platform is `blocked` until it's cleared, or you flush and set the zero.
+
+**Mud can still block the platform,** whenever it gets `detect_grams` ahead of the zero:
+- One crossing leaves that much. A mob that's nose to tail is one crossing, and at 150 g a second it leaves 20 kg in 133 s.
+- Crossings whose samples aren't sound leave that much between them, since the zero makes up nothing for those. That includes a mob that lasts longer than `max_crossing_ms`. The zero then needs 5 s of empty platform for each kilogram.
+- It keeps coming at over 200 g a second, or builds up while there are no samples.
 
 **The zero follows at 200 g a second, up or down.** It takes five minutes to catch up after 60 kg of mud is cleared. Crossings in that time may be `zero_shifted`, and at first a calf under 80 kg crosses with no outcome. A reading that's 20 kg low for 100 s leaves the platform `blocked` once it recovers. `set_zero` mends both, but takes your word: a zero that's `detect_grams` too low blocks the platform, and one that's too high hides light animals.
 

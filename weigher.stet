@@ -272,8 +272,10 @@ export fn Weigher.push_sample(edit self, at_ms: Int, reading: Reading) -> State 
   // When a crossing is over, it may make up 200 g for each second that the crossing lasted.
   claim (@zero() - old @zero()).abs() <= match old @platform.current {
     none => 40
-    some(was) => min((was.end - was.start) / 5, settings.detect_grams / 4)
+    some(was) => (was.end - was.start) / 5
   }
+
+  claim if old @platform.current is not none { old @zero() - @zero() <= settings.detect_grams / 4 }
 
   claim min(old @zero(), reading) <= @zero() <= max(old @zero(), reading)
 

@@ -257,11 +257,13 @@ fn Crossing.zero_after(self, reading: Reading, settings: Settings) -> Reading {
 
   if @flaw is not none { return @zero }
 
-  // A wrong step that came near `detect_grams` could make the empty platform look like an animal.
-  step = min((@end - @start) / ms_per_zero_gram, settings.detect_grams / 4)
+  max_rise = (@end - @start) / ms_per_zero_gram
+
+  // A wrong fall that came near `detect_grams` could make the empty platform look like an animal.
+  max_fall = min(max_rise, settings.detect_grams / 4)
 
   // The reading alone could be a glitch, or the next animal's first hoof.
-  left_behind = median(@trace.slots.last_items(clear_ms / slot_ms)).clamp(-step, step)
+  left_behind = median(@trace.slots.last_items(clear_ms / slot_ms)).clamp(-max_fall, max_rise)
   i32(Int(reading).clamp(@zero + min(left_behind, 0), @zero + max(left_behind, 0)))
 }
 

@@ -46,13 +46,12 @@ test "a bounce neither splits a crossing nor moves the zero" {
   expect platform.hold(10_000, 20) is [Crossing { zero: 0, .. }]
 }
 
-test "once a crossing is over, the zero makes up 200 g for each of its seconds, up to 5 kg" {
+test "once a crossing is over, the zero makes up 200 g a second, but falls by at most 5 kg" {
   var platform = empty_platform()
-  (ms, step) = each((4000, 800), (60_000, 5000))
-  sign = each(1, -1)
+  (ms, step) = each((4000, 800), (4000, -800), (60_000, 12_000), (60_000, -5000))
   _ = platform.hold(400_000, ms + 20)
-  _ = platform.hold(i32(sign * 10_000), 500)
-  expect platform.zero == sign * step
+  _ = platform.hold(i32(step.sign() * 15_000), 500)
+  expect platform.zero == step
 }
 
 test "the zero makes up nothing after a crossing with a flaw, however much of it was traced" {
