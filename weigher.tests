@@ -1241,3 +1241,52 @@ test "mobs that leave 150 g of mud a second don't block the platform" {
   expect verdicts[300 / mob_size..] == [good(300, 500_225)]
   expect weigher.zero() == 135_450
 }
+
+// What a sensor reads if it moves `share` of the way to the true load at each sample.
+fn smoothed(loads: [Int], share: F64) -> List<Int> {
+  var reading = 0.0, readings = List<Int>()
+  for load in loads {
+    reading += (F64(load) - reading) * share
+    readings.push(reading.to_int() else panic("a reading is finite"))
+  }
+
+  readings
+}
+
+// What a new weigher makes of readings that are `period` ms apart, with tag 7 read at 3000.
+fn verdicts_of(readings: [Int], period: Int = 20) -> List<Verdict> {
+  var weigher = Weigher.new(standard_settings(), 0)
+  weigher.push_tag(3000, 7)
+  for i, reading in readings { _ = weigher.push_sample(i * period, i32(reading)) }
+  weigher.flush()
+  weigher.verdicts()
+}
+
+fn sampled(until: Int, period: Int, load_at: fn(Int) -> Int) -> List<Int> {
+  List.filled_by(until / period + 1, i => load_at(i * period))
+}
+
+test "a lone bull is weighed on a sensor that smooths its readings" {
+  grams = each(500_000, 900_000, 1_100_000)
+  loads = sampled(15_000, 20, at => grams / 2 * [1000, 3000].count(on => on <= at < on + 7000))
+  expect verdicts_of(smoothed(loads, 0.1)) is [:weighed(weight)]
+    and weight.grade is not :suspect
+    and (weight.grams - grams).abs() <= grams / 100
+}
+
+// The verdicts on a 500 kg cow's walk from 1000, with `extra` grams added for a time.
+fn verdicts_with(extra: Int, from: Int, until: Int) -> List<Verdict> {
+  verdicts_of(sampled(8000, 20, at => {
+    flat_walk(500_000, 1000, at) + if from <= at < until { extra } else { 0 }
+  }))
+}
+
+test "one stray sample before or after a cow isn't a second animal" {
+  at = each(600, 5400)
+  expect verdicts_with(20_000, at, at + 20) == [good(7)]
+}
+
+test "a small calf that's aboard just before or after its mother is crowded" {
+  (from, until) = each((400, 4000), (2000, 5600))
+  expect verdicts_with(40_000, from, until) == [:rejected(:crowded)]
+}
