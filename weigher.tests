@@ -1290,3 +1290,73 @@ test "a small calf that's aboard just before or after its mother is crowded" {
   (from, until) = each((400, 4000), (2000, 5600))
   expect verdicts_with(40_000, from, until) == [:rejected(:crowded)]
 }
+
+// How far a sensor that smooths over `ms` moves toward the load in `period`.
+fn smoothing_share(ms: Int, period: Int) -> F64 { 1.0 - (-F64(period) / F64(ms)).exp() }
+
+test "an animal of any size that takes its time is weighed, if smoothing is up to 0.2 s" (
+  seed: u32,
+) {
+  var rng = random.new(seed)
+  for _ in 0..10 {
+    walk = Walk {
+      ..Walk.random(edit rng),
+      grams: rng.between(150_000, 1_190_000),
+      start: rng.between(1000, 1100),
+      two_feet_ms: 2000,
+      four_feet_ms: rng.between(4000, 6000),
+      sway: 0.0,
+    }
+
+    loads = sampled(walk.end() + 2000, 20, at => walk.load_at(at))
+    readings = smoothed(loads, smoothing_share(rng.between(1, 200), 20))
+    expect verdicts_of(readings) is [:weighed(weight)]
+      and (weight.grams - walk.grams).abs() <= walk.grams / 100
+  }
+}
+
+test "95% of calm bulls are weighed, within 4%, on a sensor that smooths over 0.2 s" {
+  var rng = random.new(1), weighed = 0
+  for _ in 0..1000 {
+    walk = Walk { ..Walk.random(edit rng), grams: rng.between(800_000, 1_100_000), start: 1000 }
+    loads = sampled(walk.end() + 2000, 20, at => walk.load_at(at))
+    if verdicts_of(smoothed(loads, smoothing_share(200, 20))) is [:weighed(weight)] {
+      expect (weight.grams - walk.grams).abs() <= walk.grams / 25
+      weighed += 1
+    }
+  }
+
+  expect weighed >= 950
+}
+
+test "a calm cow is weighed wherever a stray sample falls before or after her" (seed: u32) {
+  var rng = random.new(seed)
+  for _ in 0..10 {
+    walk = Walk { ..Walk.random(edit rng), grams: rng.between(250_000, 1_000_000), start: 1500 }
+    period = rng.between(10, 100)
+    var readings = sampled(walk.end() + 2000, period, at => walk.load_at(at))
+    at = if rng.chance(0.5) { walk.start - rng.below(600) } else { walk.end() + rng.below(600) }
+    readings[at / period] += 20_000
+    expect verdicts_of(readings, period).any(verdict => {
+      verdict is :weighed(weight) and (weight.grams - walk.grams).abs() <= walk.grams / 50
+    })
+  }
+}
+
+test "of 1,000 calves that step on within 2 s of a cow, at most a known number go unnoticed" {
+  (heaviest, limit) = each((250_000, 116), (60_000, 408))
+  var rng = random.new(1), unnoticed = 0
+  for _ in 0..1000 {
+    cow = Walk { ..Walk.random(edit rng), grams: rng.between(400_000, 650_000), start: 2500 }
+    calf = Walk {
+      ..Walk.random(edit rng),
+      grams: rng.between(25_000, heaviest),
+      start: rng.between(500, 4500),
+    }
+
+    loads = sampled(max(cow.end(), calf.end()) + 1000, 20, at => cow.load_at(at) + calf.load_at(at))
+    if verdicts_of(loads).any(verdict => verdict is :weighed(_)) { unnoticed += 1 }
+  }
+
+  expect unnoticed <= limit
+}
