@@ -25,6 +25,7 @@ There are none. README.md has the limits that the owner has accepted.
 - A gap of over 200 ms between samples, in a crossing or at either end of it, makes it `interrupted`. So does starting or flushing with an animal aboard, or stepping on within `tag_lead_ms` of the first sample after a flush.
 - Once a crossing with sound samples is over, the zero makes up the time that it was frozen, as far as both the last half second and the latest reading bear out.
 - An animal has to pause for about 0.3 s on its front feet, and again on its hind feet. A calf under about 45 kg may be too light for that to show, with the standard `detect_grams`.
+- A pause isn't a sign of a second animal if the platform is empty during it, or it's only a smoothed reading that's settling or dying away. A small calf that's aboard just before or after its mother is still `crowded`.
 - A load that averages less than `detect_grams` gets no weight, and is `incomplete`.
 - If several reasons apply, trouble with the samples is reported first, then a load that's too brief or too light to measure, then a shifted zero, then the load's shape, and then the tags.
 - Samples may share a time. An older one is refused, and so is a read that's no later than the end of a crossing that already has its outcome. An outcome is never taken back.

@@ -116,6 +116,7 @@ All of this is tested on simulated cattle. **Nothing has been tried on a real pl
 - That in a queue whose animals are all read within `tag_lead_ms` of stepping on, or while aboard, none gets another's weight.
 - That a flush neither hides a tag that was read before it, nor lends one to a later crossing.
 - That a calm animal's load passes, and that its weight is within 2%.
+- That a lone animal's load passes on a sensor that smooths over up to 0.2 s, or with a stray sample at either end, and how many calves go unnoticed (see Limits).
 - That a last-seen time has no effect on a later outcome, a history or the zero.
 - That old reads are dropped, and a crossing that's too long stops taking memory.
 - That a damaged saved weight can't abort a host on its way in from C.
@@ -129,8 +130,12 @@ All of this is tested on simulated cattle. **Nothing has been tried on a real pl
 **The thresholds come from a simulated walk,** on a platform that's long enough for all four feet, and stay until there are real recordings. So some lone animals are `crowded`:
 - One that pauses for about 0.3 s on one hoof, or on three.
 - One whose load dips and rises again, as when it steps back and tries again. A dip counts if on both sides the load is over half as high again, and higher by over a tenth of the weight.
+- One with any other light load on the platform for about 0.3 s just before or after it, since that's what a small calf looks like. A load doesn't count if it drops under 1% of the weight in that time, as it does beside a stray sample, or if it's dying away as a smoothed reading does.
+- A few on a sensor that smooths its readings. With smoothing over 0.2 s, that's about 1% of calm animals at 50 samples a second, and up to 9% at 10. Slower smoothing loses more.
 
-**A second animal can go unnoticed.** Two that step on and off together look like one. In the tests, under 4% of the calves that walk over with a cow go unnoticed in the load. An animal that runs past while another is aboard can go unnoticed too, and gets the other's weight if only its own tag is read. Only a second tag, `max_animal_grams` or the `suspect` grade can catch those.
+**Smoothing costs accuracy too,** so use as little as you can. With smoothing over 0.2 s, an animal that's only briefly on four feet can be weighed up to 4% light, and one under about 150 kg may be `zero_shifted`.
+
+**A second animal can go unnoticed.** Two that step on and off together look like one. In the tests, under 4% of the calves that walk over with a cow go unnoticed in the load. It's worse for small calves that keep close: of those that step on within 2 s of a 400 to 650 kg cow, about 11% of 25 to 250 kg go unnoticed, and 40% of 25 to 60 kg. A calf is missed if it's aboard by itself for under about 0.3 s at each end, and too light to upset her steps. Smoothing hides a few more. An animal that runs past while another is aboard can go unnoticed too, and gets the other's weight if only its own tag is read. Only a second tag, `max_animal_grams` or the `suspect` grade can catch those.
 
 **An animal that baulks hoof by hoof is weighed by her front half.** If a 510 kg cow puts one front hoof on, then the other, and backs off the same way, the load is 140, 280 and 140 kg. That's just what a 280 kg animal makes, so she gets 280 kg, and with no weight in the last 14 days it's `good`. Once she has a history it's `suspect`, unless half of her recent weights are such baulks too. If most are, it's her whole weight that's `suspect`. So don't rely on an animal's first weight alone.
 
