@@ -210,3 +210,34 @@ diff - dist/bad_forget.err <<END
 line 3: expected one number
 line 4: expected one number
 END
+
+# A log that's cut off in the middle of a read gives no weight to what's left of the tag.
+cut_log() {
+  awk 'BEGIN {
+    for (ms = 0; ms <= 6000; ms += 20) {
+      printf "load %d %d\n", ms, 250000 * ((ms >= 1000 && ms < 4000) + (ms >= 2000 && ms < 5000))
+    }
+    printf "tag 3000 98200012"
+  }'
+}
+
+status=0
+cut_log | dist/station > dist/cut.out 2> dist/cut.err || status=$?
+echo '#1 at 1.0 s: rejected (no tag)' | diff - dist/cut.out
+echo 'line 302: the line has no newline' | diff - dist/cut.err
+test $status = 1
+
+{ cut_log; echo; } | dist/station > dist/whole.out
+echo '#1 at 1.0 s: 98200012 weighs 500.0 kg (good)' | diff - dist/whole.out
+
+# A zero byte doesn't turn one tag into another.
+status=0
+printf 'seen 0 7\nseen 0 78\nforget 7\0008\nreport 0\n' |
+  dist/station > dist/zero_byte.out 2> dist/zero_byte.err || status=$?
+test $status = 1
+echo 'line 3: the line has a zero byte' | diff - dist/zero_byte.err
+diff - dist/zero_byte.out <<END
+7: no weight, no gain, last seen at 0.0 s
+78: no weight, no gain, last seen at 0.0 s
+herd: 2 head, 0 overdue, no weight, no gain
+END
