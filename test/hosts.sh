@@ -241,3 +241,29 @@ diff - dist/zero_byte.out <<END
 78: no weight, no gain, last seen at 0.0 s
 herd: 2 head, 0 overdue, no weight, no gain
 END
+
+# Wherever a line of any kind is cut off or has a zero byte, it's reported, and the station prints
+# just what it would without that line.
+before='seen 0 12\nload 0 0\n'
+after='load 20 25000\nload 40 25000\nreport 40\n'
+
+check_damaged() {
+  printf "$before$2" | dist/station > dist/without.out
+  status=0
+  printf "$before$1$2" | dist/station > dist/damaged.out 2> dist/damaged.err || status=$?
+  if [ $status != 1 ] || [ "$(cut -d: -f1 dist/damaged.err)" != 'line 3' ] ||
+    ! cmp -s dist/without.out dist/damaged.out; then
+    printf 'this damaged line was not skipped and reported: %s\n' "$1"
+    exit 1
+  fi
+}
+
+for line in 'load 10 400000' 'tag 10 34' 'zero 25000' 'flush' 'seen 10 34' 'forget 123' 'report 10'; do
+  head=$line
+  while :; do
+    check_damaged "$head\\000${line#"$head"}\\n" "$after"
+    if [ -z "$head" ]; then break; fi
+    check_damaged "$head" ''
+    head=${head%?}
+  done
+done
