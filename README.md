@@ -17,7 +17,7 @@ That runs a small caller, [station.c](hosts/c/station.c), on a simulated minute 
 #6 at 42.0 s: 982000123456006 weighs 890.2 kg (good)
 #7 at 50.0 s: rejected (no tag)
 ```
-Its log's lines are `load MILLISECONDS GRAMS`, `tag MILLISECONDS TAG`, `zero GRAMS`, `flush`, `seen MILLISECONDS TAG`, `forget TAG` and `report MILLISECONDS`. A report looks like this:
+Its log's lines are `load MILLISECONDS GRAMS`, `tag MILLISECONDS TAG`, `zero GRAMS`, `flush`, `seen MILLISECONDS TAG`, `forget TAG` and `report MILLISECONDS`. A bad line does nothing, is reported on standard error, and makes the exit status 1. That includes a last line with no newline, and any line with a zero byte. A report looks like this:
 ```
 7: 406.0 kg, +500 g/day, last seen at 1382400.0 s
 9: no weight, no gain, last seen at 0.0 s, overdue

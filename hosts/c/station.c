@@ -162,7 +162,11 @@ static const char *forget(weigher_Weigher *weigher, char *text) {
   return NULL;
 }
 
-static const char *push_line(weigher_Weigher *weigher, char *line) {
+static const char *push_line(weigher_Weigher *weigher, char *line, size_t size) {
+  // What's left of a damaged line may look like a whole one, with another number in it.
+  if (line[size - 1] != '\n') return "the line has no newline";
+  if (strlen(line) != size) return "the line has a zero byte";
+
   if (strncmp(line, "zero ", 5) == 0) return set_zero(weigher, line + 5);
   if (strncmp(line, "report ", 7) == 0) return report(weigher, line + 7);
   if (strncmp(line, "forget ", 7) == 0) return forget(weigher, line + 7);
@@ -195,8 +199,9 @@ int main(void) {
   int status = 0;
   char *line = NULL;
   size_t capacity = 0;
-  for (long number = 1; getline(&line, &capacity, stdin) >= 0; number++) {
-    const char *problem = push_line(weigher, line);
+  ssize_t size;
+  for (long number = 1; (size = getline(&line, &capacity, stdin)) > 0; number++) {
+    const char *problem = push_line(weigher, line, size);
     if (problem) {
       fprintf(stderr, "line %ld: %s\n", number, problem);
       status = 1;
