@@ -17,6 +17,9 @@ dist/saved
 compile muster
 dist/muster
 
+compile replay
+dist/replay
+
 compile station
 awk -f hosts/c/morning.awk | dist/station > dist/morning.out
 diff hosts/c/morning.expected dist/morning.out
