@@ -1360,3 +1360,52 @@ test "of 1,000 calves that step on within 2 s of a cow, at most a known number g
 
   expect unnoticed <= limit
 }
+
+// A slow model of a queue's verdicts, from all of its reads and those that may name a weight.
+fn Queue.expected_verdicts(self, naming: [(Int, Tag)]) -> List<Verdict> {
+  List.filled_by(@starts.size, cow => {
+    (lead_start, end) = (@starts[cow] - @lead_ms, @starts[cow] + 3980)
+    first = if cow == 0 { lead_start } else { max(lead_start, @starts[cow - 1] + 3981) }
+    (_, tag) = naming.first_where(((at, _)) => first <= at <= end) else return :rejected(:no_tag)
+    if @reads.any(((at, other)) => lead_start <= at <= end and other != tag) {
+      :rejected(:several_tags)
+    } else {
+      good(tag, grams_of(Tag(cow)))
+    }
+  })
+}
+
+test "a queue's outcomes are the same in any order of reads and samples" (seed: u32) {
+  var rng = random.new(seed), queue = Queue.random(edit rng)
+  for _ in 0..rng.below(8) {
+    (at, tag) = rng.choice(queue.reads) else panic("every cow is read")
+    queue.reads.push((if rng.chance(0.5) { at } else { rng.below(queue_end) }, tag))
+  }
+
+  // Half the time the outcomes wait for a flush, and otherwise every read comes first.
+  is_delayed = rng.chance(0.5)
+  var settings = Settings { tag_lead_ms: u32(queue.lead_ms), history_size: 0 }
+  if is_delayed { settings.tag_delay_ms = u32.max_value() }
+
+  var weigher = Weigher.new(settings, 0), naming = List<(Int, Tag)>(), next_sample = 0
+  rng.shuffle(edit queue.reads)
+  for (at, tag) in queue.reads {
+    if is_delayed {
+      until = min(next_sample + 20 * rng.below(1000), queue_end)
+      weigher.replay(next_sample, until, [], now => queue.load_at(now))
+      next_sample = until
+    }
+
+    weigher.push_tag(at, tag)
+    naming.push((at, tag))
+    if rng.chance(0.2) {
+      forgotten = Tag(rng.below(5))
+      weigher.forget(forgotten)
+      naming.retain(((_, other)) => other != forgotten)
+    }
+  }
+
+  weigher.replay(next_sample, queue_end, [], now => queue.load_at(now))
+  weigher.flush()
+  expect weigher.verdicts() == queue.expected_verdicts(naming)
+}

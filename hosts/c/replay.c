@@ -22,6 +22,7 @@ typedef struct {
 static Read reads[read_count];
 static weigher_Weigher weigher;
 static int outcome_count;
+static bool has_strays;
 
 static void take_outcomes(void) {
   for (weigher_OutcomeOrNone next; (next = weigher_Weigher_next_outcome(&weigher)).is_some;) {
@@ -36,6 +37,13 @@ static void take_outcomes(void) {
 static void push_read(Read read) {
   weigher_NothingOrBadTime pushed = weigher_Weigher_push_tag(&weigher, read.at, read.tag);
   assert(pushed.kind == weigher_NothingOrBadTime_ok);
+
+  // A stray is read a while after each walk, and forgotten at once.
+  if (has_strays && read.at % walk_ms == 1000) {
+    pushed = weigher_Weigher_push_tag(&weigher, read.at + 30000, herd_size + read.tag);
+    assert(pushed.kind == weigher_NothingOrBadTime_ok);
+    weigher_Weigher_forget(&weigher, herd_size + read.tag);
+  }
 }
 
 static void push_sample(int walk, int ms) {
@@ -90,13 +98,36 @@ static void check_order(Order order, double usual_seconds) {
   exit(1);
 }
 
-int main(void) {
+static void sort_reads(void) {
   for (int i = 0; i < read_count; i++) {
     int64_t walk = i / reads_per_walk;
     reads[i] = (Read){walk * walk_ms + 1000 + i % reads_per_walk * 100, walk % herd_size};
   }
+}
 
-  double usual_seconds = replay(by_time);
+static void swap_reads(int i, int j) {
+  Read read = reads[i];
+  reads[i] = reads[j];
+  reads[j] = read;
+}
+
+static void check_orders(const char *arrangement, double usual_seconds) {
+  printf("with %s reads%s:\n", arrangement, has_strays ? ", and strays" : "");
   check_order(reads_first, usual_seconds);
   check_order(samples_first, usual_seconds);
+}
+
+int main(void) {
+  for (int round = 0; round < 2; round++) {
+    has_strays = round == 1;
+    sort_reads();
+    double usual_seconds = replay(by_time);
+    check_orders("sorted", usual_seconds);
+
+    for (int i = 0; i < read_count / 2; i++) swap_reads(i, read_count - 1 - i);
+    check_orders("reversed", usual_seconds);
+
+    for (int i = 0; i < read_count; i++) swap_reads(i, rand() % (i + 1));
+    check_orders("shuffled", usual_seconds);
+  }
 }
