@@ -94,9 +94,12 @@ pub type Weigher {
   claim every method { (old @platform.ended).is_prefix_of(@platform.ended) }
   claim every method except [flush] { @platform.restarts == old @platform.restarts }
   claim every method except [push_sample, flush, set_zero] { identical(@platform, old @platform) }
-  // Crossings wait in order of time, so none that's due is held up behind another.
+  // Crossings wait in order of time, so none that's due is held up behind another, and none needs
+  // an older read than the first does.
   claim every i, crossing in @waiting.items() {
-    every later in @waiting.items()[i..] { crossing.end <= later.end }
+    every later in @waiting.items()[i..] {
+      crossing.end <= later.end and crossing.rivals_after <= later.rivals_after
+    }
   }
   claim every crossing in @waiting.items() { crossing.end <= (@platform.previous_end else -1) }
   // A read is only too late if it's no later than the end of the latest outcome.
@@ -585,6 +588,6 @@ fn Weigher.judge_oldest(edit self) {
 
 fn Weigher.forget_old_reads(edit self) {
   var time = @platform.needs_tags_after()
-  for crossing in @waiting { time = min(time, crossing.rivals_after) }
+  if @waiting.first() is some(oldest) { time = min(time, oldest.rivals_after) }
   @reads.forget_until(time)
 }
