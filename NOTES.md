@@ -18,6 +18,7 @@ There are none. README.md has the limits that the owner has accepted.
 12. **Forgotten.** A forgotten tag is in no report, and has no history, until it's enrolled again. So a read from before it was forgotten never names a weight.
 13. **Only that tag.** Forgetting a tag takes no other animal off the roll, and loses none of their recorded weights.
 14. **Keeps up.** The zero keeps up with 150 g of mud a second, through sound crossings that each leave less than `detect_grams`, with the platform empty for a second between them.
+15. **Either order.** Whether a log's reads or its samples come first changes no outcome, so long as every read is accepted before its crossing is judged.
 
 ## Other rules
 - A crossing is one unbroken spell of load, however many animals make it. It ends after half a second below `detect_grams`. Even a knock is a crossing, and gets its rejection.

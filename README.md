@@ -45,6 +45,8 @@ Start from station.c. The header, out/weigher.h, explains every setting and reas
 
 The 60 s, the 2 s and the 128 are the settings `tag_ahead_ms`, `tag_delay_ms` and `history_size`. Use a weigher from one thread at a time, and not from an interrupt, since it allocates. A week of 100 samples a second with 500 cattle takes about 2 s of processor time and 250 KB of heap. 5,000 full histories take 22 MB, and a report on them takes about 30 ms.
 
+To replay a log, push its lines in order of time, or all of its reads first. Or push all of its samples first, with a `tag_delay_ms` that's longer than the log, and flush after the reads. The reads may be in any order. Each way gives the same outcomes in about the same time, though what's waiting takes memory: about 50 MB for 30,000 crossings.
+
 ## Grades
 One animal loads the platform in three steps: front feet, all four, hind feet. Its weight is the mean of the middle stretch.
 
@@ -118,6 +120,7 @@ All of this is tested on simulated cattle. **Nothing has been tried on a real pl
 - That a calm animal's load passes, and that its weight is within 2%.
 - That a lone animal's load passes on a sensor that smooths over up to 0.2 s, or with a stray sample at either end, and how many calves go unnoticed (see Limits).
 - That a last-seen time has no effect on a later outcome, a history or the zero.
+- That a log's outcomes are the same whether its reads or its samples come first, and that a month's takes at most three times as long as in order of time.
 - That old reads are dropped, and a crossing that's too long stops taking memory.
 - That a damaged saved weight can't abort a host on its way in from C.
 - Each limit in the table of grades, and when a weight is `suspect`.

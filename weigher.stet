@@ -49,7 +49,7 @@ pub type State =
   // One has gone on for over `max_crossing_ms`. If this lasts, somebody should go and look.
   | blocked
 
-// Old reads are swept out this often, since a sweep visits every read.
+// Old reads are swept out this often, since a sweep visits every read that's been gathered.
 const sweep_ms = 1000
 
 // One platform, and the roll and histories of the animals that cross it.
@@ -358,7 +358,9 @@ export fn Weigher.push_sample(edit self, at_ms: Int, reading: Reading) -> State 
 
   if at / sweep_ms != (@platform.last_sample else 0) / sweep_ms { @forget_old_reads() }
   if @platform.push(at, reading) is some(crossing) { @waiting.push_back(crossing) }
-  @judge_until(at - @platform.settings.tag_delay_ms - 1)
+
+  // For most samples nothing is waiting, and the call would be a tenth of their cost.
+  if not @waiting.is_empty() { @judge_until(at - @platform.settings.tag_delay_ms - 1) }
   @state()
 }
 
@@ -385,7 +387,7 @@ export fn Weigher.push_tag(edit self, at_ms: Int, tag: Tag) fails BadTime {
     fail :too_early
   }
 
-  @reads.add(Read { at, tag })
+  @reads.add(at, tag)
   @roll.see(at, tag)
 }
 
@@ -530,7 +532,7 @@ export fn Weigher.forget(edit self, tag: Tag) {
 
   claim identical(self, Weigher { ..old self, roll: @roll, herd: @herd, reads: @reads })
 
-  @roll.remove(tag)
+  if not @roll.remove(tag) { return }
   @herd.remove(tag)
   @reads.void(tag)
 }
@@ -579,7 +581,10 @@ fn Weigher.judge_oldest(edit self) {
   claim @ready.size == old @ready.size + 1
   claim if @ready.items()[old @ready.size].verdict is :rejected(_) { identical(@herd, old @herd) }
 
+  // A flush may judge a month of crossings, with no sample to sweep between them.
+  @forget_old_reads()
   crossing = @waiting.remove(0)
+  @reads.gather_until(crossing.end)
   verdict = judge.verdict(crossing, @reads, @herd, @platform.settings)
   if verdict is :weighed(weight) { @herd.record(crossing.start, weight) }
   @judged_until = crossing.end

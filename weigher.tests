@@ -182,7 +182,7 @@ test "an animal that camps by the reader blocks the platform, and its reads don'
     weigher.hold(400_000, 1000)
   }
 
-  expect weigher.reads.held.size <= 2
+  expect weigher.reads.count() <= 2
   weigher.hold(0, 3000)
   expect weigher.verdicts() == [:rejected(:too_long)] and weigher.zero() == 0
 }
@@ -595,7 +595,7 @@ test "a reader that's an hour ahead doesn't put one animal's tag on another's we
   var weigher = started()
   weigher.cross_with_fast_reader(190, 3_600_000)
   expect weigher.verdicts().count(verdict => verdict == :rejected(:no_tag)) == 190
-  expect weigher.reads.held.is_empty()
+  expect weigher.reads.count() == 0
 }
 
 test "a reader that's ahead by more than the limit never names a weight" (seed: u32) {
@@ -604,7 +604,7 @@ test "a reader that's ahead by more than the limit never names a weight" (seed: 
   var weigher = started(Settings { tag_ahead_ms: u32(rng.below(ahead_ms)) })
   weigher.cross_with_fast_reader(12, ahead_ms)
   expect weigher.verdicts().count(verdict => verdict == :rejected(:no_tag)) == 12
-  expect weigher.reads.held.is_empty()
+  expect weigher.reads.count() == 0
 }
 
 test "a read may be a minute ahead of the latest sample, or any distance if there's none" {

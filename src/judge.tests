@@ -1,4 +1,3 @@
-import ./tags { Read }
 import ./units { Millis, Tag }
 import ./walks { Walk, loads_of }
 
@@ -23,7 +22,8 @@ fn crossing_of(walks: [Walk]) -> Crossing {
 
 fn judged(crossing: Crossing, heard: [(Millis, Tag)]) -> Verdict {
   var reads = Reads.new()
-  for (at, tag) in heard { reads.add(Read { at, tag }) }
+  for (at, tag) in heard { reads.add(at, tag) }
+  reads.gather_until(crossing.end)
   verdict(crossing, reads, Herd.new(32), Settings {})
 }
 

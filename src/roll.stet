@@ -38,4 +38,5 @@ pub fn Roll.see(edit self, at: Millis, tag: Tag) {
   latest = max(latest, at)
 }
 
-pub fn Roll.remove(edit self, tag: Tag) { @times.swap_remove(tag) }
+// Returns whether the tag was on the roll.
+pub fn Roll.remove(edit self, tag: Tag) -> Bool { @times.swap_remove(tag) is not none }

@@ -11,15 +11,39 @@ pub data Read { at: Millis, tag: Tag, is_void: Bool = false }
 // more than one tag was read near it.
 pub type Fit = nobody | only(Tag) | several
 
-// The reads are in the order that they were pushed, which needn't be that of their times.
+// A read as it's kept. Whether it's void is kept by tag, so that forgetting one visits no reads.
+data Held { at: Millis, tag: Tag }
+
+// A replayed log may have a month of reads waiting, in any order. So they wait in a heap, and only
+// those that have been gathered from it are ever searched.
 pub type Reads {
-  pub readonly held: List<Read> = [],
+  ahead: Heap<Held> = Heap(),
+  gathered: List<Held> = [],
+  // Forgotten tags, each with the times of its reads since. Its other reads are void.
+  voided: Map<Tag, Set<Millis>> = Map(),
   // Every read that was ever added, so that a claim covers those that were swept out too.
   pub readonly heard: ProofOnly<List<Read>> = proof_only([]),
   pub readonly forgotten_until: ProofOnly<Int> = proof_only(-1),
 }
-  claim every read in @held { @heard.has(read) }
-  claim every read in @heard { read.at <= @forgotten_until or @held.has(read) }
+  claim is_heap(@ahead.items(), is_earlier)
+  claim every held in @ahead.items() { is_heard(held, @heard) }
+  claim every held in @gathered { is_heard(held, @heard) }
+  claim every read in @heard {
+    spec held = Held { at: read.at, tag: read.tag }
+    read.at <= @forgotten_until or @ahead.items().has(held) or @gathered.has(held)
+  }
+  claim every read in @heard {
+    read.at <= @forgotten_until
+      or @stands(read.at, read.tag) == @heard.has(Read { ..read, is_void: false })
+  }
+
+spec fn is_heard(held: Held, heard: [Read]) -> Bool {
+  any read in heard { read.at == held.at and read.tag == held.tag }
+}
+
+pub spec fn Reads.is_gathered_until(self, time: Int) -> Bool {
+  every held in @ahead.items() { held.at > time }
+}
 
 // Whether `tag` was read in a span of time, and no other tag was. Void reads count.
 pub spec fn is_only_tag(tag: Tag, heard: [Read], after: Int, until: Int) -> Bool {
@@ -52,29 +76,71 @@ pub proof fn voiding_names_nobody(heard: [Read], forgotten: Tag, crossing: Cross
 
 pub fn Reads.new() -> Reads { Reads {} }
 
-pub fn Reads.add(edit self, read: Read) {
-  @held.push(read)
-  @heard = proof_only(@heard + [read])
+// How many are being kept.
+pub fn Reads.count(self) -> Int { @ahead.size + @gathered.size }
+
+pub fn Reads.add(edit self, at: Millis, tag: Tag) {
+  @ahead.push(Held { at, tag }, is_earlier)
+  if edit @voided.get(tag) is some(since) { since.add(at) }
+  @heard = proof_only(@heard + [Read { at, tag }])
+}
+
+// Lets `fit` see every read up to `time`.
+pub fn Reads.gather_until(edit self, time: Int) {
+  claim @is_gathered_until(time)
+  claim @heard == old @heard and @forgotten_until == old @forgotten_until
+
+  while @ahead.peek() is some(first) and first.at <= time {
+    decreases @ahead.size
+
+    @gathered.push(first)
+    @ahead.pop(is_earlier)
+  }
 }
 
 pub fn Reads.forget_until(edit self, time: Int) {
-  @held.retain(read => read.at > time)
+  @gather_until(time)
   @forgotten_until = proof_only(max(@forgotten_until, time))
+  for held in @gathered {
+    if held.at <= time and edit @voided.get(held.tag) is some(since) { since.swap_remove(held.at) }
+  }
+
+  @gathered.retain(held => held.at > time)
 }
 
 pub fn Reads.void(edit self, tag: Tag) {
-  for edit read in @held {
-    if read.tag == tag { read.is_void = true }
-  }
-
+  @voided[tag] = Set()
   @heard = proof_only(with_void(@heard, tag))
+
+  // A tag with no reads left needs no entry. Finding those visits every read, so it waits until
+  // they're the greater part.
+  if @voided.size > 2 * @count() {
+    tags = @held_tags()
+    @voided.retain((voided, _) => tags.has(voided))
+  }
 }
 
 pub fn Reads.fit(self, crossing: Crossing) -> Fit {
-  proved require @forgotten_until <= crossing.rivals_after
+  proved require @forgotten_until <= crossing.rivals_after and @is_gathered_until(crossing.end)
   claim every tag: Tag { (result == :only(tag)) == may_name(tag, @heard, crossing) }
 
-  first = @held.first_where(read => crossing.fits(read.at) and not read.is_void) else return :nobody
-  has_rival = @held.any(read => crossing.is_near(read.at) and read.tag != first.tag)
+  first = @gathered.first_where(held => crossing.fits(held.at) and @stands(held.at, held.tag))
+    else return :nobody
+  has_rival = @gathered.any(held => crossing.is_near(held.at) and held.tag != first.tag)
   if has_rival { :several } else { :only(first.tag) }
 }
+
+fn Reads.held_tags(self) -> Set<Tag> {
+  claim every held in @ahead.items() { result.has(held.tag) }
+  claim every held in @gathered { result.has(held.tag) }
+
+  Set.of((@ahead.unordered() + @gathered).map(held => held.tag))
+}
+
+// Whether a read that's being kept isn't void.
+fn Reads.stands(self, at: Millis, tag: Tag) -> Bool {
+  since = @voided.get(tag) else return true
+  since.has(at)
+}
+
+fn is_earlier(a: Held, b: Held) -> Bool { a.at < b.at }
