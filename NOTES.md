@@ -1,7 +1,7 @@
 # Notes
 
 ## Open questions
-There are none. README.md has the limits that the owner has accepted.
+There are none. README.md has the known limits.
 
 ## Rules that must always hold
 1. **One tag.** A weight is assigned only when exactly one tag fits the crossing, and no other was read during it or up to `tag_lead_ms` before it. A tag that was read counts here even if that was in an earlier crossing, or it has since been forgotten.
@@ -29,7 +29,7 @@ There are none. README.md has the limits that the owner has accepted.
 - A pause isn't a sign of a second animal if the platform is empty during it, or it's only a smoothed reading that's settling or dying away. A small calf that's aboard just before or after its mother is still `crowded`.
 - A load that averages less than `detect_grams` gets no weight, and is `incomplete`.
 - If several reasons apply, trouble with the samples is reported first, then a load that's too brief or too light to measure, then a shifted zero, then the load's shape, and then the tags.
-- Samples may share a time. An older one is refused, and so is a read that's no later than the end of a crossing that already has its outcome. An outcome is never taken back.
+- Samples may share a time. An older one is refused, and so is a read that's no later than the end of a crossing that already has its outcome, even if it's in the next one's lead. An outcome is never taken back.
 - Time only passes with samples, so without them outcomes wait and reads are kept. A flush drops the reads that are left over.
 - An animal's recent weights are those of its last five that are within 14 days of the crossing.
 - A crossing's weight never moves last seen, so a time that the host sets back stands until the next read or restored weight.

@@ -261,7 +261,8 @@ check_damaged() {
   fi
 }
 
-for line in 'load 10 400000' 'tag 10 34' 'zero 25000' 'flush' 'seen 10 34' 'forget 123' 'report 10'; do
+for line in 'load 10 400000' 'tag 10 34' 'zero 25000' 'flush' 'seen 10 34' 'forget 123' \
+  'report 10'; do
   head=$line
   while :; do
     check_damaged "$head\\000${line#"$head"}\\n" "$after"

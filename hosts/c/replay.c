@@ -1,5 +1,5 @@
-// Tests that the built library replays a month's log about as fast in any order as in order of time,
-// and with the same outcomes. There are 30,000 walks of 500 kg, and each is read ten times.
+// Tests that the built library replays a month's log about as fast in any order as in order of
+// time, and with the same outcomes. There are 30,000 walks of 500 kg, and each is read ten times.
 
 #include <assert.h>
 #include <stdio.h>
