@@ -1,28 +1,50 @@
 import random
 import ./src/muster { Animal }
 import ./src/outcome { Verdict, Weight }
-import ./src/walks { Walk }
+import ./src/walks { Walk, flat_walk }
 
 const daisy: Tag = 982_000_123_456_001
 const maisie: Tag = 982_000_123_456_002
 
 fn Weigher.now(self) -> Millis { @platform.last_sample else 0 }
 
-// Holds one reading for a while, at 50 samples a second.
+data Sample { at: Int, grams: Int }
+
+const sample_ms = 20
+
+// Samples a load, at both ends too.
+fn sampled(from: Int, to: Int, load_at: fn(Int) -> Int, period: Int = sample_ms) -> List<Sample> {
+  var samples = List<Sample>()
+  for at in from..=to by period { samples.push(Sample { at, grams: load_at(at) }) }
+  samples
+}
+
+// A 500 kg cow's flat walk. Her crossing lasts from 1000 to 4980, and has its outcome at 7000.
+fn lone_cow(from: Int, to: Int) -> List<Sample> {
+  sampled(from, to, at => flat_walk(500_000, 1000, at))
+}
+
+// Pushes the samples, and each read when its time comes. A read that's outside them isn't pushed.
+fn Weigher.feed(edit self, samples: [Sample], reads: [(Int, Tag)] = []) {
+  for i, sample in samples {
+    _ = @push_sample(sample.at, i32(sample.grams))
+    for (at, tag) in reads {
+      next = samples.get(i + 1)?.at else (sample.at + sample_ms)
+      if sample.at <= at < next { @push_tag(at, tag) }
+    }
+  }
+}
+
+// Holds one reading for the next `ms`.
 fn Weigher.hold(edit self, reading: Reading, ms: Int) {
-  for _ in 0..ms / 20 { _ = @push_sample(@now() + 20, reading) }
+  @feed(sampled(@now() + sample_ms, @now() + ms, _ => reading))
 }
 
 // Walks an animal over in 4060 ms, and reads the tags when it's halfway.
 fn Weigher.cross(edit self, tags: [Tag], grams: Int = 500_000, mud: Int = 0) {
   walk = Walk { grams, start: @now(), sway: 0.0 }
-  while @now() < walk.end() {
-    at = @now() + 20
-    _ = @push_sample(at, i32(mud + walk.load_at(at)))
-    if at == walk.start + 2000 {
-      for tag in tags { @push_tag(at, tag) }
-    }
-  }
+  samples = sampled(walk.start + sample_ms, walk.start + 4060, at => mud + walk.load_at(at))
+  @feed(samples, tags.map(tag => (walk.start + 2000, tag)))
 }
 
 fn Weigher.verdicts(edit self) -> List<Verdict> {
@@ -239,14 +261,16 @@ test "a weight that no crossing could have given isn't restored" {
   expect weigher.history(daisy).is_empty()
 }
 
-// Pushes a walk and the time after it, with up to 1 kg of noise and a fifth of jitter in the
-// period.
-fn Weigher.cross_noisily(edit self, walk: Walk, period: Int, edit rng: random.Rng) {
-  @push_tag(walk.start + 1000, daisy)
-  while @now() < walk.end() + 3000 {
-    at = @now() + period + rng.between(-period / 5, period / 5)
-    _ = @push_sample(at, i32(walk.load_at(at) + rng.between(-1000, 1000)))
+// Samples a walk and the time after it, with up to 1 kg of noise and a fifth of jitter in the
+// period. It carries on from `started`.
+fn noisy(walk: Walk, period: Int, edit rng: random.Rng) -> List<Sample> {
+  var samples = List<Sample>(), at = 1000
+  while at < walk.end() + 3000 {
+    at += period + rng.between(-period / 5, period / 5)
+    samples.push(Sample { at, grams: walk.load_at(at) + rng.between(-1000, 1000) })
   }
+
+  samples
 }
 
 fn expect_weighed_at_each_rate(seed: u32) {
@@ -254,7 +278,8 @@ fn expect_weighed_at_each_rate(seed: u32) {
   walk = Walk { ..Walk.random(edit rng), start: 1500 }
   for period in [1, 12, 33, 100] {
     var weigher = started()
-    weigher.cross_noisily(walk, period, edit rng)
+    weigher.push_tag(walk.start + 1000, daisy)
+    weigher.feed(noisy(walk, period, edit rng))
     expect weigher.verdicts() is [:weighed(weight)]
       and (weight.grams - walk.grams).abs() <= walk.grams / 50
   }
@@ -273,7 +298,8 @@ test "a front half that comes and goes as one isn't weighed at any sample rate" 
   front_half = Walk { ..Walk.random(edit rng), start: 1500, front_share: 1.0 }
   for period in [1, 12, 33, 100, 165] {
     var weigher = started()
-    weigher.cross_noisily(front_half, period, edit rng)
+    weigher.push_tag(front_half.start + 1000, daisy)
+    weigher.feed(noisy(front_half, period, edit rng))
     expect weigher.verdicts() is [:rejected(_)]
   }
 }
@@ -345,32 +371,28 @@ test "a cow that goes right over hoof by hoof gets her whole weight or none" {
     == [if max(on_ms, off_ms) <= 200 { good(daisy, 510_000) } else { :rejected(:crowded) }]
 }
 
+fn chatter_at(at: Int, bias: Int) -> Int {
+  chatter = if at % 2 == 1 { 20_000 } else { -20_000 }
+  match at {
+    1401..=1500 | 2501..=2600 => 100_000
+    1501..=2500 => chatter + 2 * bias
+    else => chatter + bias
+  }
+}
+
 test "a sensor that chatters between two jolts isn't an animal that weighs next to nothing" {
   var weigher = started()
   bias = each(0, 500)
   weigher.push_tag(1500, daisy)
-  for at in 1001..=3000 {
-    chatter = if at % 2 == 1 { 20_000 } else { -20_000 }
-    reading = match at {
-      1401..=1500 | 2501..=2600 => 100_000
-      1501..=2500 => chatter + 2 * bias
-      else => chatter + bias
-    }
-
-    _ = weigher.push_sample(at, i32(reading))
-  }
-
+  weigher.feed(sampled(1001, 3000, at => chatter_at(at, bias), period: 1))
   weigher.hold(0, 3000)
   expect weigher.verdicts() == [:rejected(:incomplete)]
 }
 
-// Pushes the load of some walks, and the time after them.
-fn Weigher.play(edit self, walks: [Walk], period: Int = 20) {
+// Samples some walks, and the time after them. It carries on from `started`.
+fn together(walks: [Walk]) -> List<Sample> {
   end = walks.map(walk => walk.end()).max() else 0
-  while @now() < end + 3000 {
-    at = @now() + period
-    _ = @push_sample(at, i32(walks.sum(walk => walk.load_at(at))))
-  }
+  sampled(1020, end + 3000, at => walks.sum(walk => walk.load_at(at)))
 }
 
 test "a steer that runs over just ahead of an untagged cow, or behind her, doesn't get her weight" {
@@ -379,7 +401,7 @@ test "a steer that runs over just ahead of an untagged cow, or behind her, doesn
   start = each(2000, cow.end())
   steer = Walk { grams: 350_000, start, two_feet_ms: 200, four_feet_ms: 250, step_ms: 150 }
   weigher.push_tag(start + 400, maisie)
-  weigher.play([cow, steer])
+  weigher.feed(together([cow, steer]))
   expect weigher.verdicts() == [:rejected(:crowded)]
 }
 
@@ -397,7 +419,7 @@ test "two animals that cross one after the other never share a weight, at any pa
   for start in [cow.start - gap - runner.end(), cow.end() + gap] {
     var weigher = started()
     weigher.push_tag(start + runner.end() / 2, maisie)
-    weigher.play([cow, Walk { ..runner, start }])
+    weigher.feed(together([cow, Walk { ..runner, start }]))
     expect weigher.verdicts() is not [:weighed(_)]
   }
 }
@@ -405,12 +427,14 @@ test "two animals that cross one after the other never share a weight, at any pa
 // Walks an animal over and waits for `gap_ms`. It finds `mud` there, and leaves `dropped` more.
 fn Weigher.cross_muddily(edit self, walk: Walk, mud: Int, dropped: Int, gap_ms: Int, period: Int) {
   start = @now()
+  end = start + (walk.end() + gap_ms).round_up(period)
   @push_tag(start + 1000, Tag(start))
-  while @now() < start + walk.end() + gap_ms {
-    ms = @now() + period - start
-    fresh = dropped * min(ms, walk.end()) / walk.end()
-    _ = @push_sample(start + ms, i32(mud + fresh + walk.load_at(ms)))
-  }
+  @feed(sampled(start + period, end, at => mud + muddy_load(walk, dropped, at - start), period))
+}
+
+// The load of an animal that drops mud evenly as it walks.
+fn muddy_load(walk: Walk, dropped: Int, at: Int) -> Int {
+  walk.load_at(at) + dropped * min(at, walk.end()) / walk.end()
 }
 
 test "a mob with muddy feet doesn't leave the platform blocked" {
@@ -497,8 +521,8 @@ test "wherever a flush falls, a weight has one tag and shares no read" (seed: u3
 test "at ten samples a second, 0.3 s is a pause on the hind feet, as it is on the front" {
   var weigher = started()
   weigher.push_tag(2000, daisy)
-  for (reading, count) in [(275_000, 3), (500_000, 16), (225_000, 3), (0, 30)] {
-    for _ in 0..count { _ = weigher.push_sample(weigher.now() + 100, i32(reading)) }
+  for (reading, ms) in [(275_000, 300), (500_000, 1600), (225_000, 300), (0, 3000)] {
+    weigher.feed(sampled(weigher.now() + 100, weigher.now() + ms, _ => reading, period: 100))
   }
 
   expect weigher.verdicts() == [good(daisy)]
@@ -512,24 +536,11 @@ test "a lone cow on a platform that's just been cleaned isn't called crowded" {
   expect weigher.verdicts() == [:rejected(:zero_shifted)]
 }
 
-// Pushes one reading every 20 ms, at both ends too.
-fn Weigher.hold_between(edit self, reading: Reading, from: Int, to: Int) {
-  for at in from..=to by 20 { _ = @push_sample(at, reading) }
-}
-
-// Walks an animal over in three flat steps, whose last sample is at `from` + 3980.
-fn Weigher.cross_flatly(edit self, grams: Reading, from: Int, mud: Reading = 0, tag: Tag = daisy) {
-  @hold_between(mud + grams / 2, from, from + 980)
-  @hold_between(mud + grams, from + 1000, from + 2980)
-  @push_tag(from + 2000, tag)
-  @hold_between(mud + grams / 2, from + 3000, from + 3980)
-}
-
 test "a flush and a new zero free a blocked platform, and keep the histories and the numbering" {
   var weigher = Weigher.new(standard_settings(), 0)
   weigher.restore(0, saved(daisy, 500_000))
-  weigher.hold_between(0, 0, 980)
-  weigher.hold_between(25_000, 1000, 130_000)
+  weigher.feed(sampled(0, 980, _ => 0))
+  weigher.feed(sampled(1000, 130_000, _ => 25_000))
   expect weigher.state() == :blocked
   expect weigher.set_zero(25_000) fails :crossing_under_way
   expect weigher.zero() == 0
@@ -537,9 +548,8 @@ test "a flush and a new zero free a blocked platform, and keep the histories and
   weigher.flush()
   expect weigher.next_outcome() is some(Outcome { number: 1, verdict: :rejected(:too_long), .. })
   weigher.set_zero(25_000)
-  weigher.hold_between(25_000, 130_020, 131_980)
-  weigher.cross_flatly(500_000, 132_000, mud: 25_000)
-  weigher.hold_between(25_000, 136_000, 139_000)
+  samples = sampled(130_020, 139_000, at => 25_000 + flat_walk(500_000, 132_000, at))
+  weigher.feed(samples, [(134_000, daisy)])
   expect weigher.next_outcome() is some(Outcome { number: 2, zero: 25_000, verdict, .. })
     and verdict == good(daisy)
   expect weigher.history(daisy) == [
@@ -550,22 +560,19 @@ test "a flush and a new zero free a blocked platform, and keep the histories and
 
 test "a calf is weighed on a platform that's just been cleaned, once the zero is set" {
   var weigher = Weigher.new(standard_settings(), 60_000)
-  weigher.hold_between(0, 0, 980)
+  weigher.feed(sampled(0, 980, _ => 0))
   weigher.set_zero(0)
-  weigher.cross_flatly(70_000, 1000)
-  weigher.hold_between(0, 5000, 8000)
+  weigher.feed(sampled(1000, 8000, at => flat_walk(70_000, 1000, at)), [(3000, daisy)])
   expect weigher.verdicts() == [good(daisy, 70_000)]
 }
 
 test "the zero can be set as soon as a crossing is over, and that crossing keeps its own" {
   var weigher = Weigher.new(standard_settings(), 0)
-  weigher.hold_between(0, 0, 980)
-  weigher.cross_flatly(500_000, 1000)
-  weigher.hold_between(0, 5000, 5460)
+  weigher.feed(lone_cow(0, 5460), [(3000, daisy)])
   expect weigher.set_zero(10_000) fails :crossing_under_way
   _ = weigher.push_sample(5480, 0)
   weigher.set_zero(10_000)
-  weigher.hold_between(0, 5500, 7000)
+  weigher.feed(sampled(5500, 7000, _ => 0))
   expect weigher.next_outcome() is some(Outcome { number: 1, zero: 0, verdict, .. })
     and verdict == good(daisy)
   expect weigher.zero() == 9696
@@ -632,10 +639,10 @@ test "a read that was too early only counts if it's pushed again" {
 
 test "the zero makes up no time for a crossing with a sensor fault" {
   var weigher = Weigher.new(standard_settings(), 0)
-  weigher.hold_between(0, 0, 980)
-  weigher.hold_between(400_000, 1000, 10_980)
+  weigher.feed(sampled(0, 980, _ => 0))
+  weigher.feed(sampled(1000, 10_980, _ => 400_000))
   _ = weigher.push_sample(11_000, 3_000_001)
-  weigher.hold_between(10_000, 11_020, 11_480)
+  weigher.feed(sampled(11_020, 11_480, _ => 10_000))
   expect weigher.push_sample(11_500, 10_000) == :empty
   expect weigher.zero() == 0
 }
@@ -765,9 +772,7 @@ test "animals that were read and never weighed are reported, and overdue after 4
   weigher.push_tag(3500, 9)
   weigher.push_tag(100, 3)
   weigher.push_tag(50, 3)
-  weigher.hold_between(0, 0, 980)
-  weigher.cross_flatly(500_000, 1000, tag: 7)
-  weigher.hold_between(0, 5000, 8000)
+  weigher.feed(lone_cow(0, 8000), [(3000, 7)])
   weigher.flush()
   expect weigher.verdicts() == [:rejected(:several_tags)]
   expect weigher.sightings(172_803_000) == [(3, 100, true), (7, 3000, false), (9, 3500, false)]
@@ -802,13 +807,9 @@ test "overdue_ms is the limit in both directions" {
 test "a weight counts in a report as soon as it's judged, whether or not its outcome is taken" {
   var weigher = Weigher.new(standard_settings(), 0)
   weigher.set_last_seen(3000, 9)
-  weigher.hold_between(0, 0, 980)
-  weigher.cross_flatly(500_000, 1000, tag: 7)
-  weigher.hold_between(0, 5000, 8980)
-  weigher.cross_flatly(520_000, 9000, tag: 7)
-  weigher.hold_between(0, 13_000, 16_980)
-  weigher.cross_flatly(510_000, 17_000, tag: 7)
-  weigher.hold_between(0, 21_000, 22_980)
+  weigher.feed(lone_cow(0, 8980), [(3000, 7)])
+  weigher.feed(sampled(9000, 16_980, at => flat_walk(520_000, 9000, at)), [(11_000, 7)])
+  weigher.feed(sampled(17_000, 22_980, at => flat_walk(510_000, 17_000, at)), [(19_000, 7)])
   expect weigher.report(22_980).animals[0] is Animal { tag: 7, last_seen: 19_000, grams: none, .. }
   _ = weigher.push_sample(23_000, 0)
   expect weigher.report(23_000).animals[0].grams == 510_000
@@ -925,23 +926,6 @@ test "a forgotten tag leaves the report and loses its history, and the other ani
   }
 }
 
-// Pushes the samples from `from` to `to` of a 500 kg animal's walk, which lasts from 1000 to 4980
-// and has its outcome at 7000. The tags are read at 3000.
-fn Weigher.walk_between(edit self, from: Int, to: Int, tags: [Tag] = [7]) {
-  for at in from..=to by 20 {
-    reading: Reading = match at {
-      2000..=3980 => 500_000
-      1000..=4980 => 250_000
-      else => 0
-    }
-
-    _ = @push_sample(at, reading)
-    if at == 3000 {
-      for tag in tags { @push_tag(at, tag) }
-    }
-  }
-}
-
 const walk_weighing = Weighing { at: 1000, grams: 500_000, grade: :good }
 
 test "a forgotten tag comes back as a new animal, whatever its old weights and last seen" {
@@ -949,7 +933,7 @@ test "a forgotten tag comes back as a new animal, whatever its old weights and l
   for _ in 0..3 { weigher.restore(0, saved(7, 300_000)) }
   weigher.set_last_seen(10 * day, 7)
   weigher.forget(7)
-  weigher.walk_between(0, 8000)
+  weigher.feed(lone_cow(0, 8000), [(3000, 7)])
   expect weigher.verdicts() == [good(7)] and weigher.history(7) == [walk_weighing]
   expect weigher.sightings(8000) == [(7, 3000, false)]
 }
@@ -957,28 +941,28 @@ test "a forgotten tag comes back as a new animal, whatever its old weights and l
 test "a tag that's forgotten before its crossing has an outcome gets no weight" {
   var weigher = Weigher.new(standard_settings(), 0)
   forget_at = each(3500, 6980)
-  weigher.walk_between(0, forget_at)
+  weigher.feed(lone_cow(0, forget_at), [(3000, 7)])
   weigher.forget(7)
-  weigher.walk_between(forget_at + 20, 8000)
+  weigher.feed(lone_cow(forget_at + 20, 8000))
   expect weigher.verdicts() == [:rejected(:no_tag)]
   expect weigher.history(7).is_empty() and weigher.sightings(8000).is_empty()
 }
 
 test "an outcome that's ready keeps its weight when its tag is forgotten" {
   var weigher = Weigher.new(standard_settings(), 0)
-  weigher.walk_between(0, 7000)
+  weigher.feed(lone_cow(0, 7000), [(3000, 7)])
   weigher.forget(7)
-  weigher.walk_between(7020, 8000)
+  weigher.feed(lone_cow(7020, 8000))
   expect weigher.verdicts() == [good(7)]
   expect weigher.history(7).is_empty() and weigher.sightings(8000).is_empty()
 }
 
 test "a tag that's forgotten and read again in one crossing gets its weight" {
   var weigher = Weigher.new(standard_settings(), 0)
-  weigher.walk_between(0, 3500)
+  weigher.feed(lone_cow(0, 3500), [(3000, 7)])
   weigher.forget(7)
   weigher.push_tag(3500, 7)
-  weigher.walk_between(3520, 8000)
+  weigher.feed(lone_cow(3520, 8000))
   expect weigher.verdicts() == [good(7)] and weigher.history(7) == [walk_weighing]
   expect weigher.sightings(8000) == [(7, 3500, false)]
 }
@@ -987,13 +971,13 @@ test "a forgotten tag's read names no weight, even if it came ahead of its sampl
   var weigher = Weigher.new(standard_settings(), 0)
   weigher.push_tag(3000, 7)
   weigher.forget(7)
-  weigher.walk_between(0, 8000, tags: [])
+  weigher.feed(lone_cow(0, 8000))
   expect weigher.verdicts() == [:rejected(:no_tag)] and weigher.sightings(8000).is_empty()
 }
 
 test "enrolling a forgotten tag again doesn't bring back its reads" {
   var weigher = Weigher.new(standard_settings(), 0)
-  weigher.walk_between(0, 3500)
+  weigher.feed(lone_cow(0, 3500), [(3000, 7)])
   weigher.forget(7)
   match each(0..3) {
     0 => weigher.push_tag(100, 7)
@@ -1001,7 +985,7 @@ test "enrolling a forgotten tag again doesn't bring back its reads" {
     else => weigher.set_last_seen(100, 7)
   }
 
-  weigher.walk_between(3520, 8000)
+  weigher.feed(lone_cow(3520, 8000))
   expect weigher.verdicts() == [:rejected(:no_tag)]
   expect weigher.sightings(8000) == [(7, 100, false)]
 }
@@ -1009,17 +993,17 @@ test "enrolling a forgotten tag again doesn't bring back its reads" {
 test "forgetting a stray doesn't give its weight to a bystander, whenever that's read" {
   var weigher = Weigher.new(standard_settings(), 0)
   is_read_first = each(false, true)
-  weigher.walk_between(0, 3500, tags: if is_read_first { [8, 7] } else { [7] })
+  weigher.feed(lone_cow(0, 3500), if is_read_first { [(3000, 8), (3000, 7)] } else { [(3000, 7)] })
   weigher.forget(7)
   if not is_read_first { weigher.push_tag(3000, 8) }
-  weigher.walk_between(3520, 8000)
+  weigher.feed(lone_cow(3520, 8000))
   expect weigher.verdicts() == [:rejected(:several_tags)] and weigher.history(8).is_empty()
   expect weigher.sightings(8000) == [(8, 3000, false)]
 }
 
 test "a crossing whose tags are both forgotten has no tag, even if it's a flush that judges it" {
   var weigher = Weigher.new(standard_settings(), 0)
-  weigher.walk_between(0, 6000, tags: [7, 8])
+  weigher.feed(lone_cow(0, 6000), [(3000, 7), (3000, 8)])
   weigher.forget(7)
   weigher.forget(8)
   weigher.flush()
@@ -1029,9 +1013,9 @@ test "a crossing whose tags are both forgotten has no tag, even if it's a flush 
 test "forgetting a tag that was read outside a crossing doesn't cost that crossing its weight" {
   var weigher = Weigher.new(standard_settings(), 0)
   weigher.push_tag(each(499, 4981), 8)
-  weigher.walk_between(0, 3500)
+  weigher.feed(lone_cow(0, 3500), [(3000, 7)])
   weigher.forget(8)
-  weigher.walk_between(3520, 8000)
+  weigher.feed(lone_cow(3520, 8000))
   expect weigher.verdicts() == [good(7)] and weigher.history(7) == [walk_weighing]
 }
 
@@ -1047,7 +1031,7 @@ test "tags may be enrolled and forgotten in any order, before, in or after a cro
   var ever_read = Set<Tag>(), still_read = Set<Tag>(), verdict: Verdict? = none
   var last_seen = Map<Tag, Int>(), histories = Map<Tag, List<Weighing>>()
   for now in 0..=8000 by 500 {
-    weigher.walk_between(max(now - 480, 0), now, tags: [])
+    weigher.feed(lone_cow(max(now - 480, 0), now))
     if now == 7000 {
       verdict = expected_verdict(ever_read, still_read)
       if verdict is some(:weighed(weight)) {
@@ -1092,31 +1076,16 @@ test "tags may be enrolled and forgotten in any order, before, in or after a cro
   expect weigher.verdicts() is [given] and given == verdict
 }
 
-// The load of an animal that puts half of its weight on at `from`, the rest a second later, and
-// takes each half off after three seconds.
-fn flat_walk(grams: Int, from: Int, at: Int) -> Int {
-  grams / 2 * [from, from + 1000].count(on => on <= at < on + 3000)
-}
-
-// Pushes a sample every 20 ms, at both ends too, and each read when its time comes.
-fn Weigher.replay(edit self, from: Int, to: Int, reads: [(Int, Tag)], load_at: fn(Int) -> Int) {
-  for now in from..=to by 20 {
-    _ = @push_sample(now, i32(load_at(now)))
-    for (at, tag) in reads {
-      if now <= at < now + 20 { @push_tag(at, tag) }
-    }
-  }
-}
-
 // Four cows walk over `apart_ms` apart, and each is read just once, 800 ms before she steps on.
 fn after_queue(apart_ms: Int) -> Weigher {
   var weigher = Weigher.new(Settings { tag_lead_ms: 1000 }, 0)
   grams = [500_000, 460_000, 480_000, 440_000]
   reads = List.filled_by(4, cow => (200 + cow * apart_ms, Tag(cow + 1)))
-  weigher.replay(0, 24_000, reads, at => {
+  samples = sampled(0, 24_000, at => {
     [0, 1, 2, 3].sum(cow => flat_walk(grams[cow], 1000 + cow * apart_ms, at))
   })
 
+  weigher.feed(samples, reads)
   weigher
 }
 
@@ -1132,7 +1101,10 @@ test "cows that are each read after the one ahead has left get their own weights
   expect weigher.verdicts() == [good(1), good(2, 460_000), good(3, 480_000), good(4, 440_000)]
 }
 
-fn close_pair(at: Int) -> Int { flat_walk(500_000, 1000, at) + flat_walk(460_000, 5600, at) }
+// Two cows, whose crossings last from 1000 to 4980 and from 5600 to 9580.
+fn close_pair(from: Int, to: Int) -> List<Sample> {
+  sampled(from, to, at => flat_walk(500_000, 1000, at) + flat_walk(460_000, 5600, at))
+}
 
 test "a read in the crossing before counts against another tag from exactly the lead" {
   (lead, again_at, second) = each(
@@ -1142,9 +1114,9 @@ test "a read in the crossing before counts against another tag from exactly the 
   )
 
   var weigher = Weigher.new(Settings { tag_lead_ms: u32(lead) }, 0)
-  weigher.replay(0, 8000, [(3000, 1), (again_at, 1), (7600, 2)], close_pair)
+  weigher.feed(close_pair(0, 8000), [(3000, 1), (again_at, 1), (7600, 2)])
   if each(false, true) { weigher.forget(1) }
-  weigher.replay(8020, 12_000, [], close_pair)
+  weigher.feed(close_pair(8020, 12_000))
   expect weigher.verdicts() == [good(1), second]
 }
 
@@ -1153,7 +1125,7 @@ test "a read in the crossing before names no weight, and doesn't count against i
   is_read_again = each(false, true)
   weigher.push_tag(4600, 1)
   if is_read_again { weigher.push_tag(7600, 1) }
-  weigher.replay(0, 12_000, [(3000, 1)], close_pair)
+  weigher.feed(close_pair(0, 12_000), [(3000, 1)])
   expect weigher.verdicts()
     == [good(1), if is_read_again { good(1, 460_000) } else { :rejected(:no_tag) }]
 }
@@ -1181,9 +1153,11 @@ const queue_end = 50_000
 
 fn grams_of(tag: Tag) -> i32 { i32(400_000 + 10_000 * tag) }
 
-fn Queue.load_at(self, at: Int) -> Int {
-  cow = @starts.find_last_where(start => start <= at) else return 0
-  flat_walk(grams_of(Tag(cow)), @starts[cow], at)
+fn Queue.samples(self, from: Int, to: Int) -> List<Sample> {
+  sampled(from, to, at => {
+    cow = @starts.find_last_where(start => start <= at) else return 0
+    flat_walk(grams_of(Tag(cow)), @starts[cow], at)
+  })
 }
 
 test "a cow that's read within the lead never gets or gives another's weight" (seed: u32) {
@@ -1192,14 +1166,14 @@ test "a cow that's read within the lead never gets or gives another's weight" (s
     queue = Queue.random(edit rng)
     var weigher = Weigher.new(Settings { tag_lead_ms: u32(queue.lead_ms) }, 0)
     midway = 20 * rng.below(queue_end / 20)
-    weigher.replay(0, midway, queue.reads, at => queue.load_at(at))
+    weigher.feed(queue.samples(0, midway), queue.reads)
     match rng.below(3) {
       0 => weigher.flush()
       1 => weigher.forget(Tag(rng.below(5)))
       else => {}
     }
 
-    weigher.replay(midway + 20, queue_end, queue.reads, at => queue.load_at(at))
+    weigher.feed(queue.samples(midway + 20, queue_end), queue.reads)
     for verdict in weigher.verdicts() {
       if verdict is :weighed(weight) { expect weight.grams == grams_of(weight.tag) }
     }
@@ -1208,9 +1182,9 @@ test "a cow that's read within the lead never gets or gives another's weight" (s
 
 test "a flush doesn't hide a second tag in a lead that reaches back over a whole crossing" {
   var weigher = Weigher.new(Settings { tag_lead_ms: 6000 }, 0)
-  weigher.replay(0, 200, [(200, 1)], close_pair)
+  weigher.feed(close_pair(0, 200), [(200, 1)])
   weigher.flush()
-  weigher.replay(220, 12_000, [(7600, 2)], close_pair)
+  weigher.feed(close_pair(220, 12_000), [(7600, 2)])
   expect weigher.verdicts() == [:rejected(:interrupted), :rejected(:interrupted)]
 }
 
@@ -1243,32 +1217,28 @@ test "mobs that leave 150 g of mud a second don't block the platform" {
 }
 
 // What a sensor reads if it moves `share` of the way to the true load at each sample.
-fn smoothed(loads: [Int], share: F64) -> List<Int> {
-  var reading = 0.0, readings = List<Int>()
+fn smoothed(loads: [Sample], share: F64) -> List<Sample> {
+  var reading = 0.0, readings = List<Sample>()
   for load in loads {
-    reading += (F64(load) - reading) * share
-    readings.push(reading.to_int() else panic("a reading is finite"))
+    reading += (F64(load.grams) - reading) * share
+    readings.push(Sample { ..load, grams: reading.to_int() else panic("a reading is finite") })
   }
 
   readings
 }
 
-// What a new weigher makes of readings that are `period` ms apart, with tag 7 read at 3000.
-fn verdicts_of(readings: [Int], period: Int = 20) -> List<Verdict> {
+// What a new weigher makes of the samples, with tag 7 read at 3000.
+fn verdicts_of(samples: [Sample]) -> List<Verdict> {
   var weigher = Weigher.new(standard_settings(), 0)
   weigher.push_tag(3000, 7)
-  for i, reading in readings { _ = weigher.push_sample(i * period, i32(reading)) }
+  weigher.feed(samples)
   weigher.flush()
   weigher.verdicts()
 }
 
-fn sampled(until: Int, period: Int, load_at: fn(Int) -> Int) -> List<Int> {
-  List.filled_by(until / period + 1, i => load_at(i * period))
-}
-
 test "a lone bull is weighed on a sensor that smooths its readings" {
   grams = each(500_000, 900_000, 1_100_000)
-  loads = sampled(15_000, 20, at => grams / 2 * [1000, 3000].count(on => on <= at < on + 7000))
+  loads = sampled(0, 15_000, at => grams / 2 * [1000, 3000].count(on => on <= at < on + 7000))
   expect verdicts_of(smoothed(loads, 0.1)) is [:weighed(weight)]
     and weight.grade is not :suspect
     and (weight.grams - grams).abs() <= grams / 100
@@ -1276,7 +1246,7 @@ test "a lone bull is weighed on a sensor that smooths its readings" {
 
 // The verdicts on a 500 kg cow's walk from 1000, with `extra` grams added for a time.
 fn verdicts_with(extra: Int, from: Int, until: Int) -> List<Verdict> {
-  verdicts_of(sampled(8000, 20, at => {
+  verdicts_of(sampled(0, 8000, at => {
     flat_walk(500_000, 1000, at) + if from <= at < until { extra } else { 0 }
   }))
 }
@@ -1308,7 +1278,7 @@ test "an animal of any size that takes its time is weighed, if smoothing is up t
       sway: 0.0,
     }
 
-    loads = sampled(walk.end() + 2000, 20, at => walk.load_at(at))
+    loads = sampled(0, walk.end() + 2000, at => walk.load_at(at))
     readings = smoothed(loads, smoothing_share(rng.between(1, 200), 20))
     expect verdicts_of(readings) is [:weighed(weight)]
       and (weight.grams - walk.grams).abs() <= walk.grams / 100
@@ -1319,7 +1289,7 @@ test "95% of calm bulls are weighed, within 4%, on a sensor that smooths over 0.
   var rng = random.new(1), weighed = 0
   for _ in 0..1000 {
     walk = Walk { ..Walk.random(edit rng), grams: rng.between(800_000, 1_100_000), start: 1000 }
-    loads = sampled(walk.end() + 2000, 20, at => walk.load_at(at))
+    loads = sampled(0, walk.end() + 2000, at => walk.load_at(at))
     if verdicts_of(smoothed(loads, smoothing_share(200, 20))) is [:weighed(weight)] {
       expect (weight.grams - walk.grams).abs() <= walk.grams / 25
       weighed += 1
@@ -1334,10 +1304,10 @@ test "a calm cow is weighed wherever a stray sample falls before or after her" (
   for _ in 0..10 {
     walk = Walk { ..Walk.random(edit rng), grams: rng.between(250_000, 1_000_000), start: 1500 }
     period = rng.between(10, 100)
-    var readings = sampled(walk.end() + 2000, period, at => walk.load_at(at))
+    var readings = sampled(0, walk.end() + 2000, at => walk.load_at(at), period)
     at = if rng.chance(0.5) { walk.start - rng.below(600) } else { walk.end() + rng.below(600) }
-    readings[at / period] += 20_000
-    expect verdicts_of(readings, period).any(verdict => {
+    readings[at / period].grams += 20_000
+    expect verdicts_of(readings).any(verdict => {
       verdict is :weighed(weight) and (weight.grams - walk.grams).abs() <= walk.grams / 50
     })
   }
@@ -1354,7 +1324,7 @@ test "of 1,000 calves that step on within 2 s of a cow, at most a known number g
       start: rng.between(500, 4500),
     }
 
-    loads = sampled(max(cow.end(), calf.end()) + 1000, 20, at => cow.load_at(at) + calf.load_at(at))
+    loads = sampled(0, max(cow.end(), calf.end()) + 1000, at => cow.load_at(at) + calf.load_at(at))
     if verdicts_of(loads).any(verdict => verdict is :weighed(_)) { unnoticed += 1 }
   }
 
@@ -1392,7 +1362,7 @@ test "a queue's outcomes are the same in any order of reads and samples" (seed: 
   for (at, tag) in queue.reads {
     if is_delayed {
       until = min(next_sample + 20 * rng.below(1000), queue_end)
-      weigher.replay(next_sample, until, [], now => queue.load_at(now))
+      weigher.feed(queue.samples(next_sample, until))
       next_sample = until
     }
 
@@ -1405,7 +1375,7 @@ test "a queue's outcomes are the same in any order of reads and samples" (seed: 
     }
   }
 
-  weigher.replay(next_sample, queue_end, [], now => queue.load_at(now))
+  weigher.feed(queue.samples(next_sample, queue_end))
   weigher.flush()
   expect weigher.verdicts() == queue.expected_verdicts(naming)
 }

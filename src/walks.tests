@@ -53,3 +53,9 @@ pub fn loads_of(walks: [Walk]) -> List<Load> {
   for at in 0..end by 50 { loads.push(walks.sum(walk => walk.load_at(at))) }
   loads
 }
+
+// The load of an animal that makes three square steps, for tests that need exact times. It puts
+// half of its weight on at `from` and the rest a second later, and takes each off after 3 s.
+pub fn flat_walk(grams: Int, from: Int, at: Int) -> Int {
+  grams / 2 * [from, from + 1000].count(on => on <= at < on + 3000)
+}
