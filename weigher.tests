@@ -3,123 +3,172 @@ import ./src/muster { Animal }
 import ./src/outcome { Verdict, Weight }
 import ./src/walks { Walk, flat_walk }
 
-const daisy: Tag = 982_000_123_456_001
-const maisie: Tag = 982_000_123_456_002
+pub const daisy: Tag = 982_000_123_456_001
+pub const maisie: Tag = 982_000_123_456_002
 
-fn Weigher.now(self) -> Millis { @platform.last_sample else 0 }
-
-data Sample { at: Int, grams: Int }
+pub const day = 86_400_000
 
 const sample_ms = 20
 
+// ---- One thing after another ----
+// Most tests need only these three. Each carries on from the latest sample.
+
+// A weigher that has seen an empty platform until the time 1000.
+pub fn started(settings: Settings = standard_settings()) -> Weigher {
+  var weigher = Weigher.new(settings, 0)
+  hold(edit weigher, 0, 1000)
+  weigher
+}
+
+// Holds one reading for the next `ms`.
+pub fn hold(edit weigher: Weigher, reading: Reading, ms: Int) {
+  now = time_of(weigher)
+  feed(edit weigher, sampled(now + sample_ms, now + ms, _ => reading))
+}
+
+// Walks an animal over in the next 4060 ms, and reads the tags when it's halfway.
+pub fn cross(edit weigher: Weigher, tags: [Tag], grams: Int = 500_000, mud: Int = 0) {
+  walk = Walk { grams, start: time_of(weigher), sway: 0.0 }
+  samples = sampled(walk.start + sample_ms, walk.start + 4060, at => mud + walk.load_at(at))
+  feed(edit weigher, samples, tags.map(tag => (walk.start + 2000, tag)))
+}
+
+// ---- Exact times, and other loads ----
+// Make a list of samples, and give it to `feed`.
+
+pub data Sample { at: Int, grams: Int }
+
+// Pushes the samples, and each read when its time comes. A read that's outside them isn't pushed.
+pub fn feed(edit weigher: Weigher, samples: [Sample], reads: [(Int, Tag)] = []) {
+  for i, sample in samples {
+    _ = weigher.push_sample(sample.at, i32(sample.grams))
+    next = samples.get(i + 1)?.at else (sample.at + sample_ms)
+    for (at, tag) in reads {
+      if sample.at <= at < next { weigher.push_tag(at, tag) }
+    }
+  }
+}
+
 // Samples a load, at both ends too.
-fn sampled(from: Int, to: Int, load_at: fn(Int) -> Int, period: Int = sample_ms) -> List<Sample> {
+pub fn sampled(
+  from: Int,
+  to: Int,
+  load_at: fn(Int) -> Int,
+  period: Int = sample_ms,
+) -> List<Sample> {
   var samples = List<Sample>()
   for at in from..=to by period { samples.push(Sample { at, grams: load_at(at) }) }
   samples
 }
 
 // A 500 kg cow's flat walk. Her crossing lasts from 1000 to 4980, and has its outcome at 7000.
-fn lone_cow(from: Int, to: Int) -> List<Sample> {
+pub fn lone_cow(from: Int, to: Int) -> List<Sample> {
   sampled(from, to, at => flat_walk(500_000, 1000, at))
 }
 
-// Pushes the samples, and each read when its time comes. A read that's outside them isn't pushed.
-fn Weigher.feed(edit self, samples: [Sample], reads: [(Int, Tag)] = []) {
-  for i, sample in samples {
-    _ = @push_sample(sample.at, i32(sample.grams))
-    for (at, tag) in reads {
-      next = samples.get(i + 1)?.at else (sample.at + sample_ms)
-      if sample.at <= at < next { @push_tag(at, tag) }
-    }
-  }
+// The same, and then a 460 kg cow whose crossing lasts from 5600 to 9580.
+pub fn close_pair(from: Int, to: Int) -> List<Sample> {
+  sampled(from, to, at => flat_walk(500_000, 1000, at) + flat_walk(460_000, 5600, at))
 }
 
-// Holds one reading for the next `ms`.
-fn Weigher.hold(edit self, reading: Reading, ms: Int) {
-  @feed(sampled(@now() + sample_ms, @now() + ms, _ => reading))
+// What a new weigher makes of the samples, with tag 7 read at 3000.
+pub fn verdicts_of(samples: [Sample]) -> List<Verdict> {
+  var weigher = Weigher.new(standard_settings(), 0)
+  weigher.push_tag(3000, 7)
+  feed(edit weigher, samples)
+  weigher.flush()
+  take_verdicts(edit weigher)
 }
 
-// Walks an animal over in 4060 ms, and reads the tags when it's halfway.
-fn Weigher.cross(edit self, tags: [Tag], grams: Int = 500_000, mud: Int = 0) {
-  walk = Walk { grams, start: @now(), sway: 0.0 }
-  samples = sampled(walk.start + sample_ms, walk.start + 4060, at => mud + walk.load_at(at))
-  @feed(samples, tags.map(tag => (walk.start + 2000, tag)))
+// ---- Weights and answers ----
+
+pub fn good(tag: Tag, grams: i32 = 500_000) -> Verdict {
+  :weighed(Weight { tag, grams, grade: :good })
 }
 
-fn Weigher.verdicts(edit self) -> List<Verdict> {
-  var verdicts = List<Verdict>()
-  while @next_outcome() is some(outcome) { verdicts.push(outcome.verdict) }
-  verdicts
-}
-
-// A weigher that has seen an empty platform until the time 1000.
-fn started(settings: Settings = standard_settings()) -> Weigher {
-  var weigher = Weigher.new(settings, 0)
-  weigher.hold(0, 1000)
-  weigher
-}
-
-fn good(tag: Tag, grams: i32 = 500_000) -> Verdict { :weighed(Weight { tag, grams, grade: :good }) }
-
-fn saved(tag: Tag, grams: i32, grade: Grade = :good) -> SavedWeight {
+pub fn saved(tag: Tag, grams: i32, grade: Grade = :good) -> SavedWeight {
   SavedWeight { tag, grams, grade: u8(Int(grade)) }
 }
 
+pub fn take_verdicts(edit weigher: Weigher) -> List<Verdict> {
+  var verdicts = List<Verdict>()
+  while weigher.next_outcome() is some(outcome) { verdicts.push(outcome.verdict) }
+  verdicts
+}
+
+// Each reported animal's tag, when it was last seen and whether it's overdue.
+pub fn sightings(weigher: Weigher, now: Int) -> List<(Tag, Int, Bool)> {
+  weigher.report(now).animals.map(animal => (animal.tag, Int(animal.last_seen), animal.is_overdue))
+}
+
+// ---- Inside the weigher ----
+// Only this file can see its private parts.
+
+pub fn time_of(weigher: Weigher) -> Millis { weigher.platform.last_sample else 0 }
+
+pub fn state_of(weigher: Weigher) -> State { weigher.state() }
+
+pub fn kept_read_count(weigher: Weigher) -> Int { weigher.reads.count() }
+
+pub fn last_seen_of(weigher: Weigher, tag: Tag) -> Millis? { weigher.roll.last_seen(tag) }
+
+pub fn ready_outcomes(weigher: Weigher) -> Deque<Outcome> { weigher.ready }
+
 test "a crossing's outcome is given once, when the tag delay has passed" {
   var weigher = started()
-  weigher.cross([daisy])
-  weigher.hold(0, 1960)
+  cross(edit weigher, [daisy])
+  hold(edit weigher, 0, 1960)
   expect weigher.next_outcome() is none
-  weigher.hold(0, 20)
+  hold(edit weigher, 0, 20)
   verdict = good(daisy)
   expect weigher.next_outcome()
     == Outcome { number: 1, start: 1020, end: 5020, tags_after: 519, zero: 0, verdict }
-  weigher.hold(0, 10_000)
+  hold(edit weigher, 0, 10_000)
   weigher.flush()
   expect weigher.next_outcome() is none
 }
 
 test "with no tag delay, the outcome comes with the sample that shows the crossing is over" {
   var weigher = started(Settings { tag_delay_ms: 0 })
-  weigher.cross([daisy])
-  weigher.hold(0, 440)
-  expect weigher.push_sample(5519, 0) == :occupied and weigher.verdicts().is_empty()
-  expect weigher.push_sample(5520, 0) == :empty and weigher.verdicts() == [good(daisy)]
+  cross(edit weigher, [daisy])
+  hold(edit weigher, 0, 440)
+  expect weigher.push_sample(5519, 0) == :occupied and take_verdicts(edit weigher).is_empty()
+  expect weigher.push_sample(5520, 0) == :empty and take_verdicts(edit weigher) == [good(daisy)]
 }
 
 test "one sample after a silence brings every outcome that's due, and no other" {
   var weigher = started(Settings { tag_delay_ms: 60_000 })
   for tag in [daisy, maisie, daisy] {
-    weigher.cross([tag])
-    weigher.hold(0, 1000)
+    cross(edit weigher, [tag])
+    hold(edit weigher, 0, 1000)
   }
 
   // The crossings ended at 5020, 10_080 and 15_140.
   _ = weigher.push_sample(75_140, 0)
-  expect weigher.verdicts() == [good(daisy), good(maisie)]
+  expect take_verdicts(edit weigher) == [good(daisy), good(maisie)]
   weigher.push_tag(15_140, maisie)
   _ = weigher.push_sample(75_141, 0)
-  expect weigher.verdicts() == [:rejected(:several_tags)]
+  expect take_verdicts(edit weigher) == [:rejected(:several_tags)]
 }
 
 test "animals in a close line each get their own weight, or their own reason" {
   var weigher = started()
   line: List<(List<Tag>, Int)> = [([daisy], 500_000), ([], 600_000), ([maisie], 700_000)]
   for (tags, grams) in line {
-    weigher.cross(tags, grams)
-    weigher.hold(0, 500)
+    cross(edit weigher, tags, grams)
+    hold(edit weigher, 0, 500)
   }
 
-  weigher.hold(0, 2000)
-  expect weigher.verdicts() == [good(daisy, 500_000), :rejected(:no_tag), good(maisie, 700_000)]
+  hold(edit weigher, 0, 2000)
+  expect take_verdicts(edit weigher)
+    == [good(daisy, 500_000), :rejected(:no_tag), good(maisie, 700_000)]
 }
 
 test "mud isn't weighed with the animal" {
   var weigher = started()
-  weigher.hold(15_000, 80_000)
-  weigher.cross([daisy], mud: 15_000)
-  weigher.hold(15_000, 3000)
+  hold(edit weigher, 15_000, 80_000)
+  cross(edit weigher, [daisy], mud: 15_000)
+  hold(edit weigher, 15_000, 3000)
   expect weigher.zero() == 15_000
   expect weigher.next_outcome() is some(outcome)
     and outcome.zero == 15_000
@@ -130,19 +179,19 @@ test "mud isn't weighed with the animal" {
 test "a read may come long before its samples" {
   var weigher = started(Settings { tag_ahead_ms: 61_000 })
   weigher.push_tag(62_000, daisy)
-  weigher.hold(0, 60_000)
-  weigher.cross([])
-  weigher.hold(0, 3000)
-  expect weigher.verdicts() == [good(daisy)]
+  hold(edit weigher, 0, 60_000)
+  cross(edit weigher, [])
+  hold(edit weigher, 0, 3000)
+  expect take_verdicts(edit weigher) == [good(daisy)]
 }
 
 test "a second tag that comes late still counts, until the crossing is judged" {
   var weigher = started()
-  weigher.cross([daisy])
-  weigher.hold(0, 1900)
+  cross(edit weigher, [daisy])
+  hold(edit weigher, 0, 1900)
   weigher.push_tag(1500, maisie)
-  weigher.hold(0, 1000)
-  expect weigher.verdicts() == [:rejected(:several_tags)]
+  hold(edit weigher, 0, 1000)
+  expect take_verdicts(edit weigher) == [:rejected(:several_tags)]
   expect weigher.push_tag(1500, maisie) fails :too_late
 }
 
@@ -152,19 +201,20 @@ test "a second tag counts from exactly the lead, however many sweeps ago that wa
   var weigher = started(Settings { tag_lead_ms: u32(lead), tag_ahead_ms: 61_000 })
   start = 61_020
   weigher.push_tag(start - lead - if is_in_lead { 0 } else { 1 }, maisie)
-  weigher.hold(0, 60_000)
-  weigher.cross([daisy])
-  weigher.hold(0, 3000)
-  expect weigher.verdicts() == [if is_in_lead { :rejected(:several_tags) } else { good(daisy) }]
+  hold(edit weigher, 0, 60_000)
+  cross(edit weigher, [daisy])
+  hold(edit weigher, 0, 3000)
+  expect take_verdicts(edit weigher)
+    == [if is_in_lead { :rejected(:several_tags) } else { good(daisy) }]
 }
 
 test "a long lead doesn't lend a follower the leader's tag" {
   var weigher = started(Settings { tag_lead_ms: 30_000 })
-  weigher.cross([daisy])
-  weigher.hold(0, each(500, 5000))
-  weigher.cross([])
-  weigher.hold(0, 3000)
-  expect weigher.verdicts() == [good(daisy), :rejected(:no_tag)]
+  cross(edit weigher, [daisy])
+  hold(edit weigher, 0, each(500, 5000))
+  cross(edit weigher, [])
+  hold(edit weigher, 0, 3000)
+  expect take_verdicts(edit weigher) == [good(daisy), :rejected(:no_tag)]
 }
 
 test "a bad time is refused, and a repeated one isn't" {
@@ -177,11 +227,11 @@ test "a bad time is refused, and a repeated one isn't" {
 
 test "a flush weighs a crossing that's over, and rejects one that isn't" {
   var weigher = started()
-  weigher.cross([daisy])
-  weigher.hold(0, 600)
-  weigher.hold(200_000, 200)
+  cross(edit weigher, [daisy])
+  hold(edit weigher, 0, 600)
+  hold(edit weigher, 200_000, 200)
   weigher.flush()
-  expect weigher.verdicts() == [good(daisy), :rejected(:interrupted)]
+  expect take_verdicts(edit weigher) == [good(daisy), :rejected(:interrupted)]
 }
 
 test "after a flush the clock may start again, and the old clock's reads don't count" {
@@ -189,24 +239,24 @@ test "after a flush the clock may start again, and the old clock's reads don't c
   weigher.push_tag(3000, maisie)
   _ = weigher.push_sample(Int.max_value(), 400_000)
   weigher.flush()
-  weigher.hold(0, 1000)
-  weigher.cross([daisy])
-  weigher.hold(0, 3000)
-  expect weigher.verdicts() == [:rejected(:interrupted), good(daisy)]
+  hold(edit weigher, 0, 1000)
+  cross(edit weigher, [daisy])
+  hold(edit weigher, 0, 3000)
+  expect take_verdicts(edit weigher) == [:rejected(:interrupted), good(daisy)]
 }
 
 test "an animal that camps by the reader blocks the platform, and its reads don't pile up" {
   var weigher = started()
   for second in 0..300 {
-    state = weigher.push_sample(weigher.now(), 400_000)
+    state = weigher.push_sample(time_of(weigher), 400_000)
     expect state == if second <= 120 { :occupied } else { :blocked }
-    weigher.push_tag(weigher.now(), daisy)
-    weigher.hold(400_000, 1000)
+    weigher.push_tag(time_of(weigher), daisy)
+    hold(edit weigher, 400_000, 1000)
   }
 
-  expect weigher.reads.count() <= 2
-  weigher.hold(0, 3000)
-  expect weigher.verdicts() == [:rejected(:too_long)] and weigher.zero() == 0
+  expect kept_read_count(weigher) <= 2
+  hold(edit weigher, 0, 3000)
+  expect take_verdicts(edit weigher) == [:rejected(:too_long)] and weigher.zero() == 0
 }
 
 test "settings that could never weigh anything are refused" {
@@ -216,13 +266,13 @@ test "settings that could never weigh anything are refused" {
 
 test "a weight goes in its animal's history, and a rejected crossing in nobody's" {
   var weigher = started()
-  weigher.cross([daisy])
-  weigher.hold(0, 3000)
-  weigher.cross([daisy, maisie], 520_000)
-  weigher.hold(0, 3000)
-  weigher.cross([daisy], 1_300_000)
-  weigher.hold(0, 3000)
-  expect weigher.verdicts() == [good(daisy), :rejected(:several_tags), :rejected(:crowded)]
+  cross(edit weigher, [daisy])
+  hold(edit weigher, 0, 3000)
+  cross(edit weigher, [daisy, maisie], 520_000)
+  hold(edit weigher, 0, 3000)
+  cross(edit weigher, [daisy], 1_300_000)
+  hold(edit weigher, 0, 3000)
+  expect take_verdicts(edit weigher) == [good(daisy), :rejected(:several_tags), :rejected(:crowded)]
   expect weigher.history(daisy) == [Weighing { at: 1020, grams: 500_000, grade: :good }]
   expect weigher.history(maisie).is_empty()
 }
@@ -230,9 +280,10 @@ test "a weight goes in its animal's history, and a rejected crossing in nobody's
 test "a weight that's far from a restored history is suspect" {
   var weigher = started()
   weigher.restore(0, saved(daisy, 410_000, :fair))
-  weigher.cross([daisy])
-  weigher.hold(0, 3000)
-  expect weigher.verdicts() == [:weighed(Weight { tag: daisy, grams: 500_000, grade: :suspect })]
+  cross(edit weigher, [daisy])
+  hold(edit weigher, 0, 3000)
+  expect take_verdicts(edit weigher)
+    == [:weighed(Weight { tag: daisy, grams: 500_000, grade: :suspect })]
   expect weigher.history(daisy).map(entry => entry.grade) == [:fair, :suspect]
 }
 
@@ -241,8 +292,8 @@ test "a full history loses its oldest weight, and the other animals keep theirs"
   weigher.restore(1, saved(maisie, 300_000))
   for at in 2..=4 { weigher.restore(at, saved(daisy, 490_000)) }
 
-  weigher.cross([daisy])
-  weigher.hold(0, 3000)
+  cross(edit weigher, [daisy])
+  hold(edit weigher, 0, 3000)
   expect weigher.history(daisy).map(entry => Int(entry.at)) == [4, 1020]
   expect weigher.history(maisie) == [Weighing { at: 1, grams: 300_000, grade: :good }]
 }
@@ -279,8 +330,8 @@ fn expect_weighed_at_each_rate(seed: u32) {
   for period in [1, 12, 33, 100] {
     var weigher = started()
     weigher.push_tag(walk.start + 1000, daisy)
-    weigher.feed(noisy(walk, period, edit rng))
-    expect weigher.verdicts() is [:weighed(weight)]
+    feed(edit weigher, noisy(walk, period, edit rng))
+    expect take_verdicts(edit weigher) is [:weighed(weight)]
       and (weight.grams - walk.grams).abs() <= walk.grams / 50
   }
 }
@@ -299,17 +350,17 @@ test "a front half that comes and goes as one isn't weighed at any sample rate" 
   for period in [1, 12, 33, 100, 165] {
     var weigher = started()
     weigher.push_tag(front_half.start + 1000, daisy)
-    weigher.feed(noisy(front_half, period, edit rng))
-    expect weigher.verdicts() is [:rejected(_)]
+    feed(edit weigher, noisy(front_half, period, edit rng))
+    expect take_verdicts(edit weigher) is [:rejected(_)]
   }
 }
 
 // Holds each load in turn with Daisy's tag in range, and returns the verdicts.
 fn Weigher.step_through(edit self, steps: [(Reading, Int)]) -> List<Verdict> {
-  @push_tag(@now() + 20, daisy)
-  for (reading, ms) in steps { @hold(reading, ms) }
-  @hold(0, 3000)
-  @verdicts()
+  @push_tag(time_of(self) + 20, daisy)
+  for (reading, ms) in steps { hold(edit self, reading, ms) }
+  hold(edit self, 0, 3000)
+  take_verdicts(edit self)
 }
 
 // A 510 kg cow puts one front hoof on, then the other, and backs off the same way.
@@ -322,9 +373,9 @@ fn suspect(tag: Tag, grams: i32) -> Verdict { :weighed(Weight { tag, grams, grad
 test "a cow that baulks hoof by hoof looks like a light animal, if she has no recent weight" {
   var weigher = started()
   if each(false, true) {
-    weigher.cross([daisy], 510_000)
-    weigher.hold(0, 3000)
-    expect weigher.verdicts() == [good(daisy, 510_000)]
+    cross(edit weigher, [daisy], 510_000)
+    hold(edit weigher, 0, 3000)
+    expect take_verdicts(edit weigher) == [good(daisy, 510_000)]
     _ = weigher.push_sample(15 * 24 * 3_600_000, 0)
   }
 
@@ -333,15 +384,15 @@ test "a cow that baulks hoof by hoof looks like a light animal, if she has no re
 
 test "a cow that baulks hoof by hoof is suspect once she has a history" {
   var weigher = started()
-  weigher.cross([daisy], 510_000)
-  weigher.hold(0, 3000)
-  expect weigher.verdicts() == [good(daisy, 510_000)]
+  cross(edit weigher, [daisy], 510_000)
+  hold(edit weigher, 0, 3000)
+  expect take_verdicts(edit weigher) == [good(daisy, 510_000)]
   expect weigher.baulk() == [suspect(daisy, 280_000)]
 
   // The baulk casts no doubt on her next real weight.
-  weigher.cross([daisy], 510_000)
-  weigher.hold(0, 3000)
-  expect weigher.verdicts() == [good(daisy, 510_000)]
+  cross(edit weigher, [daisy], 510_000)
+  hold(edit weigher, 0, 3000)
+  expect take_verdicts(edit weigher) == [good(daisy, 510_000)]
 }
 
 test "a baulk stops being suspect once half of her recent weights are baulks" {
@@ -384,9 +435,9 @@ test "a sensor that chatters between two jolts isn't an animal that weighs next 
   var weigher = started()
   bias = each(0, 500)
   weigher.push_tag(1500, daisy)
-  weigher.feed(sampled(1001, 3000, at => chatter_at(at, bias), period: 1))
-  weigher.hold(0, 3000)
-  expect weigher.verdicts() == [:rejected(:incomplete)]
+  feed(edit weigher, sampled(1001, 3000, at => chatter_at(at, bias), period: 1))
+  hold(edit weigher, 0, 3000)
+  expect take_verdicts(edit weigher) == [:rejected(:incomplete)]
 }
 
 // Samples some walks, and the time after them. It carries on from `started`.
@@ -401,8 +452,8 @@ test "a steer that runs over just ahead of an untagged cow, or behind her, doesn
   start = each(2000, cow.end())
   steer = Walk { grams: 350_000, start, two_feet_ms: 200, four_feet_ms: 250, step_ms: 150 }
   weigher.push_tag(start + 400, maisie)
-  weigher.feed(together([cow, steer]))
-  expect weigher.verdicts() == [:rejected(:crowded)]
+  feed(edit weigher, together([cow, steer]))
+  expect take_verdicts(edit weigher) == [:rejected(:crowded)]
 }
 
 test "two animals that cross one after the other never share a weight, at any pace" (seed: u32) {
@@ -419,17 +470,20 @@ test "two animals that cross one after the other never share a weight, at any pa
   for start in [cow.start - gap - runner.end(), cow.end() + gap] {
     var weigher = started()
     weigher.push_tag(start + runner.end() / 2, maisie)
-    weigher.feed(together([cow, Walk { ..runner, start }]))
-    expect weigher.verdicts() is not [:weighed(_)]
+    feed(edit weigher, together([cow, Walk { ..runner, start }]))
+    expect take_verdicts(edit weigher) is not [:weighed(_)]
   }
 }
 
 // Walks an animal over and waits for `gap_ms`. It finds `mud` there, and leaves `dropped` more.
 fn Weigher.cross_muddily(edit self, walk: Walk, mud: Int, dropped: Int, gap_ms: Int, period: Int) {
-  start = @now()
+  start = time_of(self)
   end = start + (walk.end() + gap_ms).round_up(period)
   @push_tag(start + 1000, Tag(start))
-  @feed(sampled(start + period, end, at => mud + muddy_load(walk, dropped, at - start), period))
+  feed(
+    edit self,
+    sampled(start + period, end, at => mud + muddy_load(walk, dropped, at - start), period),
+  )
 }
 
 // The load of an animal that drops mud evenly as it walks.
@@ -440,9 +494,9 @@ fn muddy_load(walk: Walk, dropped: Int, at: Int) -> Int {
 test "a mob with muddy feet doesn't leave the platform blocked" {
   var weigher = started()
   for ahead in 0..150 { weigher.cross_muddily(Walk {}, 300 * ahead, 300, 1000, 20) }
-  weigher.hold(45_000, 600_000)
-  expect weigher.state() == :empty and weigher.zero() == 45_000
-  expect weigher.verdicts().count(verdict => verdict is :weighed(_)) == 150
+  hold(edit weigher, 45_000, 600_000)
+  expect state_of(weigher) == :empty and weigher.zero() == 45_000
+  expect take_verdicts(edit weigher).count(verdict => verdict is :weighed(_)) == 150
 }
 
 test "the zero keeps up with 150 g of mud a second, however close the queue" (seed: u32) {
@@ -463,20 +517,20 @@ test "a flush just before a crossing doesn't hide a second tag in its lead" {
   weigher.push_tag(1000, maisie)
   weigher.flush()
   _ = weigher.push_sample(1020, 0)
-  weigher.cross([daisy])
-  weigher.hold(0, 3000)
-  expect weigher.verdicts() == [:rejected(:interrupted)]
+  cross(edit weigher, [daisy])
+  hold(edit weigher, 0, 3000)
+  expect take_verdicts(edit weigher) == [:rejected(:interrupted)]
 }
 
 test "a flush between two animals doesn't lend the follower the leader's tag" {
   var weigher = started()
-  weigher.cross([])
+  cross(edit weigher, [])
   weigher.flush()
   _ = weigher.push_sample(5080, 0)
   weigher.push_tag(5000, daisy)
-  weigher.cross([], 700_000)
-  weigher.hold(0, 3000)
-  expect weigher.verdicts() == [:rejected(:interrupted), :rejected(:interrupted)]
+  cross(edit weigher, [], 700_000)
+  hold(edit weigher, 0, 3000)
+  expect take_verdicts(edit weigher) == [:rejected(:interrupted), :rejected(:interrupted)]
 }
 
 test "a crossing is weighed as soon as its whole lead is after a flush" {
@@ -484,9 +538,10 @@ test "a crossing is weighed as soon as its whole lead is after a flush" {
   weigher.flush()
   first = each(19, 20)
   for at in [first, 200, 400, 500] { _ = weigher.push_sample(at, 0) }
-  weigher.cross([daisy])
-  weigher.hold(0, 3000)
-  expect weigher.verdicts() == [if first == 19 { good(daisy) } else { :rejected(:interrupted) }]
+  cross(edit weigher, [daisy])
+  hold(edit weigher, 0, 3000)
+  expect take_verdicts(edit weigher)
+    == [if first == 19 { good(daisy) } else { :rejected(:interrupted) }]
 }
 
 test "wherever a flush falls, a weight has one tag and shares no read" (seed: u32) {
@@ -522,26 +577,29 @@ test "at ten samples a second, 0.3 s is a pause on the hind feet, as it is on th
   var weigher = started()
   weigher.push_tag(2000, daisy)
   for (reading, ms) in [(275_000, 300), (500_000, 1600), (225_000, 300), (0, 3000)] {
-    weigher.feed(sampled(weigher.now() + 100, weigher.now() + ms, _ => reading, period: 100))
+    feed(
+      edit weigher,
+      sampled(time_of(weigher) + 100, time_of(weigher) + ms, _ => reading, period: 100),
+    )
   }
 
-  expect weigher.verdicts() == [good(daisy)]
+  expect take_verdicts(edit weigher) == [good(daisy)]
 }
 
 test "a lone cow on a platform that's just been cleaned isn't called crowded" {
   var weigher = Weigher.new(standard_settings(), 60_000)
-  weigher.hold(0, 1000)
-  weigher.cross([daisy])
-  weigher.hold(0, 3000)
-  expect weigher.verdicts() == [:rejected(:zero_shifted)]
+  hold(edit weigher, 0, 1000)
+  cross(edit weigher, [daisy])
+  hold(edit weigher, 0, 3000)
+  expect take_verdicts(edit weigher) == [:rejected(:zero_shifted)]
 }
 
 test "a flush and a new zero free a blocked platform, and keep the histories and the numbering" {
   var weigher = Weigher.new(standard_settings(), 0)
   weigher.restore(0, saved(daisy, 500_000))
-  weigher.feed(sampled(0, 980, _ => 0))
-  weigher.feed(sampled(1000, 130_000, _ => 25_000))
-  expect weigher.state() == :blocked
+  feed(edit weigher, sampled(0, 980, _ => 0))
+  feed(edit weigher, sampled(1000, 130_000, _ => 25_000))
+  expect state_of(weigher) == :blocked
   expect weigher.set_zero(25_000) fails :crossing_under_way
   expect weigher.zero() == 0
 
@@ -549,7 +607,7 @@ test "a flush and a new zero free a blocked platform, and keep the histories and
   expect weigher.next_outcome() is some(Outcome { number: 1, verdict: :rejected(:too_long), .. })
   weigher.set_zero(25_000)
   samples = sampled(130_020, 139_000, at => 25_000 + flat_walk(500_000, 132_000, at))
-  weigher.feed(samples, [(134_000, daisy)])
+  feed(edit weigher, samples, [(134_000, daisy)])
   expect weigher.next_outcome() is some(Outcome { number: 2, zero: 25_000, verdict, .. })
     and verdict == good(daisy)
   expect weigher.history(daisy) == [
@@ -560,19 +618,19 @@ test "a flush and a new zero free a blocked platform, and keep the histories and
 
 test "a calf is weighed on a platform that's just been cleaned, once the zero is set" {
   var weigher = Weigher.new(standard_settings(), 60_000)
-  weigher.feed(sampled(0, 980, _ => 0))
+  feed(edit weigher, sampled(0, 980, _ => 0))
   weigher.set_zero(0)
-  weigher.feed(sampled(1000, 8000, at => flat_walk(70_000, 1000, at)), [(3000, daisy)])
-  expect weigher.verdicts() == [good(daisy, 70_000)]
+  feed(edit weigher, sampled(1000, 8000, at => flat_walk(70_000, 1000, at)), [(3000, daisy)])
+  expect take_verdicts(edit weigher) == [good(daisy, 70_000)]
 }
 
 test "the zero can be set as soon as a crossing is over, and that crossing keeps its own" {
   var weigher = Weigher.new(standard_settings(), 0)
-  weigher.feed(lone_cow(0, 5460), [(3000, daisy)])
+  feed(edit weigher, lone_cow(0, 5460), [(3000, daisy)])
   expect weigher.set_zero(10_000) fails :crossing_under_way
   _ = weigher.push_sample(5480, 0)
   weigher.set_zero(10_000)
-  weigher.feed(sampled(5500, 7000, _ => 0))
+  feed(edit weigher, sampled(5500, 7000, _ => 0))
   expect weigher.next_outcome() is some(Outcome { number: 1, zero: 0, verdict, .. })
     and verdict == good(daisy)
   expect weigher.zero() == 9696
@@ -591,18 +649,18 @@ test "a zero outside the sensor's range is refused as that, even during a crossi
 // fast, and the host drops a read that's refused.
 fn Weigher.cross_with_fast_reader(edit self, count: Int, ahead_ms: Int) {
   for animal in 0..count {
-    start = @now()
+    start = time_of(self)
     @push_tag(start + ahead_ms, Tag(animal)) catch _ {}
-    @cross([])
-    @hold(0, start + 20_000 - @now())
+    cross(edit self, [])
+    hold(edit self, 0, start + 20_000 - time_of(self))
   }
 }
 
 test "a reader that's an hour ahead doesn't put one animal's tag on another's weight" {
   var weigher = started()
   weigher.cross_with_fast_reader(190, 3_600_000)
-  expect weigher.verdicts().count(verdict => verdict == :rejected(:no_tag)) == 190
-  expect weigher.reads.count() == 0
+  expect take_verdicts(edit weigher).count(verdict => verdict == :rejected(:no_tag)) == 190
+  expect kept_read_count(weigher) == 0
 }
 
 test "a reader that's ahead by more than the limit never names a weight" (seed: u32) {
@@ -610,8 +668,8 @@ test "a reader that's ahead by more than the limit never names a weight" (seed: 
   ahead_ms = rng.between(1, 200_000)
   var weigher = started(Settings { tag_ahead_ms: u32(rng.below(ahead_ms)) })
   weigher.cross_with_fast_reader(12, ahead_ms)
-  expect weigher.verdicts().count(verdict => verdict == :rejected(:no_tag)) == 12
-  expect weigher.reads.count() == 0
+  expect take_verdicts(edit weigher).count(verdict => verdict == :rejected(:no_tag)) == 12
+  expect kept_read_count(weigher) == 0
 }
 
 test "a read may be a minute ahead of the latest sample, or any distance if there's none" {
@@ -629,20 +687,20 @@ test "a read may be a minute ahead of the latest sample, or any distance if ther
 test "a read that was too early only counts if it's pushed again" {
   var weigher = started(Settings { tag_ahead_ms: 0 })
   expect weigher.push_tag(3000, maisie) fails :too_early
-  weigher.cross([daisy])
+  cross(edit weigher, [daisy])
   is_pushed_again = each(false, true)
   if is_pushed_again { weigher.push_tag(3000, maisie) }
-  weigher.hold(0, 3000)
-  expect weigher.verdicts()
+  hold(edit weigher, 0, 3000)
+  expect take_verdicts(edit weigher)
     == [if is_pushed_again { :rejected(:several_tags) } else { good(daisy) }]
 }
 
 test "the zero makes up no time for a crossing with a sensor fault" {
   var weigher = Weigher.new(standard_settings(), 0)
-  weigher.feed(sampled(0, 980, _ => 0))
-  weigher.feed(sampled(1000, 10_980, _ => 400_000))
+  feed(edit weigher, sampled(0, 980, _ => 0))
+  feed(edit weigher, sampled(1000, 10_980, _ => 400_000))
   _ = weigher.push_sample(11_000, 3_000_001)
-  weigher.feed(sampled(11_020, 11_480, _ => 10_000))
+  feed(edit weigher, sampled(11_020, 11_480, _ => 10_000))
   expect weigher.push_sample(11_500, 10_000) == :empty
   expect weigher.zero() == 0
 }
@@ -661,12 +719,12 @@ type Steps = List<Step> where it.size <= 30
 fn Weigher.follow(edit self, steps: [Step]) {
   for step in steps {
     match step {
-      :sample(ms, reading) => { _ = @push_sample(@now() + ms, reading) }
-      :hold(samples, reading) => @hold(reading, 20 * Int(samples))
-      :rest(samples) => @hold(0, 20 * Int(samples))
-      :cross(is_daisy) => @cross([if is_daisy { daisy } else { maisie }])
+      :sample(ms, reading) => { _ = @push_sample(time_of(self) + ms, reading) }
+      :hold(samples, reading) => hold(edit self, reading, 20 * Int(samples))
+      :rest(samples) => hold(edit self, 0, 20 * Int(samples))
+      :cross(is_daisy) => cross(edit self, [if is_daisy { daisy } else { maisie }])
       :read(offset, is_daisy) => {
-        @push_tag(@now() + offset, if is_daisy { daisy } else { maisie }) catch _ {}
+        @push_tag(time_of(self) + offset, if is_daisy { daisy } else { maisie }) catch _ {}
       }
       :flush => @flush()
       :set_zero(zero) => {
@@ -698,13 +756,13 @@ test "whatever went before, a flush and the right zero get a cow weighed" (steps
   var weigher = started()
   weigher.follow(steps)
   weigher.flush()
-  earlier = weigher.verdicts()
+  earlier = take_verdicts(edit weigher)
 
   weigher.set_zero(mud)
-  weigher.hold(mud, 1000)
+  hold(edit weigher, mud, 1000)
   newcomer: Tag = 7
-  weigher.cross([newcomer], mud: mud)
-  weigher.hold(mud, 3000)
+  cross(edit weigher, [newcomer], mud: mud)
+  hold(edit weigher, mud, 3000)
   expect weigher.next_outcome() is some(outcome)
     and outcome.number == earlier.size + 1
     and outcome.verdict == good(newcomer)
@@ -714,45 +772,39 @@ test "an animal was last seen at its latest read or restored weight, even a susp
   var weigher = started(Settings { history_size: each(0, 2) })
   weigher.push_tag(100, daisy)
   weigher.restore(50, saved(daisy, 500_000))
-  expect weigher.roll.last_seen(daisy) == 100
+  expect last_seen_of(weigher, daisy) == 100
   weigher.restore(200, saved(daisy, 280_000, :suspect))
   weigher.push_tag(150, daisy)
   weigher.flush()
-  expect weigher.roll.last_seen(daisy) == 200
-  expect weigher.roll.last_seen(maisie) is none
+  expect last_seen_of(weigher, daisy) == 200
+  expect last_seen_of(weigher, maisie) is none
 }
 
 test "a read that's too late puts nobody on the roll" {
   var weigher = started()
-  weigher.cross([daisy])
-  weigher.hold(0, 3000)
+  cross(edit weigher, [daisy])
+  hold(edit weigher, 0, 3000)
   expect weigher.push_tag(4000, each(daisy, maisie)) fails :too_late
-  expect weigher.roll.last_seen(daisy) == 3000 and weigher.roll.last_seen(maisie) is none
+  expect last_seen_of(weigher, daisy) == 3000 and last_seen_of(weigher, maisie) is none
 }
 
 test "a last-seen time that's set back stays so through a waiting weight, until the next read" {
   var weigher = started()
-  weigher.cross([daisy])
+  cross(edit weigher, [daisy])
   weigher.set_last_seen(10, daisy)
-  weigher.hold(0, 3000)
-  expect weigher.verdicts() == [good(daisy)] and weigher.roll.last_seen(daisy) == 10
+  hold(edit weigher, 0, 3000)
+  expect take_verdicts(edit weigher) == [good(daisy)] and last_seen_of(weigher, daisy) == 10
   weigher.push_tag(9000, daisy)
-  expect weigher.roll.last_seen(daisy) == 9000
+  expect last_seen_of(weigher, daisy) == 9000
 }
 
 test "setting last seen doesn't name a crossing" {
   var weigher = started()
   weigher.set_last_seen(3000, daisy)
-  weigher.cross([])
-  weigher.hold(0, 3000)
-  expect weigher.verdicts() == [:rejected(:no_tag)] and weigher.roll.last_seen(daisy) == 3000
-}
-
-const day = 86_400_000
-
-// Each reported animal's tag, when it was last seen and whether it's overdue.
-fn Weigher.sightings(self, now: Int) -> List<(Tag, Int, Bool)> {
-  @report(now).animals.map(animal => (animal.tag, Int(animal.last_seen), animal.is_overdue))
+  cross(edit weigher, [])
+  hold(edit weigher, 0, 3000)
+  expect take_verdicts(edit weigher) == [:rejected(:no_tag)]
+    and last_seen_of(weigher, daisy) == 3000
 }
 
 test "nothing that's refused puts an animal in a report" {
@@ -772,11 +824,11 @@ test "animals that were read and never weighed are reported, and overdue after 4
   weigher.push_tag(3500, 9)
   weigher.push_tag(100, 3)
   weigher.push_tag(50, 3)
-  weigher.feed(lone_cow(0, 8000), [(3000, 7)])
+  feed(edit weigher, lone_cow(0, 8000), [(3000, 7)])
   weigher.flush()
-  expect weigher.verdicts() == [:rejected(:several_tags)]
-  expect weigher.sightings(172_803_000) == [(3, 100, true), (7, 3000, false), (9, 3500, false)]
-  expect weigher.sightings(172_803_001) == [(3, 100, true), (7, 3000, true), (9, 3500, false)]
+  expect take_verdicts(edit weigher) == [:rejected(:several_tags)]
+  expect sightings(weigher, 172_803_000) == [(3, 100, true), (7, 3000, false), (9, 3500, false)]
+  expect sightings(weigher, 172_803_001) == [(3, 100, true), (7, 3000, true), (9, 3500, false)]
 
   report = weigher.report(172_803_000)
   expect report.head_count == 3 and report.overdue_count == 1
@@ -790,9 +842,9 @@ test "an animal that was last seen far in the future is overdue, until that's pu
   var weigher = Weigher.new(standard_settings(), 0)
   weigher.push_tag(10 * day, 7)
   weigher.push_tag(day, 7)
-  expect weigher.sightings(day) == [(7, 10 * day, true)]
+  expect sightings(weigher, day) == [(7, 10 * day, true)]
   weigher.set_last_seen(day, 7)
-  expect weigher.sightings(day) == [(7, day, false)]
+  expect sightings(weigher, day) == [(7, day, false)]
 }
 
 test "overdue_ms is the limit in both directions" {
@@ -807,13 +859,13 @@ test "overdue_ms is the limit in both directions" {
 test "a weight counts in a report as soon as it's judged, whether or not its outcome is taken" {
   var weigher = Weigher.new(standard_settings(), 0)
   weigher.set_last_seen(3000, 9)
-  weigher.feed(lone_cow(0, 8980), [(3000, 7)])
-  weigher.feed(sampled(9000, 16_980, at => flat_walk(520_000, 9000, at)), [(11_000, 7)])
-  weigher.feed(sampled(17_000, 22_980, at => flat_walk(510_000, 17_000, at)), [(19_000, 7)])
+  feed(edit weigher, lone_cow(0, 8980), [(3000, 7)])
+  feed(edit weigher, sampled(9000, 16_980, at => flat_walk(520_000, 9000, at)), [(11_000, 7)])
+  feed(edit weigher, sampled(17_000, 22_980, at => flat_walk(510_000, 17_000, at)), [(19_000, 7)])
   expect weigher.report(22_980).animals[0] is Animal { tag: 7, last_seen: 19_000, grams: none, .. }
   _ = weigher.push_sample(23_000, 0)
   expect weigher.report(23_000).animals[0].grams == 510_000
-  expect weigher.verdicts() == [good(7, 500_000), good(7, 520_000), good(7, 510_000)]
+  expect take_verdicts(edit weigher) == [good(7, 500_000), good(7, 520_000), good(7, 510_000)]
 }
 
 test "the reported weight leaves out what's suspect, in the future or over 7 days old" {
@@ -886,11 +938,11 @@ test "reports and last-seen times never alter an outcome, a history or the zero"
 ) {
   var rng = random.new(seed), asked = started(), left_alone = started()
   for step in steps + [:rest(50), :cross(true), :rest(150), :flush] {
-    for tag in [daisy, maisie, 7] { asked.set_last_seen(rng.below(asked.now() + 5000), tag) }
-    expect asked.report(asked.now() + rng.below(2) * 50 * day).head_count == 3
+    for tag in [daisy, maisie, 7] { asked.set_last_seen(rng.below(time_of(asked) + 5000), tag) }
+    expect asked.report(time_of(asked) + rng.below(2) * 50 * day).head_count == 3
     asked.follow([step])
     left_alone.follow([step])
-    expect asked.ready == left_alone.ready and asked.zero() == left_alone.zero()
+    expect ready_outcomes(asked) == ready_outcomes(left_alone) and asked.zero() == left_alone.zero()
     for tag in [daisy, maisie, 7] { expect asked.history(tag) == left_alone.history(tag) }
   }
 }
@@ -933,51 +985,51 @@ test "a forgotten tag comes back as a new animal, whatever its old weights and l
   for _ in 0..3 { weigher.restore(0, saved(7, 300_000)) }
   weigher.set_last_seen(10 * day, 7)
   weigher.forget(7)
-  weigher.feed(lone_cow(0, 8000), [(3000, 7)])
-  expect weigher.verdicts() == [good(7)] and weigher.history(7) == [walk_weighing]
-  expect weigher.sightings(8000) == [(7, 3000, false)]
+  feed(edit weigher, lone_cow(0, 8000), [(3000, 7)])
+  expect take_verdicts(edit weigher) == [good(7)] and weigher.history(7) == [walk_weighing]
+  expect sightings(weigher, 8000) == [(7, 3000, false)]
 }
 
 test "a tag that's forgotten before its crossing has an outcome gets no weight" {
   var weigher = Weigher.new(standard_settings(), 0)
   forget_at = each(3500, 6980)
-  weigher.feed(lone_cow(0, forget_at), [(3000, 7)])
+  feed(edit weigher, lone_cow(0, forget_at), [(3000, 7)])
   weigher.forget(7)
-  weigher.feed(lone_cow(forget_at + 20, 8000))
-  expect weigher.verdicts() == [:rejected(:no_tag)]
-  expect weigher.history(7).is_empty() and weigher.sightings(8000).is_empty()
+  feed(edit weigher, lone_cow(forget_at + 20, 8000))
+  expect take_verdicts(edit weigher) == [:rejected(:no_tag)]
+  expect weigher.history(7).is_empty() and sightings(weigher, 8000).is_empty()
 }
 
 test "an outcome that's ready keeps its weight when its tag is forgotten" {
   var weigher = Weigher.new(standard_settings(), 0)
-  weigher.feed(lone_cow(0, 7000), [(3000, 7)])
+  feed(edit weigher, lone_cow(0, 7000), [(3000, 7)])
   weigher.forget(7)
-  weigher.feed(lone_cow(7020, 8000))
-  expect weigher.verdicts() == [good(7)]
-  expect weigher.history(7).is_empty() and weigher.sightings(8000).is_empty()
+  feed(edit weigher, lone_cow(7020, 8000))
+  expect take_verdicts(edit weigher) == [good(7)]
+  expect weigher.history(7).is_empty() and sightings(weigher, 8000).is_empty()
 }
 
 test "a tag that's forgotten and read again in one crossing gets its weight" {
   var weigher = Weigher.new(standard_settings(), 0)
-  weigher.feed(lone_cow(0, 3500), [(3000, 7)])
+  feed(edit weigher, lone_cow(0, 3500), [(3000, 7)])
   weigher.forget(7)
   weigher.push_tag(3500, 7)
-  weigher.feed(lone_cow(3520, 8000))
-  expect weigher.verdicts() == [good(7)] and weigher.history(7) == [walk_weighing]
-  expect weigher.sightings(8000) == [(7, 3500, false)]
+  feed(edit weigher, lone_cow(3520, 8000))
+  expect take_verdicts(edit weigher) == [good(7)] and weigher.history(7) == [walk_weighing]
+  expect sightings(weigher, 8000) == [(7, 3500, false)]
 }
 
 test "a forgotten tag's read names no weight, even if it came ahead of its samples" {
   var weigher = Weigher.new(standard_settings(), 0)
   weigher.push_tag(3000, 7)
   weigher.forget(7)
-  weigher.feed(lone_cow(0, 8000))
-  expect weigher.verdicts() == [:rejected(:no_tag)] and weigher.sightings(8000).is_empty()
+  feed(edit weigher, lone_cow(0, 8000))
+  expect take_verdicts(edit weigher) == [:rejected(:no_tag)] and sightings(weigher, 8000).is_empty()
 }
 
 test "enrolling a forgotten tag again doesn't bring back its reads" {
   var weigher = Weigher.new(standard_settings(), 0)
-  weigher.feed(lone_cow(0, 3500), [(3000, 7)])
+  feed(edit weigher, lone_cow(0, 3500), [(3000, 7)])
   weigher.forget(7)
   match each(0..3) {
     0 => weigher.push_tag(100, 7)
@@ -985,38 +1037,42 @@ test "enrolling a forgotten tag again doesn't bring back its reads" {
     else => weigher.set_last_seen(100, 7)
   }
 
-  weigher.feed(lone_cow(3520, 8000))
-  expect weigher.verdicts() == [:rejected(:no_tag)]
-  expect weigher.sightings(8000) == [(7, 100, false)]
+  feed(edit weigher, lone_cow(3520, 8000))
+  expect take_verdicts(edit weigher) == [:rejected(:no_tag)]
+  expect sightings(weigher, 8000) == [(7, 100, false)]
 }
 
 test "forgetting a stray doesn't give its weight to a bystander, whenever that's read" {
   var weigher = Weigher.new(standard_settings(), 0)
   is_read_first = each(false, true)
-  weigher.feed(lone_cow(0, 3500), if is_read_first { [(3000, 8), (3000, 7)] } else { [(3000, 7)] })
+  feed(
+    edit weigher,
+    lone_cow(0, 3500),
+    if is_read_first { [(3000, 8), (3000, 7)] } else { [(3000, 7)] },
+  )
   weigher.forget(7)
   if not is_read_first { weigher.push_tag(3000, 8) }
-  weigher.feed(lone_cow(3520, 8000))
-  expect weigher.verdicts() == [:rejected(:several_tags)] and weigher.history(8).is_empty()
-  expect weigher.sightings(8000) == [(8, 3000, false)]
+  feed(edit weigher, lone_cow(3520, 8000))
+  expect take_verdicts(edit weigher) == [:rejected(:several_tags)] and weigher.history(8).is_empty()
+  expect sightings(weigher, 8000) == [(8, 3000, false)]
 }
 
 test "a crossing whose tags are both forgotten has no tag, even if it's a flush that judges it" {
   var weigher = Weigher.new(standard_settings(), 0)
-  weigher.feed(lone_cow(0, 6000), [(3000, 7), (3000, 8)])
+  feed(edit weigher, lone_cow(0, 6000), [(3000, 7), (3000, 8)])
   weigher.forget(7)
   weigher.forget(8)
   weigher.flush()
-  expect weigher.verdicts() == [:rejected(:no_tag)] and weigher.sightings(8000).is_empty()
+  expect take_verdicts(edit weigher) == [:rejected(:no_tag)] and sightings(weigher, 8000).is_empty()
 }
 
 test "forgetting a tag that was read outside a crossing doesn't cost that crossing its weight" {
   var weigher = Weigher.new(standard_settings(), 0)
   weigher.push_tag(each(499, 4981), 8)
-  weigher.feed(lone_cow(0, 3500), [(3000, 7)])
+  feed(edit weigher, lone_cow(0, 3500), [(3000, 7)])
   weigher.forget(8)
-  weigher.feed(lone_cow(3520, 8000))
-  expect weigher.verdicts() == [good(7)] and weigher.history(7) == [walk_weighing]
+  feed(edit weigher, lone_cow(3520, 8000))
+  expect take_verdicts(edit weigher) == [good(7)] and weigher.history(7) == [walk_weighing]
 }
 
 // A slow model of the walk's verdict, from every tag that was read during it, and those of them
@@ -1031,7 +1087,7 @@ test "tags may be enrolled and forgotten in any order, before, in or after a cro
   var ever_read = Set<Tag>(), still_read = Set<Tag>(), verdict: Verdict? = none
   var last_seen = Map<Tag, Int>(), histories = Map<Tag, List<Weighing>>()
   for now in 0..=8000 by 500 {
-    weigher.feed(lone_cow(max(now - 480, 0), now))
+    feed(edit weigher, lone_cow(max(now - 480, 0), now))
     if now == 7000 {
       verdict = expected_verdict(ever_read, still_read)
       if verdict is some(:weighed(weight)) {
@@ -1067,13 +1123,13 @@ test "tags may be enrolled and forgotten in any order, before, in or after a cro
       }
     }
 
-    expect weigher.sightings(now) == last_seen.map((known, time) => (known, time, false)).sorted()
+    expect sightings(weigher, now) == last_seen.map((known, time) => (known, time, false)).sorted()
     for known in Tag(0)..3 {
       expect weigher.history(known) == (histories.get(known) else [])
     }
   }
 
-  expect weigher.verdicts() is [given] and given == verdict
+  expect take_verdicts(edit weigher) is [given] and given == verdict
 }
 
 // Four cows walk over `apart_ms` apart, and each is read just once, 800 ms before she steps on.
@@ -1085,25 +1141,21 @@ fn after_queue(apart_ms: Int) -> Weigher {
     [0, 1, 2, 3].sum(cow => flat_walk(grams[cow], 1000 + cow * apart_ms, at))
   })
 
-  weigher.feed(samples, reads)
+  feed(edit weigher, samples, reads)
   weigher
 }
 
 test "a cow that's read while the one ahead is aboard doesn't get that one's weight" {
   var weigher = after_queue(4600)
   several = Verdict.rejected(:several_tags)
-  expect weigher.verdicts() == [several, several, several, :rejected(:no_tag)]
+  expect take_verdicts(edit weigher) == [several, several, several, :rejected(:no_tag)]
   for tag in Tag(1)..=4 { expect weigher.history(tag).is_empty() }
 }
 
 test "cows that are each read after the one ahead has left get their own weights" {
   var weigher = after_queue(5000)
-  expect weigher.verdicts() == [good(1), good(2, 460_000), good(3, 480_000), good(4, 440_000)]
-}
-
-// Two cows, whose crossings last from 1000 to 4980 and from 5600 to 9580.
-fn close_pair(from: Int, to: Int) -> List<Sample> {
-  sampled(from, to, at => flat_walk(500_000, 1000, at) + flat_walk(460_000, 5600, at))
+  expect take_verdicts(edit weigher)
+    == [good(1), good(2, 460_000), good(3, 480_000), good(4, 440_000)]
 }
 
 test "a read in the crossing before counts against another tag from exactly the lead" {
@@ -1114,10 +1166,10 @@ test "a read in the crossing before counts against another tag from exactly the 
   )
 
   var weigher = Weigher.new(Settings { tag_lead_ms: u32(lead) }, 0)
-  weigher.feed(close_pair(0, 8000), [(3000, 1), (again_at, 1), (7600, 2)])
+  feed(edit weigher, close_pair(0, 8000), [(3000, 1), (again_at, 1), (7600, 2)])
   if each(false, true) { weigher.forget(1) }
-  weigher.feed(close_pair(8020, 12_000))
-  expect weigher.verdicts() == [good(1), second]
+  feed(edit weigher, close_pair(8020, 12_000))
+  expect take_verdicts(edit weigher) == [good(1), second]
 }
 
 test "a read in the crossing before names no weight, and doesn't count against its own tag" {
@@ -1125,8 +1177,8 @@ test "a read in the crossing before names no weight, and doesn't count against i
   is_read_again = each(false, true)
   weigher.push_tag(4600, 1)
   if is_read_again { weigher.push_tag(7600, 1) }
-  weigher.feed(close_pair(0, 12_000), [(3000, 1)])
-  expect weigher.verdicts()
+  feed(edit weigher, close_pair(0, 12_000), [(3000, 1)])
+  expect take_verdicts(edit weigher)
     == [good(1), if is_read_again { good(1, 460_000) } else { :rejected(:no_tag) }]
 }
 
@@ -1166,15 +1218,15 @@ test "a cow that's read within the lead never gets or gives another's weight" (s
     queue = Queue.random(edit rng)
     var weigher = Weigher.new(Settings { tag_lead_ms: u32(queue.lead_ms) }, 0)
     midway = 20 * rng.below(queue_end / 20)
-    weigher.feed(queue.samples(0, midway), queue.reads)
+    feed(edit weigher, queue.samples(0, midway), queue.reads)
     match rng.below(3) {
       0 => weigher.flush()
       1 => weigher.forget(Tag(rng.below(5)))
       else => {}
     }
 
-    weigher.feed(queue.samples(midway + 20, queue_end), queue.reads)
-    for verdict in weigher.verdicts() {
+    feed(edit weigher, queue.samples(midway + 20, queue_end), queue.reads)
+    for verdict in take_verdicts(edit weigher) {
       if verdict is :weighed(weight) { expect weight.grams == grams_of(weight.tag) }
     }
   }
@@ -1182,10 +1234,10 @@ test "a cow that's read within the lead never gets or gives another's weight" (s
 
 test "a flush doesn't hide a second tag in a lead that reaches back over a whole crossing" {
   var weigher = Weigher.new(Settings { tag_lead_ms: 6000 }, 0)
-  weigher.feed(close_pair(0, 200), [(200, 1)])
+  feed(edit weigher, close_pair(0, 200), [(200, 1)])
   weigher.flush()
-  weigher.feed(close_pair(220, 12_000), [(7600, 2)])
-  expect weigher.verdicts() == [:rejected(:interrupted), :rejected(:interrupted)]
+  feed(edit weigher, close_pair(220, 12_000), [(7600, 2)])
+  expect take_verdicts(edit weigher) == [:rejected(:interrupted), :rejected(:interrupted)]
 }
 
 // When an animal steps on. The first 300 come nose to tail in mobs, and the next comes alone.
@@ -1210,7 +1262,7 @@ test "mobs that leave 150 g of mud a second don't block the platform" {
     expect weigher.push_sample(now, i32(load)) != :blocked
   }
 
-  verdicts = weigher.verdicts()
+  verdicts = take_verdicts(edit weigher)
   expect verdicts.count(verdict => verdict is :rejected(_)) == 300 / mob_size
   expect verdicts[300 / mob_size..] == [good(300, 500_225)]
   expect weigher.zero() == 135_450
@@ -1225,15 +1277,6 @@ fn smoothed(loads: [Sample], share: F64) -> List<Sample> {
   }
 
   readings
-}
-
-// What a new weigher makes of the samples, with tag 7 read at 3000.
-fn verdicts_of(samples: [Sample]) -> List<Verdict> {
-  var weigher = Weigher.new(standard_settings(), 0)
-  weigher.push_tag(3000, 7)
-  weigher.feed(samples)
-  weigher.flush()
-  weigher.verdicts()
 }
 
 test "a lone bull is weighed on a sensor that smooths its readings" {
@@ -1362,7 +1405,7 @@ test "a queue's outcomes are the same in any order of reads and samples" (seed: 
   for (at, tag) in queue.reads {
     if is_delayed {
       until = min(next_sample + 20 * rng.below(1000), queue_end)
-      weigher.feed(queue.samples(next_sample, until))
+      feed(edit weigher, queue.samples(next_sample, until))
       next_sample = until
     }
 
@@ -1375,7 +1418,7 @@ test "a queue's outcomes are the same in any order of reads and samples" (seed: 
     }
   }
 
-  weigher.feed(queue.samples(next_sample, queue_end))
+  feed(edit weigher, queue.samples(next_sample, queue_end))
   weigher.flush()
-  expect weigher.verdicts() == queue.expected_verdicts(naming)
+  expect take_verdicts(edit weigher) == queue.expected_verdicts(naming)
 }
