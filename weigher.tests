@@ -114,43 +114,6 @@ pub fn last_seen_of(weigher: Weigher, tag: Tag) -> Millis? { weigher.roll.last_s
 
 pub fn ready_outcomes(weigher: Weigher) -> Deque<Outcome> { weigher.ready }
 
-test "a crossing's outcome is given once, when the tag delay has passed" {
-  var weigher = started()
-  cross(edit weigher, [daisy])
-  hold(edit weigher, 0, 1960)
-  expect weigher.next_outcome() is none
-  hold(edit weigher, 0, 20)
-  verdict = good(daisy)
-  expect weigher.next_outcome()
-    == Outcome { number: 1, start: 1020, end: 5020, tags_after: 519, zero: 0, verdict }
-  hold(edit weigher, 0, 10_000)
-  weigher.flush()
-  expect weigher.next_outcome() is none
-}
-
-test "with no tag delay, the outcome comes with the sample that shows the crossing is over" {
-  var weigher = started(Settings { tag_delay_ms: 0 })
-  cross(edit weigher, [daisy])
-  hold(edit weigher, 0, 440)
-  expect weigher.push_sample(5519, 0) == :occupied and take_verdicts(edit weigher).is_empty()
-  expect weigher.push_sample(5520, 0) == :empty and take_verdicts(edit weigher) == [good(daisy)]
-}
-
-test "one sample after a silence brings every outcome that's due, and no other" {
-  var weigher = started(Settings { tag_delay_ms: 60_000 })
-  for tag in [daisy, maisie, daisy] {
-    cross(edit weigher, [tag])
-    hold(edit weigher, 0, 1000)
-  }
-
-  // The crossings ended at 5020, 10_080 and 15_140.
-  _ = weigher.push_sample(75_140, 0)
-  expect take_verdicts(edit weigher) == [good(daisy), good(maisie)]
-  weigher.push_tag(15_140, maisie)
-  _ = weigher.push_sample(75_141, 0)
-  expect take_verdicts(edit weigher) == [:rejected(:several_tags)]
-}
-
 test "animals in a close line each get their own weight, or their own reason" {
   var weigher = started()
   line: List<(List<Tag>, Int)> = [([daisy], 500_000), ([], 600_000), ([maisie], 700_000)]
@@ -176,55 +139,6 @@ test "mud isn't weighed with the animal" {
   expect weigher.next_outcome() is none
 }
 
-test "a read may come long before its samples" {
-  var weigher = started(Settings { tag_ahead_ms: 61_000 })
-  weigher.push_tag(62_000, daisy)
-  hold(edit weigher, 0, 60_000)
-  cross(edit weigher, [])
-  hold(edit weigher, 0, 3000)
-  expect take_verdicts(edit weigher) == [good(daisy)]
-}
-
-test "a second tag that comes late still counts, until the crossing is judged" {
-  var weigher = started()
-  cross(edit weigher, [daisy])
-  hold(edit weigher, 0, 1900)
-  weigher.push_tag(1500, maisie)
-  hold(edit weigher, 0, 1000)
-  expect take_verdicts(edit weigher) == [:rejected(:several_tags)]
-  expect weigher.push_tag(1500, maisie) fails :too_late
-}
-
-test "a second tag counts from exactly the lead, however many sweeps ago that was" {
-  lead = each(0, 500, 30_000)
-  is_in_lead = each(false, true)
-  var weigher = started(Settings { tag_lead_ms: u32(lead), tag_ahead_ms: 61_000 })
-  start = 61_020
-  weigher.push_tag(start - lead - if is_in_lead { 0 } else { 1 }, maisie)
-  hold(edit weigher, 0, 60_000)
-  cross(edit weigher, [daisy])
-  hold(edit weigher, 0, 3000)
-  expect take_verdicts(edit weigher)
-    == [if is_in_lead { :rejected(:several_tags) } else { good(daisy) }]
-}
-
-test "a long lead doesn't lend a follower the leader's tag" {
-  var weigher = started(Settings { tag_lead_ms: 30_000 })
-  cross(edit weigher, [daisy])
-  hold(edit weigher, 0, each(500, 5000))
-  cross(edit weigher, [])
-  hold(edit weigher, 0, 3000)
-  expect take_verdicts(edit weigher) == [good(daisy), :rejected(:no_tag)]
-}
-
-test "a bad time is refused, and a repeated one isn't" {
-  var weigher = started()
-  expect weigher.push_sample(-1, 0) fails :negative
-  expect weigher.push_tag(Int.min_value(), daisy) fails :negative
-  expect weigher.push_sample(999, 400_000) fails :out_of_order
-  expect weigher.push_sample(1000, 0) == :empty
-}
-
 test "a flush weighs a crossing that's over, and rejects one that isn't" {
   var weigher = started()
   cross(edit weigher, [daisy])
@@ -243,25 +157,6 @@ test "after a flush the clock may start again, and the old clock's reads don't c
   cross(edit weigher, [daisy])
   hold(edit weigher, 0, 3000)
   expect take_verdicts(edit weigher) == [:rejected(:interrupted), good(daisy)]
-}
-
-test "an animal that camps by the reader blocks the platform, and its reads don't pile up" {
-  var weigher = started()
-  for second in 0..300 {
-    state = weigher.push_sample(time_of(weigher), 400_000)
-    expect state == if second <= 120 { :occupied } else { :blocked }
-    weigher.push_tag(time_of(weigher), daisy)
-    hold(edit weigher, 400_000, 1000)
-  }
-
-  expect kept_read_count(weigher) <= 2
-  hold(edit weigher, 0, 3000)
-  expect take_verdicts(edit weigher) == [:rejected(:too_long)] and weigher.zero() == 0
-}
-
-test "settings that could never weigh anything are refused" {
-  expect Weigher.new(Settings {}, each(-50_001, 3_000_001)) fails :zero_out_of_range
-  expect Weigher.new(Settings { detect_grams: each(-1, 0, 1_200_000) }, 0) fails :bad_threshold
 }
 
 test "a weight goes in its animal's history, and a rejected crossing in nobody's" {
@@ -643,56 +538,6 @@ test "a zero outside the sensor's range is refused as that, even during a crossi
   weigher.set_zero(-50_000)
   expect weigher.push_sample(0, 0) == :occupied
   expect weigher.set_zero(3_000_001) fails :out_of_range
-}
-
-// Walks `count` cattle over, one every 20 s, with tags from 0 up. The reader's clock is `ahead_ms`
-// fast, and the host drops a read that's refused.
-fn Weigher.cross_with_fast_reader(edit self, count: Int, ahead_ms: Int) {
-  for animal in 0..count {
-    start = time_of(self)
-    @push_tag(start + ahead_ms, Tag(animal)) catch _ {}
-    cross(edit self, [])
-    hold(edit self, 0, start + 20_000 - time_of(self))
-  }
-}
-
-test "a reader that's an hour ahead doesn't put one animal's tag on another's weight" {
-  var weigher = started()
-  weigher.cross_with_fast_reader(190, 3_600_000)
-  expect take_verdicts(edit weigher).count(verdict => verdict == :rejected(:no_tag)) == 190
-  expect kept_read_count(weigher) == 0
-}
-
-test "a reader that's ahead by more than the limit never names a weight" (seed: u32) {
-  var rng = random.new(seed)
-  ahead_ms = rng.between(1, 200_000)
-  var weigher = started(Settings { tag_ahead_ms: u32(rng.below(ahead_ms)) })
-  weigher.cross_with_fast_reader(12, ahead_ms)
-  expect take_verdicts(edit weigher).count(verdict => verdict == :rejected(:no_tag)) == 12
-  expect kept_read_count(weigher) == 0
-}
-
-test "a read may be a minute ahead of the latest sample, or any distance if there's none" {
-  var weigher = Weigher.new(standard_settings(), 0)
-  weigher.push_tag(36_000_000, daisy)
-  _ = weigher.push_sample(1000, 0)
-  weigher.push_tag(61_000, daisy)
-  expect weigher.push_tag(each(61_001, Int.max_value()), daisy) fails :too_early
-  _ = weigher.push_sample(1020, 0)
-  weigher.push_tag(61_001, daisy)
-  weigher.flush()
-  weigher.push_tag(36_000_000, daisy)
-}
-
-test "a read that was too early only counts if it's pushed again" {
-  var weigher = started(Settings { tag_ahead_ms: 0 })
-  expect weigher.push_tag(3000, maisie) fails :too_early
-  cross(edit weigher, [daisy])
-  is_pushed_again = each(false, true)
-  if is_pushed_again { weigher.push_tag(3000, maisie) }
-  hold(edit weigher, 0, 3000)
-  expect take_verdicts(edit weigher)
-    == [if is_pushed_again { :rejected(:several_tags) } else { good(daisy) }]
 }
 
 test "the zero makes up no time for a crossing with a sensor fault" {

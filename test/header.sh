@@ -6,7 +6,7 @@ set -e
 
 work=$(mktemp -d)
 trap 'rm -rf "$work"' EXIT
-cp -R package.stet weigher.stet weigher.tests src "$work"
+cp -R package.stet weigher.stet weigher.tests src tests "$work"
 if [ -d proofs ]; then cp -R proofs "$work"; fi
 cd "$work"
 
