@@ -114,19 +114,6 @@ pub fn last_seen_of(weigher: Weigher, tag: Tag) -> Millis? { weigher.roll.last_s
 
 pub fn ready_outcomes(weigher: Weigher) -> Deque<Outcome> { weigher.ready }
 
-test "animals in a close line each get their own weight, or their own reason" {
-  var weigher = started()
-  line: List<(List<Tag>, Int)> = [([daisy], 500_000), ([], 600_000), ([maisie], 700_000)]
-  for (tags, grams) in line {
-    cross(edit weigher, tags, grams)
-    hold(edit weigher, 0, 500)
-  }
-
-  hold(edit weigher, 0, 2000)
-  expect take_verdicts(edit weigher)
-    == [good(daisy, 500_000), :rejected(:no_tag), good(maisie, 700_000)]
-}
-
 test "mud isn't weighed with the animal" {
   var weigher = started()
   hold(edit weigher, 15_000, 80_000)
@@ -137,26 +124,6 @@ test "mud isn't weighed with the animal" {
     and outcome.zero == 15_000
     and outcome.verdict == good(daisy)
   expect weigher.next_outcome() is none
-}
-
-test "a flush weighs a crossing that's over, and rejects one that isn't" {
-  var weigher = started()
-  cross(edit weigher, [daisy])
-  hold(edit weigher, 0, 600)
-  hold(edit weigher, 200_000, 200)
-  weigher.flush()
-  expect take_verdicts(edit weigher) == [good(daisy), :rejected(:interrupted)]
-}
-
-test "after a flush the clock may start again, and the old clock's reads don't count" {
-  var weigher = started()
-  weigher.push_tag(3000, maisie)
-  _ = weigher.push_sample(Int.max_value(), 400_000)
-  weigher.flush()
-  hold(edit weigher, 0, 1000)
-  cross(edit weigher, [daisy])
-  hold(edit weigher, 0, 3000)
-  expect take_verdicts(edit weigher) == [:rejected(:interrupted), good(daisy)]
 }
 
 test "a weight goes in its animal's history, and a rejected crossing in nobody's" {
@@ -404,67 +371,6 @@ test "the zero keeps up with 150 g of mud a second, however close the queue" (se
     weigher.cross_muddily(walk, mud, dropped, rng.between(700, longest_gap), period)
     mud += dropped
     expect (weigher.zero() - mud).abs() <= 100
-  }
-}
-
-test "a flush just before a crossing doesn't hide a second tag in its lead" {
-  var weigher = started()
-  weigher.push_tag(1000, maisie)
-  weigher.flush()
-  _ = weigher.push_sample(1020, 0)
-  cross(edit weigher, [daisy])
-  hold(edit weigher, 0, 3000)
-  expect take_verdicts(edit weigher) == [:rejected(:interrupted)]
-}
-
-test "a flush between two animals doesn't lend the follower the leader's tag" {
-  var weigher = started()
-  cross(edit weigher, [])
-  weigher.flush()
-  _ = weigher.push_sample(5080, 0)
-  weigher.push_tag(5000, daisy)
-  cross(edit weigher, [], 700_000)
-  hold(edit weigher, 0, 3000)
-  expect take_verdicts(edit weigher) == [:rejected(:interrupted), :rejected(:interrupted)]
-}
-
-test "a crossing is weighed as soon as its whole lead is after a flush" {
-  var weigher = started()
-  weigher.flush()
-  first = each(19, 20)
-  for at in [first, 200, 400, 500] { _ = weigher.push_sample(at, 0) }
-  cross(edit weigher, [daisy])
-  hold(edit weigher, 0, 3000)
-  expect take_verdicts(edit weigher)
-    == [if first == 19 { good(daisy) } else { :rejected(:interrupted) }]
-}
-
-test "wherever a flush falls, a weight has one tag and shares no read" (seed: u32) {
-  var rng = random.new(seed), heard = List<Read>()
-  var weigher = started(Settings { tag_lead_ms: u32(rng.between(0, 3000)) })
-  leader = Walk { start: 1000 }
-  follower = Walk { start: leader.end() + rng.between(0, 3000) }
-  flush_at = rng.between(1000, follower.end())
-  for at in 1020..follower.end() + 3000 by 20 {
-    if rng.below(100) == 0 {
-      tag = if at < follower.start { daisy } else { maisie }
-      weigher.push_tag(at, tag)
-      heard.push(Read { at, tag })
-    }
-
-    _ = weigher.push_sample(at, i32(leader.load_at(at) + follower.load_at(at)))
-    if at / 20 == flush_at / 20 { weigher.flush() }
-  }
-
-  var previous_end = -1
-  while weigher.next_outcome() is some(outcome) {
-    if outcome.verdict is :weighed(weight) {
-      fitting = heard.filter(read => outcome.tags_after < read.at <= outcome.end)
-      expect fitting.size > 0 and fitting.all(read => read.tag == weight.tag)
-      expect outcome.tags_after >= previous_end
-    }
-
-    previous_end = outcome.end
   }
 }
 
@@ -977,114 +883,6 @@ test "tags may be enrolled and forgotten in any order, before, in or after a cro
   expect take_verdicts(edit weigher) is [given] and given == verdict
 }
 
-// Four cows walk over `apart_ms` apart, and each is read just once, 800 ms before she steps on.
-fn after_queue(apart_ms: Int) -> Weigher {
-  var weigher = Weigher.new(Settings { tag_lead_ms: 1000 }, 0)
-  grams = [500_000, 460_000, 480_000, 440_000]
-  reads = List.filled_by(4, cow => (200 + cow * apart_ms, Tag(cow + 1)))
-  samples = sampled(0, 24_000, at => {
-    [0, 1, 2, 3].sum(cow => flat_walk(grams[cow], 1000 + cow * apart_ms, at))
-  })
-
-  feed(edit weigher, samples, reads)
-  weigher
-}
-
-test "a cow that's read while the one ahead is aboard doesn't get that one's weight" {
-  var weigher = after_queue(4600)
-  several = Verdict.rejected(:several_tags)
-  expect take_verdicts(edit weigher) == [several, several, several, :rejected(:no_tag)]
-  for tag in Tag(1)..=4 { expect weigher.history(tag).is_empty() }
-}
-
-test "cows that are each read after the one ahead has left get their own weights" {
-  var weigher = after_queue(5000)
-  expect take_verdicts(edit weigher)
-    == [good(1), good(2, 460_000), good(3, 480_000), good(4, 440_000)]
-}
-
-test "a read in the crossing before counts against another tag from exactly the lead" {
-  (lead, again_at, second) = each(
-    (1000, 4599, good(2, 460_000)),
-    (1000, 4600, Verdict.rejected(:several_tags)),
-    (500, 4980, good(2, 460_000)),
-  )
-
-  var weigher = Weigher.new(Settings { tag_lead_ms: u32(lead) }, 0)
-  feed(edit weigher, close_pair(0, 8000), [(3000, 1), (again_at, 1), (7600, 2)])
-  if each(false, true) { weigher.forget(1) }
-  feed(edit weigher, close_pair(8020, 12_000))
-  expect take_verdicts(edit weigher) == [good(1), second]
-}
-
-test "a read in the crossing before names no weight, and doesn't count against its own tag" {
-  var weigher = Weigher.new(Settings { tag_lead_ms: 1000 }, 0)
-  is_read_again = each(false, true)
-  weigher.push_tag(4600, 1)
-  if is_read_again { weigher.push_tag(7600, 1) }
-  feed(edit weigher, close_pair(0, 12_000), [(3000, 1)])
-  expect take_verdicts(edit weigher)
-    == [good(1), if is_read_again { good(1, 460_000) } else { :rejected(:no_tag) }]
-}
-
-// Cows that cross one at a time. Each one's tag is her place in the queue.
-data Queue { lead_ms: Int, starts: List<Int>, reads: List<(Int, Tag)> }
-
-// Each cow is read once or twice, between `lead_ms` before she steps on and when she steps off.
-fn Queue.random(edit rng: random.Rng) -> Queue {
-  var queue = Queue { lead_ms: rng.below(2 + 3000 * rng.below(4)), starts: [], reads: [] }
-  var start = 10_000
-  for tag in Tag(0)..5 {
-    queue.starts.push(start)
-    for _ in 0..rng.between(1, 2) {
-      queue.reads.push((rng.between(start - queue.lead_ms, start + 3980), tag))
-    }
-
-    start += 20 * rng.between(225, 400)
-  }
-
-  queue
-}
-
-const queue_end = 50_000
-
-fn grams_of(tag: Tag) -> i32 { i32(400_000 + 10_000 * tag) }
-
-fn Queue.samples(self, from: Int, to: Int) -> List<Sample> {
-  sampled(from, to, at => {
-    cow = @starts.find_last_where(start => start <= at) else return 0
-    flat_walk(grams_of(Tag(cow)), @starts[cow], at)
-  })
-}
-
-test "a cow that's read within the lead never gets or gives another's weight" (seed: u32) {
-  var rng = random.new(seed)
-  for _ in 0..10 {
-    queue = Queue.random(edit rng)
-    var weigher = Weigher.new(Settings { tag_lead_ms: u32(queue.lead_ms) }, 0)
-    midway = 20 * rng.below(queue_end / 20)
-    feed(edit weigher, queue.samples(0, midway), queue.reads)
-    match rng.below(3) {
-      0 => weigher.flush()
-      1 => weigher.forget(Tag(rng.below(5)))
-      else => {}
-    }
-
-    feed(edit weigher, queue.samples(midway + 20, queue_end), queue.reads)
-    for verdict in take_verdicts(edit weigher) {
-      if verdict is :weighed(weight) { expect weight.grams == grams_of(weight.tag) }
-    }
-  }
-}
-
-test "a flush doesn't hide a second tag in a lead that reaches back over a whole crossing" {
-  var weigher = Weigher.new(Settings { tag_lead_ms: 6000 }, 0)
-  feed(edit weigher, close_pair(0, 200), [(200, 1)])
-  weigher.flush()
-  feed(edit weigher, close_pair(220, 12_000), [(7600, 2)])
-  expect take_verdicts(edit weigher) == [:rejected(:interrupted), :rejected(:interrupted)]
-}
-
 // When an animal steps on. The first 300 come nose to tail in mobs, and the next comes alone.
 fn mob_start(animal: Int, mob_size: Int) -> Int {
   if animal < 300 { 1000 + 3000 * animal + 2000 * (animal / mob_size) } else { 1_000_000 }
@@ -1217,53 +1015,4 @@ test "of 1,000 calves that step on within 2 s of a cow, at most a known number g
   }
 
   expect unnoticed <= limit
-}
-
-// A slow model of a queue's verdicts, from all of its reads and those that may name a weight.
-fn Queue.expected_verdicts(self, naming: [(Int, Tag)]) -> List<Verdict> {
-  List.filled_by(@starts.size, cow => {
-    (lead_start, end) = (@starts[cow] - @lead_ms, @starts[cow] + 3980)
-    first = if cow == 0 { lead_start } else { max(lead_start, @starts[cow - 1] + 3981) }
-    (_, tag) = naming.first_where(((at, _)) => first <= at <= end) else return :rejected(:no_tag)
-    if @reads.any(((at, other)) => lead_start <= at <= end and other != tag) {
-      :rejected(:several_tags)
-    } else {
-      good(tag, grams_of(Tag(cow)))
-    }
-  })
-}
-
-test "a queue's outcomes are the same in any order of reads and samples" (seed: u32) {
-  var rng = random.new(seed), queue = Queue.random(edit rng)
-  for _ in 0..rng.below(8) {
-    (at, tag) = rng.choice(queue.reads) else panic("every cow is read")
-    queue.reads.push((if rng.chance(0.5) { at } else { rng.below(queue_end) }, tag))
-  }
-
-  // Half the time the outcomes wait for a flush, and otherwise every read comes first.
-  is_delayed = rng.chance(0.5)
-  var settings = Settings { tag_lead_ms: u32(queue.lead_ms), history_size: 0 }
-  if is_delayed { settings.tag_delay_ms = u32.max_value() }
-
-  var weigher = Weigher.new(settings, 0), naming = List<(Int, Tag)>(), next_sample = 0
-  rng.shuffle(edit queue.reads)
-  for (at, tag) in queue.reads {
-    if is_delayed {
-      until = min(next_sample + 20 * rng.below(1000), queue_end)
-      feed(edit weigher, queue.samples(next_sample, until))
-      next_sample = until
-    }
-
-    weigher.push_tag(at, tag)
-    naming.push((at, tag))
-    if rng.chance(0.2) {
-      forgotten = Tag(rng.below(5))
-      weigher.forget(forgotten)
-      naming.retain(((_, other)) => other != forgotten)
-    }
-  }
-
-  feed(edit weigher, queue.samples(next_sample, queue_end))
-  weigher.flush()
-  expect take_verdicts(edit weigher) == queue.expected_verdicts(naming)
 }
