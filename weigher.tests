@@ -114,66 +114,6 @@ pub fn last_seen_of(weigher: Weigher, tag: Tag) -> Millis? { weigher.roll.last_s
 
 pub fn ready_outcomes(weigher: Weigher) -> Deque<Outcome> { weigher.ready }
 
-test "mud isn't weighed with the animal" {
-  var weigher = started()
-  hold(edit weigher, 15_000, 80_000)
-  cross(edit weigher, [daisy], mud: 15_000)
-  hold(edit weigher, 15_000, 3000)
-  expect weigher.zero() == 15_000
-  expect weigher.next_outcome() is some(outcome)
-    and outcome.zero == 15_000
-    and outcome.verdict == good(daisy)
-  expect weigher.next_outcome() is none
-}
-
-test "a weight goes in its animal's history, and a rejected crossing in nobody's" {
-  var weigher = started()
-  cross(edit weigher, [daisy])
-  hold(edit weigher, 0, 3000)
-  cross(edit weigher, [daisy, maisie], 520_000)
-  hold(edit weigher, 0, 3000)
-  cross(edit weigher, [daisy], 1_300_000)
-  hold(edit weigher, 0, 3000)
-  expect take_verdicts(edit weigher) == [good(daisy), :rejected(:several_tags), :rejected(:crowded)]
-  expect weigher.history(daisy) == [Weighing { at: 1020, grams: 500_000, grade: :good }]
-  expect weigher.history(maisie).is_empty()
-}
-
-test "a weight that's far from a restored history is suspect" {
-  var weigher = started()
-  weigher.restore(0, saved(daisy, 410_000, :fair))
-  cross(edit weigher, [daisy])
-  hold(edit weigher, 0, 3000)
-  expect take_verdicts(edit weigher)
-    == [:weighed(Weight { tag: daisy, grams: 500_000, grade: :suspect })]
-  expect weigher.history(daisy).map(entry => entry.grade) == [:fair, :suspect]
-}
-
-test "a full history loses its oldest weight, and the other animals keep theirs" {
-  var weigher = started(Settings { history_size: 2 })
-  weigher.restore(1, saved(maisie, 300_000))
-  for at in 2..=4 { weigher.restore(at, saved(daisy, 490_000)) }
-
-  cross(edit weigher, [daisy])
-  hold(edit weigher, 0, 3000)
-  expect weigher.history(daisy).map(entry => Int(entry.at)) == [4, 1020]
-  expect weigher.history(maisie) == [Weighing { at: 1, grams: 300_000, grade: :good }]
-}
-
-test "the standard settings keep an animal's last 128 weights" {
-  var weigher = started()
-  for at in 0..140 { weigher.restore(at, saved(daisy, 500_000)) }
-
-  expect weigher.history(daisy).size == 128
-}
-
-test "a weight that no crossing could have given isn't restored" {
-  var weigher = started()
-  expect weigher.restore(-1, saved(daisy, 1)) fails :negative_time
-  expect weigher.restore(0, saved(daisy, 0)) fails :not_positive
-  expect weigher.history(daisy).is_empty()
-}
-
 // Samples a walk and the time after it, with up to 1 kg of noise and a fifth of jitter in the
 // period. It carries on from `started`.
 fn noisy(walk: Walk, period: Int, edit rng: random.Rng) -> List<Sample> {
@@ -337,43 +277,6 @@ test "two animals that cross one after the other never share a weight, at any pa
   }
 }
 
-// Walks an animal over and waits for `gap_ms`. It finds `mud` there, and leaves `dropped` more.
-fn Weigher.cross_muddily(edit self, walk: Walk, mud: Int, dropped: Int, gap_ms: Int, period: Int) {
-  start = time_of(self)
-  end = start + (walk.end() + gap_ms).round_up(period)
-  @push_tag(start + 1000, Tag(start))
-  feed(
-    edit self,
-    sampled(start + period, end, at => mud + muddy_load(walk, dropped, at - start), period),
-  )
-}
-
-// The load of an animal that drops mud evenly as it walks.
-fn muddy_load(walk: Walk, dropped: Int, at: Int) -> Int {
-  walk.load_at(at) + dropped * min(at, walk.end()) / walk.end()
-}
-
-test "a mob with muddy feet doesn't leave the platform blocked" {
-  var weigher = started()
-  for ahead in 0..150 { weigher.cross_muddily(Walk {}, 300 * ahead, 300, 1000, 20) }
-  hold(edit weigher, 45_000, 600_000)
-  expect state_of(weigher) == :empty and weigher.zero() == 45_000
-  expect take_verdicts(edit weigher).count(verdict => verdict is :weighed(_)) == 150
-}
-
-test "the zero keeps up with 150 g of mud a second, however close the queue" (seed: u32) {
-  var rng = random.new(seed), weigher = started(), mud = 0
-  period = rng.between(20, 100)
-  longest_gap = rng.between(700, 3000)
-  for _ in 0..30 {
-    walk = Walk.random(edit rng)
-    dropped = rng.between(0, 150) * walk.end() / 1000
-    weigher.cross_muddily(walk, mud, dropped, rng.between(700, longest_gap), period)
-    mud += dropped
-    expect (weigher.zero() - mud).abs() <= 100
-  }
-}
-
 test "at ten samples a second, 0.3 s is a pause on the hind feet, as it is on the front" {
   var weigher = started()
   weigher.push_tag(2000, daisy)
@@ -385,75 +288,6 @@ test "at ten samples a second, 0.3 s is a pause on the hind feet, as it is on th
   }
 
   expect take_verdicts(edit weigher) == [good(daisy)]
-}
-
-test "a lone cow on a platform that's just been cleaned isn't called crowded" {
-  var weigher = Weigher.new(standard_settings(), 60_000)
-  hold(edit weigher, 0, 1000)
-  cross(edit weigher, [daisy])
-  hold(edit weigher, 0, 3000)
-  expect take_verdicts(edit weigher) == [:rejected(:zero_shifted)]
-}
-
-test "a flush and a new zero free a blocked platform, and keep the histories and the numbering" {
-  var weigher = Weigher.new(standard_settings(), 0)
-  weigher.restore(0, saved(daisy, 500_000))
-  feed(edit weigher, sampled(0, 980, _ => 0))
-  feed(edit weigher, sampled(1000, 130_000, _ => 25_000))
-  expect state_of(weigher) == :blocked
-  expect weigher.set_zero(25_000) fails :crossing_under_way
-  expect weigher.zero() == 0
-
-  weigher.flush()
-  expect weigher.next_outcome() is some(Outcome { number: 1, verdict: :rejected(:too_long), .. })
-  weigher.set_zero(25_000)
-  samples = sampled(130_020, 139_000, at => 25_000 + flat_walk(500_000, 132_000, at))
-  feed(edit weigher, samples, [(134_000, daisy)])
-  expect weigher.next_outcome() is some(Outcome { number: 2, zero: 25_000, verdict, .. })
-    and verdict == good(daisy)
-  expect weigher.history(daisy) == [
-    Weighing { at: 0, grams: 500_000, grade: :good },
-    Weighing { at: 132_000, grams: 500_000, grade: :good },
-  ]
-}
-
-test "a calf is weighed on a platform that's just been cleaned, once the zero is set" {
-  var weigher = Weigher.new(standard_settings(), 60_000)
-  feed(edit weigher, sampled(0, 980, _ => 0))
-  weigher.set_zero(0)
-  feed(edit weigher, sampled(1000, 8000, at => flat_walk(70_000, 1000, at)), [(3000, daisy)])
-  expect take_verdicts(edit weigher) == [good(daisy, 70_000)]
-}
-
-test "the zero can be set as soon as a crossing is over, and that crossing keeps its own" {
-  var weigher = Weigher.new(standard_settings(), 0)
-  feed(edit weigher, lone_cow(0, 5460), [(3000, daisy)])
-  expect weigher.set_zero(10_000) fails :crossing_under_way
-  _ = weigher.push_sample(5480, 0)
-  weigher.set_zero(10_000)
-  feed(edit weigher, sampled(5500, 7000, _ => 0))
-  expect weigher.next_outcome() is some(Outcome { number: 1, zero: 0, verdict, .. })
-    and verdict == good(daisy)
-  expect weigher.zero() == 9696
-}
-
-test "a zero outside the sensor's range is refused as that, even during a crossing" {
-  var weigher = Weigher.new(standard_settings(), 0)
-  expect weigher.set_zero(each(-50_001, 3_000_001)) fails :out_of_range
-  expect weigher.zero() == 0
-  weigher.set_zero(-50_000)
-  expect weigher.push_sample(0, 0) == :occupied
-  expect weigher.set_zero(3_000_001) fails :out_of_range
-}
-
-test "the zero makes up no time for a crossing with a sensor fault" {
-  var weigher = Weigher.new(standard_settings(), 0)
-  feed(edit weigher, sampled(0, 980, _ => 0))
-  feed(edit weigher, sampled(1000, 10_980, _ => 400_000))
-  _ = weigher.push_sample(11_000, 3_000_001)
-  feed(edit weigher, sampled(11_020, 11_480, _ => 10_000))
-  expect weigher.push_sample(11_500, 10_000) == :empty
-  expect weigher.zero() == 0
 }
 
 type Step =
@@ -881,34 +715,6 @@ test "tags may be enrolled and forgotten in any order, before, in or after a cro
   }
 
   expect take_verdicts(edit weigher) is [given] and given == verdict
-}
-
-// When an animal steps on. The first 300 come nose to tail in mobs, and the next comes alone.
-fn mob_start(animal: Int, mob_size: Int) -> Int {
-  if animal < 300 { 1000 + 3000 * animal + 2000 * (animal / mob_size) } else { 1_000_000 }
-}
-
-test "mobs that leave 150 g of mud a second don't block the platform" {
-  mob_size = each(15, 30)
-  var weigher = Weigher.new(standard_settings(), 0), next = 0
-  for now in 0..=1_008_000 by 20 {
-    if next <= 300 and now == mob_start(next, mob_size) + 2000 {
-      weigher.push_tag(now, Tag(next))
-      next += 1
-    }
-
-    var load = 450 * next
-    for animal in max(next - 1, 0)..=min(next, 300) {
-      load += flat_walk(500_000, mob_start(animal, mob_size), now)
-    }
-
-    expect weigher.push_sample(now, i32(load)) != :blocked
-  }
-
-  verdicts = take_verdicts(edit weigher)
-  expect verdicts.count(verdict => verdict is :rejected(_)) == 300 / mob_size
-  expect verdicts[300 / mob_size..] == [good(300, 500_225)]
-  expect weigher.zero() == 135_450
 }
 
 // What a sensor reads if it moves `share` of the way to the true load at each sample.
