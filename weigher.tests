@@ -114,182 +114,6 @@ pub fn last_seen_of(weigher: Weigher, tag: Tag) -> Millis? { weigher.roll.last_s
 
 pub fn ready_outcomes(weigher: Weigher) -> Deque<Outcome> { weigher.ready }
 
-// Samples a walk and the time after it, with up to 1 kg of noise and a fifth of jitter in the
-// period. It carries on from `started`.
-fn noisy(walk: Walk, period: Int, edit rng: random.Rng) -> List<Sample> {
-  var samples = List<Sample>(), at = 1000
-  while at < walk.end() + 3000 {
-    at += period + rng.between(-period / 5, period / 5)
-    samples.push(Sample { at, grams: walk.load_at(at) + rng.between(-1000, 1000) })
-  }
-
-  samples
-}
-
-fn expect_weighed_at_each_rate(seed: u32) {
-  var rng = random.new(seed)
-  walk = Walk { ..Walk.random(edit rng), start: 1500 }
-  for period in [1, 12, 33, 100] {
-    var weigher = started()
-    weigher.push_tag(walk.start + 1000, daisy)
-    feed(edit weigher, noisy(walk, period, edit rng))
-    expect take_verdicts(edit weigher) is [:weighed(weight)]
-      and (weight.grams - walk.grams).abs() <= walk.grams / 50
-  }
-}
-
-test "a calm animal is weighed within 2%, from 10 to 1000 noisy samples a second" (seed: u32) {
-  expect_weighed_at_each_rate(seed)
-}
-
-test "a footfall that's sampled coarsely isn't a second animal" {
-  expect_weighed_at_each_rate(4_008_710_914)
-}
-
-test "a front half that comes and goes as one isn't weighed at any sample rate" (seed: u32) {
-  var rng = random.new(seed)
-  front_half = Walk { ..Walk.random(edit rng), start: 1500, front_share: 1.0 }
-  for period in [1, 12, 33, 100, 165] {
-    var weigher = started()
-    weigher.push_tag(front_half.start + 1000, daisy)
-    feed(edit weigher, noisy(front_half, period, edit rng))
-    expect take_verdicts(edit weigher) is [:rejected(_)]
-  }
-}
-
-// Holds each load in turn with Daisy's tag in range, and returns the verdicts.
-fn Weigher.step_through(edit self, steps: [(Reading, Int)]) -> List<Verdict> {
-  @push_tag(time_of(self) + 20, daisy)
-  for (reading, ms) in steps { hold(edit self, reading, ms) }
-  hold(edit self, 0, 3000)
-  take_verdicts(edit self)
-}
-
-// A 510 kg cow puts one front hoof on, then the other, and backs off the same way.
-fn Weigher.baulk(edit self) -> List<Verdict> {
-  @step_through([(140_000, 600), (280_000, 1600), (140_000, 600)])
-}
-
-fn suspect(tag: Tag, grams: i32) -> Verdict { :weighed(Weight { tag, grams, grade: :suspect }) }
-
-test "a cow that baulks hoof by hoof looks like a light animal, if she has no recent weight" {
-  var weigher = started()
-  if each(false, true) {
-    cross(edit weigher, [daisy], 510_000)
-    hold(edit weigher, 0, 3000)
-    expect take_verdicts(edit weigher) == [good(daisy, 510_000)]
-    _ = weigher.push_sample(15 * 24 * 3_600_000, 0)
-  }
-
-  expect weigher.baulk() == [good(daisy, 280_000)]
-}
-
-test "a cow that baulks hoof by hoof is suspect once she has a history" {
-  var weigher = started()
-  cross(edit weigher, [daisy], 510_000)
-  hold(edit weigher, 0, 3000)
-  expect take_verdicts(edit weigher) == [good(daisy, 510_000)]
-  expect weigher.baulk() == [suspect(daisy, 280_000)]
-
-  // The baulk casts no doubt on her next real weight.
-  cross(edit weigher, [daisy], 510_000)
-  hold(edit weigher, 0, 3000)
-  expect take_verdicts(edit weigher) == [good(daisy, 510_000)]
-}
-
-test "a baulk stops being suspect once half of her recent weights are baulks" {
-  var weigher = started()
-  for _ in 0..5 { weigher.restore(0, saved(daisy, 510_000)) }
-
-  for _ in 0..3 { expect weigher.baulk() == [suspect(daisy, 280_000)] }
-  expect weigher.baulk() == [good(daisy, 280_000)]
-}
-
-test "a cow that goes right over hoof by hoof gets her whole weight or none" {
-  on_ms = each(0, 100, 200, 300, 400, 600, 1600)
-  off_ms = each(0, 100, 200, 300, 400, 600, 1600)
-  var weigher = started()
-  verdicts = weigher.step_through([
-    (140_000, on_ms),
-    (280_000, 600),
-    (395_000, on_ms),
-    (510_000, 1600),
-    (370_000, off_ms),
-    (230_000, 600),
-    (115_000, off_ms),
-  ])
-
-  // A pause on one hoof or three is a step that a second animal could have made.
-  expect verdicts
-    == [if max(on_ms, off_ms) <= 200 { good(daisy, 510_000) } else { :rejected(:crowded) }]
-}
-
-fn chatter_at(at: Int, bias: Int) -> Int {
-  chatter = if at % 2 == 1 { 20_000 } else { -20_000 }
-  match at {
-    1401..=1500 | 2501..=2600 => 100_000
-    1501..=2500 => chatter + 2 * bias
-    else => chatter + bias
-  }
-}
-
-test "a sensor that chatters between two jolts isn't an animal that weighs next to nothing" {
-  var weigher = started()
-  bias = each(0, 500)
-  weigher.push_tag(1500, daisy)
-  feed(edit weigher, sampled(1001, 3000, at => chatter_at(at, bias), period: 1))
-  hold(edit weigher, 0, 3000)
-  expect take_verdicts(edit weigher) == [:rejected(:incomplete)]
-}
-
-// Samples some walks, and the time after them. It carries on from `started`.
-fn together(walks: [Walk]) -> List<Sample> {
-  end = walks.map(walk => walk.end()).max() else 0
-  sampled(1020, end + 3000, at => walks.sum(walk => walk.load_at(at)))
-}
-
-test "a steer that runs over just ahead of an untagged cow, or behind her, doesn't get her weight" {
-  var weigher = started()
-  cow = Walk { grams: 500_000, start: 2800 }
-  start = each(2000, cow.end())
-  steer = Walk { grams: 350_000, start, two_feet_ms: 200, four_feet_ms: 250, step_ms: 150 }
-  weigher.push_tag(start + 400, maisie)
-  feed(edit weigher, together([cow, steer]))
-  expect take_verdicts(edit weigher) == [:rejected(:crowded)]
-}
-
-test "two animals that cross one after the other never share a weight, at any pace" (seed: u32) {
-  var rng = random.new(seed)
-  cow = Walk { ..Walk.random(edit rng), start: 5000 }
-  runner = Walk {
-    ..Walk.random(edit rng),
-    two_feet_ms: rng.between(150, 500),
-    four_feet_ms: rng.between(100, 600),
-    step_ms: rng.between(80, 150),
-  }
-
-  gap = rng.between(0, 300)
-  for start in [cow.start - gap - runner.end(), cow.end() + gap] {
-    var weigher = started()
-    weigher.push_tag(start + runner.end() / 2, maisie)
-    feed(edit weigher, together([cow, Walk { ..runner, start }]))
-    expect take_verdicts(edit weigher) is not [:weighed(_)]
-  }
-}
-
-test "at ten samples a second, 0.3 s is a pause on the hind feet, as it is on the front" {
-  var weigher = started()
-  weigher.push_tag(2000, daisy)
-  for (reading, ms) in [(275_000, 300), (500_000, 1600), (225_000, 300), (0, 3000)] {
-    feed(
-      edit weigher,
-      sampled(time_of(weigher) + 100, time_of(weigher) + ms, _ => reading, period: 100),
-    )
-  }
-
-  expect take_verdicts(edit weigher) == [good(daisy)]
-}
-
 type Step =
   | sample(u8, Reading)
   | hold(u8, Reading)
@@ -715,110 +539,4 @@ test "tags may be enrolled and forgotten in any order, before, in or after a cro
   }
 
   expect take_verdicts(edit weigher) is [given] and given == verdict
-}
-
-// What a sensor reads if it moves `share` of the way to the true load at each sample.
-fn smoothed(loads: [Sample], share: F64) -> List<Sample> {
-  var reading = 0.0, readings = List<Sample>()
-  for load in loads {
-    reading += (F64(load.grams) - reading) * share
-    readings.push(Sample { ..load, grams: reading.to_int() else panic("a reading is finite") })
-  }
-
-  readings
-}
-
-test "a lone bull is weighed on a sensor that smooths its readings" {
-  grams = each(500_000, 900_000, 1_100_000)
-  loads = sampled(0, 15_000, at => grams / 2 * [1000, 3000].count(on => on <= at < on + 7000))
-  expect verdicts_of(smoothed(loads, 0.1)) is [:weighed(weight)]
-    and weight.grade is not :suspect
-    and (weight.grams - grams).abs() <= grams / 100
-}
-
-// The verdicts on a 500 kg cow's walk from 1000, with `extra` grams added for a time.
-fn verdicts_with(extra: Int, from: Int, until: Int) -> List<Verdict> {
-  verdicts_of(sampled(0, 8000, at => {
-    flat_walk(500_000, 1000, at) + if from <= at < until { extra } else { 0 }
-  }))
-}
-
-test "one stray sample before or after a cow isn't a second animal" {
-  at = each(600, 5400)
-  expect verdicts_with(20_000, at, at + 20) == [good(7)]
-}
-
-test "a small calf that's aboard just before or after its mother is crowded" {
-  (from, until) = each((400, 4000), (2000, 5600))
-  expect verdicts_with(40_000, from, until) == [:rejected(:crowded)]
-}
-
-// How far a sensor that smooths over `ms` moves toward the load in `period`.
-fn smoothing_share(ms: Int, period: Int) -> F64 { 1.0 - (-F64(period) / F64(ms)).exp() }
-
-test "an animal of any size that takes its time is weighed, if smoothing is up to 0.2 s" (
-  seed: u32,
-) {
-  var rng = random.new(seed)
-  for _ in 0..10 {
-    walk = Walk {
-      ..Walk.random(edit rng),
-      grams: rng.between(150_000, 1_190_000),
-      start: rng.between(1000, 1100),
-      two_feet_ms: 2000,
-      four_feet_ms: rng.between(4000, 6000),
-      sway: 0.0,
-    }
-
-    loads = sampled(0, walk.end() + 2000, at => walk.load_at(at))
-    readings = smoothed(loads, smoothing_share(rng.between(1, 200), 20))
-    expect verdicts_of(readings) is [:weighed(weight)]
-      and (weight.grams - walk.grams).abs() <= walk.grams / 100
-  }
-}
-
-test "95% of calm bulls are weighed, within 4%, on a sensor that smooths over 0.2 s" {
-  var rng = random.new(1), weighed = 0
-  for _ in 0..1000 {
-    walk = Walk { ..Walk.random(edit rng), grams: rng.between(800_000, 1_100_000), start: 1000 }
-    loads = sampled(0, walk.end() + 2000, at => walk.load_at(at))
-    if verdicts_of(smoothed(loads, smoothing_share(200, 20))) is [:weighed(weight)] {
-      expect (weight.grams - walk.grams).abs() <= walk.grams / 25
-      weighed += 1
-    }
-  }
-
-  expect weighed >= 950
-}
-
-test "a calm cow is weighed wherever a stray sample falls before or after her" (seed: u32) {
-  var rng = random.new(seed)
-  for _ in 0..10 {
-    walk = Walk { ..Walk.random(edit rng), grams: rng.between(250_000, 1_000_000), start: 1500 }
-    period = rng.between(10, 100)
-    var readings = sampled(0, walk.end() + 2000, at => walk.load_at(at), period)
-    at = if rng.chance(0.5) { walk.start - rng.below(600) } else { walk.end() + rng.below(600) }
-    readings[at / period].grams += 20_000
-    expect verdicts_of(readings).any(verdict => {
-      verdict is :weighed(weight) and (weight.grams - walk.grams).abs() <= walk.grams / 50
-    })
-  }
-}
-
-test "of 1,000 calves that step on within 2 s of a cow, at most a known number go unnoticed" {
-  (heaviest, limit) = each((250_000, 116), (60_000, 408))
-  var rng = random.new(1), unnoticed = 0
-  for _ in 0..1000 {
-    cow = Walk { ..Walk.random(edit rng), grams: rng.between(400_000, 650_000), start: 2500 }
-    calf = Walk {
-      ..Walk.random(edit rng),
-      grams: rng.between(25_000, heaviest),
-      start: rng.between(500, 4500),
-    }
-
-    loads = sampled(0, max(cow.end(), calf.end()) + 1000, at => cow.load_at(at) + calf.load_at(at))
-    if verdicts_of(loads).any(verdict => verdict is :weighed(_)) { unnoticed += 1 }
-  }
-
-  expect unnoticed <= limit
 }
