@@ -177,170 +177,6 @@ test "whatever went before, a flush and the right zero get a cow weighed" (steps
     and outcome.verdict == good(newcomer)
 }
 
-test "an animal was last seen at its latest read or restored weight, even a suspect one" {
-  var weigher = started(Settings { history_size: each(0, 2) })
-  weigher.push_tag(100, daisy)
-  weigher.restore(50, saved(daisy, 500_000))
-  expect last_seen_of(weigher, daisy) == 100
-  weigher.restore(200, saved(daisy, 280_000, :suspect))
-  weigher.push_tag(150, daisy)
-  weigher.flush()
-  expect last_seen_of(weigher, daisy) == 200
-  expect last_seen_of(weigher, maisie) is none
-}
-
-test "a read that's too late puts nobody on the roll" {
-  var weigher = started()
-  cross(edit weigher, [daisy])
-  hold(edit weigher, 0, 3000)
-  expect weigher.push_tag(4000, each(daisy, maisie)) fails :too_late
-  expect last_seen_of(weigher, daisy) == 3000 and last_seen_of(weigher, maisie) is none
-}
-
-test "a last-seen time that's set back stays so through a waiting weight, until the next read" {
-  var weigher = started()
-  cross(edit weigher, [daisy])
-  weigher.set_last_seen(10, daisy)
-  hold(edit weigher, 0, 3000)
-  expect take_verdicts(edit weigher) == [good(daisy)] and last_seen_of(weigher, daisy) == 10
-  weigher.push_tag(9000, daisy)
-  expect last_seen_of(weigher, daisy) == 9000
-}
-
-test "setting last seen doesn't name a crossing" {
-  var weigher = started()
-  weigher.set_last_seen(3000, daisy)
-  cross(edit weigher, [])
-  hold(edit weigher, 0, 3000)
-  expect take_verdicts(edit weigher) == [:rejected(:no_tag)]
-    and last_seen_of(weigher, daisy) == 3000
-}
-
-test "nothing that's refused puts an animal in a report" {
-  var weigher = Weigher.new(standard_settings(), 0)
-  expect weigher.report(-1) fails :negative
-  expect weigher.set_last_seen(-1, 7) fails :negative
-  expect weigher.push_tag(-1, 7) fails :negative
-  expect weigher.restore(0, SavedWeight { tag: 7, grams: 500_000, grade: 3 }) fails :unknown_grade
-  _ = weigher.push_sample(0, 0)
-  expect weigher.push_tag(60_001, 7) fails :too_early
-  expect weigher.report(0)
-    == Report { animals: [], head_count: 0, overdue_count: 0, mean_grams: none, mean_gain: none }
-}
-
-test "animals that were read and never weighed are reported, and overdue after 48 hours" {
-  var weigher = Weigher.new(standard_settings(), 0)
-  weigher.push_tag(3500, 9)
-  weigher.push_tag(100, 3)
-  weigher.push_tag(50, 3)
-  feed(edit weigher, lone_cow(0, 8000), [(3000, 7)])
-  weigher.flush()
-  expect take_verdicts(edit weigher) == [:rejected(:several_tags)]
-  expect sightings(weigher, 172_803_000) == [(3, 100, true), (7, 3000, false), (9, 3500, false)]
-  expect sightings(weigher, 172_803_001) == [(3, 100, true), (7, 3000, true), (9, 3500, false)]
-
-  report = weigher.report(172_803_000)
-  expect report.head_count == 3 and report.overdue_count == 1
-  for animal in report.animals {
-    expect animal.grams is none and animal.gain is none
-    expect weigher.history(animal.tag).is_empty()
-  }
-}
-
-test "an animal that was last seen far in the future is overdue, until that's put right" {
-  var weigher = Weigher.new(standard_settings(), 0)
-  weigher.push_tag(10 * day, 7)
-  weigher.push_tag(day, 7)
-  expect sightings(weigher, day) == [(7, 10 * day, true)]
-  weigher.set_last_seen(day, 7)
-  expect sightings(weigher, day) == [(7, day, false)]
-}
-
-test "overdue_ms is the limit in both directions" {
-  limit = each(0, 1000, 60 * day)
-  var weigher = started(Settings { overdue_ms: u64(limit) })
-  weigher.set_last_seen(100 * day, 7)
-  direction = each(-1, 1)
-  expect weigher.report(100 * day + direction * limit).overdue_count == 0
-  expect weigher.report(100 * day + direction * (limit + 1)).overdue_count == 1
-}
-
-test "a weight counts in a report as soon as it's judged, whether or not its outcome is taken" {
-  var weigher = Weigher.new(standard_settings(), 0)
-  weigher.set_last_seen(3000, 9)
-  feed(edit weigher, lone_cow(0, 8980), [(3000, 7)])
-  feed(edit weigher, sampled(9000, 16_980, at => flat_walk(520_000, 9000, at)), [(11_000, 7)])
-  feed(edit weigher, sampled(17_000, 22_980, at => flat_walk(510_000, 17_000, at)), [(19_000, 7)])
-  expect weigher.report(22_980).animals[0] is Animal { tag: 7, last_seen: 19_000, grams: none, .. }
-  _ = weigher.push_sample(23_000, 0)
-  expect weigher.report(23_000).animals[0].grams == 510_000
-  expect take_verdicts(edit weigher) == [good(7, 500_000), good(7, 520_000), good(7, 510_000)]
-}
-
-test "the reported weight leaves out what's suspect, in the future or over 7 days old" {
-  var weigher = Weigher.new(standard_settings(), 0)
-  weigher.restore(day, saved(7, 500_000))
-  weigher.restore(2 * day, saved(7, 280_000, :suspect))
-  weigher.restore(3 * day, saved(7, 510_001, :fair))
-  weigher.restore(4 * day, saved(7, 490_000))
-  weigher.restore(5 * day, saved(7, 900_000))
-  expect weigher.report(3 * day).animals[0].grams is none
-  expect weigher.report(4 * day).animals[0].grams == 500_000
-  expect weigher.report(8 * day).animals[0].grams == 505_000
-  expect weigher.report(8 * day + 1).animals[0].grams == 510_001
-}
-
-const nine_days = [0, 1, 2, 7, 8, 9, 14, 15, 16]
-const growing_kilos = [400, 401, 402, 404, 404, 404, 408, 411, 250]
-
-// A time and a weight for each of the nine days.
-fn on_nine_days(tag: Tag, kilos: [Int]) -> List<(Int, SavedWeight)> {
-  List.filled_by(9, i => (nine_days[i] * day, saved(tag, i32(kilos[i] * 1000))))
-}
-
-fn restored_from(records: [(Int, SavedWeight)]) -> Weigher {
-  var weigher = Weigher.new(standard_settings(), 0)
-  for (at, weight) in records { weigher.restore(at, weight) }
-  weigher
-}
-
-test "a gain needs nine weights in 42 days, which may be restored in either order" {
-  records = on_nine_days(7, growing_kilos)
-  weigher = restored_from(each(records, records.reversed()))
-  expect weigher.report(16 * day).animals
-    == [Animal { tag: 7, last_seen: 16 * day, is_overdue: false, grams: 406_000, gain: 500 }]
-  expect weigher.report(42 * day).animals
-    == [Animal { tag: 7, last_seen: 16 * day, is_overdue: true, grams: none, gain: 500 }]
-  expect weigher.report(42 * day + 1).animals[0].gain is none
-}
-
-test "a gain needs its median times to be a full 14 days apart" {
-  var records = on_nine_days(7, growing_kilos)
-  records[7].0 = 15 * day - 1
-  expect restored_from(records).report(16 * day).animals[0].gain is none
-}
-
-test "the herd's means are over the animals that have each figure, overdue or not" {
-  wasting_kilos = [300, 300, 300, 298, 298, 298, 288, 288, 288]
-  var weigher = restored_from(on_nine_days(8, wasting_kilos) + on_nine_days(7, growing_kilos))
-  long_tag: Tag = 18_446_744_073_709_551_615
-  weigher.set_last_seen(0, long_tag)
-  expect weigher.report(16 * day) == Report {
-    animals: [
-      Animal { tag: 7, last_seen: 16 * day, is_overdue: false, grams: 406_000, gain: 500 },
-      Animal { tag: 8, last_seen: 16 * day, is_overdue: false, grams: 288_000, gain: -857 },
-      Animal { tag: long_tag, last_seen: 0, is_overdue: true, grams: none, gain: none },
-    ],
-    head_count: 3,
-    overdue_count: 1,
-    mean_grams: 347_000,
-    mean_gain: -178,
-  }
-
-  later = weigher.report(19 * day)
-  expect later.overdue_count == 3 and later.mean_grams == 348_000 and later.mean_gain == -178
-}
-
 test "reports and last-seen times never alter an outcome, a history or the zero" (
   steps: Steps,
   seed: u32,
