@@ -15,10 +15,8 @@ fn Weigher.cross_muddily(edit self, walk: Walk, mud: Int, dropped: Int, gap_ms: 
   start = time_of(self)
   end = start + (walk.end() + gap_ms).round_up(period)
   @push_tag(start + 1000, Tag(start))
-  feed(
-    edit self,
-    sampled(start + period, end, at => mud + muddy_load(walk, dropped, at - start), period),
-  )
+  samples = sampled(start + period, end, at => mud + muddy_load(walk, dropped, at - start), period)
+  feed(edit self, samples)
 }
 
 // The load of an animal that drops mud evenly as it walks.
