@@ -5,7 +5,8 @@ import ../src/site { Settings }
 import ../src/tags { Read }
 import ../src/walks { Walk }
 import ../weigher as library {
-  Weigher, close_pair, cross, daisy, feed, good, hold, maisie, started, take_verdicts,
+  Weigher, close_pair, cross, daisy, day, feed, good, hold, lone_cow, maisie, standard_settings,
+  started, take_verdicts,
 }
 
 test "a flush weighs a crossing that's over, and rejects one that isn't" {
@@ -26,6 +27,26 @@ test "after a flush the clock may start again, and the old clock's reads don't c
   cross(edit weigher, [daisy])
   hold(edit weigher, 0, 3000)
   expect take_verdicts(edit weigher) == [:rejected(:interrupted), good(daisy)]
+}
+
+test "after a sample that's dated far ahead, the rest are refused" {
+  var weigher = Weigher.new(standard_settings(), 0)
+  _ = weigher.push_sample(day, 0)
+  for sample in lone_cow(0, 8000) {
+    expect weigher.push_sample(sample.at, i32(sample.grams)) fails :out_of_order
+    if sample.at == 3000 { weigher.push_tag(3000, 7) }
+  }
+
+  weigher.flush()
+  expect weigher.next_outcome() is none
+}
+
+test "a flush lets the samples carry on after one that was dated far ahead" {
+  var weigher = Weigher.new(standard_settings(), 0)
+  _ = weigher.push_sample(day, 0)
+  weigher.flush()
+  feed(edit weigher, lone_cow(0, 8000), [(3000, 7)])
+  expect take_verdicts(edit weigher) == [good(7)]
 }
 
 test "a crossing is weighed as soon as its whole lead is after a flush" {

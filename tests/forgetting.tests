@@ -88,6 +88,23 @@ test "a tag that's forgotten and read again in one crossing gets its weight" {
   expect sightings(weigher, 8000) == [(7, 3500, false)]
 }
 
+test "a new read may have the time of a void one, and is void too if it's forgotten again" {
+  var weigher = Weigher.new(standard_settings(), 0)
+  feed(edit weigher, lone_cow(0, 3500), [(3000, 7)])
+  weigher.forget(7)
+  weigher.push_tag(3000, 7)
+  is_forgotten_again = each(false, true)
+  if is_forgotten_again { weigher.forget(7) }
+  feed(edit weigher, lone_cow(3520, 8000))
+  if is_forgotten_again {
+    expect take_verdicts(edit weigher) == [:rejected(:no_tag)]
+    expect sightings(weigher, 8000).is_empty()
+  } else {
+    expect take_verdicts(edit weigher) == [good(7)]
+    expect sightings(weigher, 8000) == [(7, 3000, false)]
+  }
+}
+
 test "a forgotten tag's read names no weight, even if it came ahead of its samples" {
   var weigher = Weigher.new(standard_settings(), 0)
   weigher.push_tag(3000, 7)

@@ -1,9 +1,10 @@
-// An animal that goes hoof by hoof, whether she crosses or baulks.
+// One animal that baulks, goes hoof by hoof, hurries or dawdles.
 
 import ../src/outcome { Verdict, Weight }
 import ../src/units { Reading, Tag }
+import ../src/walks { flat_walk }
 import ../weigher as library {
-  Weigher, cross, daisy, good, hold, saved, started, take_verdicts, time_of,
+  Weigher, cross, daisy, good, hold, sampled, saved, started, take_verdicts, time_of, verdicts_of,
 }
 
 // Holds each load in turn with Daisy's tag in range, and returns the verdicts.
@@ -71,4 +72,22 @@ test "a cow that goes right over hoof by hoof gets her whole weight or none" {
   // A pause on one hoof or three is a step that a second animal could have made.
   expect verdicts
     == [if max(on_ms, off_ms) <= 200 { good(daisy, 510_000) } else { :rejected(:crowded) }]
+}
+
+test "a weight is fair from 0.7 s on four feet, and good from 1.2 s" {
+  fair = Verdict.weighed(Weight { tag: 7, grams: 500_000, grade: :fair })
+  (ms, verdict) =
+    each((680, Verdict.rejected(:too_quick)), (700, fair), (1180, fair), (1200, good(7)))
+  samples = sampled(0, 8000, at => 250_000 * [1000, 2000].count(on => on <= at < on + 1000 + ms))
+  expect verdicts_of(samples) == [verdict]
+}
+
+test "a calf that steps off slowly is taken for a shifted zero" {
+  (off_at, verdict) = each((5400, good(7, 60_000)), (5600, Verdict.rejected(:zero_shifted)))
+  samples = sampled(0, 8000, at => {
+    if at < 5000 { return flat_walk(60_000, 1000, at) }
+    30_000 * max(off_at - at, 0) / (off_at - 5000)
+  })
+
+  expect verdicts_of(samples) == [verdict]
 }

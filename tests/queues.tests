@@ -117,6 +117,20 @@ test "a read in the crossing before names no weight, and doesn't count against i
     == [good(1), if is_read_again { good(1, 460_000) } else { :rejected(:no_tag) }]
 }
 
+test "a read that's too late for the crossing before doesn't count in the next one's lead" {
+  var weigher = Weigher.new(Settings { tag_lead_ms: 1000 }, 0)
+  (pushed_at, second) = each((6980, Verdict.rejected(:several_tags)), (7000, good(2, 460_000)))
+  feed(edit weigher, close_pair(0, pushed_at), [(3000, 1)])
+  if pushed_at == 7000 {
+    expect weigher.push_tag(4600, 1) fails :too_late
+  } else {
+    weigher.push_tag(4600, 1)
+  }
+
+  feed(edit weigher, close_pair(pushed_at + 20, 13_000), [(7600, 2)])
+  expect take_verdicts(edit weigher) == [good(1), second]
+}
+
 test "a cow that's read within the lead never gets or gives another's weight" (seed: u32) {
   var rng = random.new(seed)
   for _ in 0..10 {

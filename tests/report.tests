@@ -82,3 +82,11 @@ test "the herd's means are over the animals that have each figure, overdue or no
   later = weigher.report(19 * day)
   expect later.overdue_count == 3 and later.mean_grams == 348_000 and later.mean_gain == -178
 }
+
+test "more weights than a history holds have to be restored oldest first" {
+  records = List.filled_by(200, i => ((i + 1) * day, saved(7, i32(400_500 + 500 * i))))
+  animal = Animal { tag: 7, last_seen: 200 * day, is_overdue: false, grams: 498_250, gain: 500 }
+  expect restored_from(records).report(200 * day).animals == [animal]
+  expect restored_from(records.reversed()).report(200 * day).animals
+    == [Animal { ..animal, grams: none, gain: none }]
+}
