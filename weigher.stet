@@ -113,9 +113,9 @@ pub type Weigher {
   }
   // **One tag.** No read is lost while it could matter, and each new weight has one tag.
   claim every method except [push_tag, flush, forget] { @reads.heard == old @reads.heard }
-  claim @reads.forgotten_until <= max(@platform.needs_tags_after(), -1)
+  claim @reads.swept_until <= max(@platform.needs_tags_after(), -1)
   claim every crossing in @waiting.items() {
-    crossing.flaw is not none or @reads.forgotten_until <= crossing.rivals_after
+    crossing.flaw is not none or @reads.swept_until <= crossing.rivals_after
   }
   claim every method except [next_outcome] {
     every outcome in @ready.items()[old @ready.size..] { has_one_tag(outcome, old @reads.heard) }
@@ -356,7 +356,7 @@ export fn Weigher.push_sample(edit self, at_ms: Int, reading: Reading) -> State 
   at = Millis.of(at_ms) else fail :negative
   if at < (@platform.last_sample else 0) { fail :out_of_order }
 
-  if at / sweep_ms != (@platform.last_sample else 0) / sweep_ms { @forget_old_reads() }
+  if at / sweep_ms != (@platform.last_sample else 0) / sweep_ms { @sweep_old_reads() }
   if @platform.push(at, reading) is some(crossing) { @waiting.push_back(crossing) }
 
   // For most samples nothing is waiting, and the call would be a tenth of their cost.
@@ -582,7 +582,7 @@ fn Weigher.judge_oldest(edit self) {
   claim if @ready.items()[old @ready.size].verdict is :rejected(_) { identical(@herd, old @herd) }
 
   // A flush may judge a month of crossings, with no sample to sweep between them.
-  @forget_old_reads()
+  @sweep_old_reads()
   crossing = @waiting.remove(0)
   @reads.gather_until(crossing.end)
   verdict = judge.verdict(crossing, @reads, @herd, @platform.settings)
@@ -591,8 +591,8 @@ fn Weigher.judge_oldest(edit self) {
   @ready.push_back(crossing.outcome(verdict))
 }
 
-fn Weigher.forget_old_reads(edit self) {
+fn Weigher.sweep_old_reads(edit self) {
   var time = @platform.needs_tags_after()
   if @waiting.first() is some(oldest) { time = min(time, oldest.rivals_after) }
-  @reads.forget_until(time)
+  @reads.sweep_until(time)
 }

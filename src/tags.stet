@@ -1,4 +1,5 @@
-// Holds ear tag reads until the crossings that they may fit have been judged.
+// Holds ear tag reads until the crossings that they may fit have been judged. Then they're *swept*
+// out. A tag is *forgotten* when the host takes it off the roll, which removes none of its reads.
 
 import ./platform { Crossing }
 import ./units { Millis, Tag }
@@ -11,7 +12,7 @@ pub data Read { at: Millis, tag: Tag, is_void: Bool = false }
 // more than one tag was read near it.
 pub type Fit = nobody | only(Tag) | several
 
-// A read as it's kept. Whether it's void is kept by tag, so that forgetting one visits no reads.
+// A read as it's kept. Whether it's void is in `voided`, so forgetting a tag visits no reads.
 data Held { at: Millis, tag: Tag }
 
 // A replayed log may have a month of reads waiting, in any order. So they wait in a heap, and only
@@ -20,20 +21,25 @@ pub type Reads {
   ahead: Heap<Held> = Heap(),
   gathered: List<Held> = [],
   // Forgotten tags, each with the times of its reads since. Its other reads are void.
+  //
+  // Times are enough, though a void read then passes for a new one with the same tag and time. The
+  // two fit the same crossings, are swept together and are both void if the tag is forgotten again.
+  // So the void one only ever names a weight that the new one would.
   voided: Map<Tag, Set<Millis>> = Map(),
   // Every read that was ever added, so that a claim covers those that were swept out too.
   pub readonly heard: ProofOnly<List<Read>> = proof_only([]),
-  pub readonly forgotten_until: ProofOnly<Int> = proof_only(-1),
+  // Every read that's later than this is still kept.
+  pub readonly swept_until: ProofOnly<Int> = proof_only(-1),
 }
   claim is_heap(@ahead.items(), is_earlier)
   claim every held in @ahead.items() { is_heard(held, @heard) }
   claim every held in @gathered { is_heard(held, @heard) }
   claim every read in @heard {
     spec held = Held { at: read.at, tag: read.tag }
-    read.at <= @forgotten_until or @ahead.items().has(held) or @gathered.has(held)
+    read.at <= @swept_until or @ahead.items().has(held) or @gathered.has(held)
   }
   claim every read in @heard {
-    read.at <= @forgotten_until
+    read.at <= @swept_until
       or @stands(read.at, read.tag) == @heard.has(Read { ..read, is_void: false })
   }
 
@@ -88,7 +94,7 @@ pub fn Reads.add(edit self, at: Millis, tag: Tag) {
 // Lets `fit` see every read up to `time`.
 pub fn Reads.gather_until(edit self, time: Int) {
   claim @is_gathered_until(time)
-  claim @heard == old @heard and @forgotten_until == old @forgotten_until
+  claim @heard == old @heard and @swept_until == old @swept_until
 
   while @ahead.peek() is some(first) and first.at <= time {
     decreases @ahead.size
@@ -98,9 +104,10 @@ pub fn Reads.gather_until(edit self, time: Int) {
   }
 }
 
-pub fn Reads.forget_until(edit self, time: Int) {
+// Drops the reads up to `time`, void or not.
+pub fn Reads.sweep_until(edit self, time: Int) {
   @gather_until(time)
-  @forgotten_until = proof_only(max(@forgotten_until, time))
+  @swept_until = proof_only(max(@swept_until, time))
   for held in @gathered {
     if held.at <= time and edit @voided.get(held.tag) is some(since) { since.swap_remove(held.at) }
   }
@@ -108,6 +115,7 @@ pub fn Reads.forget_until(edit self, time: Int) {
   @gathered.retain(held => held.at > time)
 }
 
+// Makes every read of `tag` so far void.
 pub fn Reads.void(edit self, tag: Tag) {
   @voided[tag] = Set()
   @heard = proof_only(with_void(@heard, tag))
@@ -121,7 +129,7 @@ pub fn Reads.void(edit self, tag: Tag) {
 }
 
 pub fn Reads.fit(self, crossing: Crossing) -> Fit {
-  proved require @forgotten_until <= crossing.rivals_after and @is_gathered_until(crossing.end)
+  proved require @swept_until <= crossing.rivals_after and @is_gathered_until(crossing.end)
   claim every tag: Tag { (result == :only(tag)) == may_name(tag, @heard, crossing) }
 
   first = @gathered.first_where(held => crossing.fits(held.at) and @stands(held.at, held.tag))
@@ -137,7 +145,7 @@ fn Reads.held_tags(self) -> Set<Tag> {
   Set.of((@ahead.unordered() + @gathered).map(held => held.tag))
 }
 
-// Whether a read that's being kept isn't void.
+// Whether any of the reads that are kept with this time and tag isn't void.
 fn Reads.stands(self, at: Millis, tag: Tag) -> Bool {
   since = @voided.get(tag) else return true
   since.has(at)

@@ -11,7 +11,7 @@ test "the reads of a tag that was forgotten and came back don't pile up" {
   reads.void(7)
   for at in 1..=1000 {
     reads.add(at, 7)
-    reads.forget_until(at - 1)
+    reads.sweep_until(at - 1)
   }
 
   expect reads.count() == 1 and reads.voided[7].keys() == [1000]
