@@ -92,7 +92,7 @@ pub type Weigher {
     identical(crossing, @platform.ended[@taken.size + @ready.size + i])
   }
   claim every method { (old @platform.ended).is_prefix_of(@platform.ended) }
-  claim every method except [flush] { @platform.restarts == old @platform.restarts }
+  claim every method except [flush] { @platform.flushes == old @platform.flushes }
   claim every method except [push_sample, flush, set_zero] { identical(@platform, old @platform) }
   // Crossings wait in order of time, so none that's due is held up behind another, and none needs
   // an older read than the first does.
@@ -113,7 +113,7 @@ pub type Weigher {
   }
   // **One tag.** No read is lost while it could matter, and each new weight has one tag.
   claim every method except [push_tag, flush, forget] { @reads.heard == old @reads.heard }
-  claim @reads.swept_until <= max(@platform.needs_tags_after(), -1)
+  claim @reads.swept_until <= max(@platform.needs_reads_after(), -1)
   claim every crossing in @waiting.items() {
     crossing.flaw is not none or @reads.swept_until <= crossing.rivals_after
   }
@@ -242,7 +242,7 @@ export fn Weigher.new(settings: Settings, zero: Reading) -> Weigher fails BadSet
       and result.zero() == zero
       and result.platform.crossings_begun == 0
       and result.platform.last_sample is none
-      and result.platform.restarts.is_empty()
+      and result.platform.flushes.is_empty()
       and result.platform.resumed_at is none
       and result.reads.heard.is_empty()
       and result.judged_until is none
@@ -321,7 +321,7 @@ export fn Weigher.push_sample(edit self, at_ms: Int, reading: Reading) -> State 
   }
 
   claim if succeeds {
-    spec is_first_after_flush = @platform.restarts.size > 0 and old @platform.last_sample is none
+    spec is_first_after_flush = @platform.flushes.size > 0 and old @platform.last_sample is none
     (@platform.resumed_at else -1)
       == if is_first_after_flush { at_ms } else { old @platform.resumed_at else -1 }
   }
@@ -400,7 +400,7 @@ export fn Weigher.flush(edit self) {
   claim terminates
   claim never panics
   claim @taken == old @taken and @taken.size + @ready.size == old @platform.crossings_begun
-  claim @platform.restarts == old @platform.restarts + [@platform.crossings_begun]
+  claim @platform.flushes == old @platform.flushes + [@platform.crossings_begun]
   claim @platform.last_sample is none and @judged_until is none and @reads.heard.is_empty()
   claim @platform.current is none  // So the zero can always be set after a flush.
   claim if old @platform.current is some(was) {
@@ -411,7 +411,7 @@ export fn Weigher.flush(edit self) {
   @judge_until(Int.max_value())
   @reads = Reads.new()
   @judged_until = none
-  if @platform.restart() is some(crossing) {
+  if @platform.flush() is some(crossing) {
     @ready.push_back(crossing.outcome(:rejected(crossing.flaw else :interrupted)))
   }
 }
@@ -592,7 +592,7 @@ fn Weigher.judge_oldest(edit self) {
 }
 
 fn Weigher.sweep_old_reads(edit self) {
-  var time = @platform.needs_tags_after()
+  var time = @platform.needs_reads_after()
   if @waiting.first() is some(oldest) { time = min(time, oldest.rivals_after) }
   @reads.sweep_until(time)
 }

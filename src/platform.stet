@@ -81,18 +81,18 @@ pub type Platform {
   pub readonly current: Crossing? = none,
   pub readonly crossings_begun: Size = 0,
   pub readonly previous_end: Millis? = none,
-  pub readonly has_restarted: Bool = false,
-  // The time of the first sample after the latest restart. Tag reads until then may have been lost.
+  pub readonly has_flushed: Bool = false,
+  // The time of the first sample after the latest flush. Tag reads until then may have been lost.
   pub readonly resumed_at: Millis? = none,
   // Every crossing that has ended or been cut short, oldest first.
   pub readonly ended: ProofOnly<List<Crossing>> = proof_only([]),
-  // How many of them there were at each restart.
-  pub readonly restarts: ProofOnly<List<Size>> = proof_only([]),
+  // How many of them there were at each flush.
+  pub readonly flushes: ProofOnly<List<Size>> = proof_only([]),
 }
   claim @settings.detect_grams > 0
   claim @crossings_begun == @ended.size + (if @current is none { 0 } else { 1 })
-  claim every count in @restarts { count <= @ended.size }
-  claim @has_restarted == (@restarts.size > 0)
+  claim every count in @flushes { count <= @ended.size }
+  claim @has_flushed == (@flushes.size > 0)
   claim (@previous_end else -1) == @end_before(@ended.size)
   // **One tag** and **No borrowed tag.** Tags fit from the lead, or from the crossing before.
   claim every i, crossing in @ended { @has_whole_span(i, crossing) }
@@ -106,9 +106,9 @@ pub type Platform {
   claim if @current is some(crossing) { crossing.zero == @zero }
   claim if @previous_end is some(end) { @last_sample is some(now) and end < now }
 
-// The end of the crossing before the one at `index`, or -1 if there was none since a restart.
+// The end of the crossing before the one at `index`, or -1 if there was none since a flush.
 pub spec fn Platform.end_before(self, index: Int) -> Int {
-  if 0 < index <= @ended.size and not @restarts.has(index) { @ended[index - 1].end } else { -1 }
+  if 0 < index <= @ended.size and not @flushes.has(index) { @ended[index - 1].end } else { -1 }
 }
 
 // Whether the reads that count in the crossing at `index` are all those from `tag_lead_ms` before
@@ -118,10 +118,10 @@ pub spec fn Platform.has_whole_span(self, index: Int, crossing: Crossing) -> Boo
     and crossing.tags_after == max(crossing.rivals_after, @end_before(index))
 }
 
-// **No borrowed tag.** One read never fits two crossings, unless there was a restart between them.
+// **No borrowed tag.** One read never fits two crossings, unless there was a flush between them.
 pub proof fn spans_are_apart(platform: Platform, earlier: Size, later: Size) {
   require earlier < later < platform.ended.size
-  require every count in platform.restarts { not earlier < count <= later }
+  require every count in platform.flushes { not earlier < count <= later }
   claim platform.ended[earlier].end <= platform.ended[later].tags_after
   decreases later
 
@@ -150,7 +150,7 @@ pub fn Platform.push(edit self, at: Millis, reading: Reading) -> Crossing? {
 
   previous = @recent_sample(at)
   is_empty = @looks_empty(reading)
-  if @has_restarted and @last_sample is none { @resumed_at = at }
+  if @has_flushed and @last_sample is none { @resumed_at = at }
   @last_sample = at
 
   if not is_empty and @current is none { @begin_crossing(at, previous else at) }
@@ -165,7 +165,7 @@ pub fn Platform.push(edit self, at: Millis, reading: Reading) -> Crossing? {
     crossing.flaw = crossing.record(reading, previous.map(since => at - since), @settings)
   }
 
-  // A lead that reaches back over a restart may lack a rival's tag, or hold the last animal's.
+  // A lead that reaches back over a flush may lack a rival's tag, or hold the last animal's.
   if crossing.flaw is none and crossing.rivals_after < (@resumed_at else -1) {
     crossing.flaw = :interrupted
   }
@@ -184,7 +184,7 @@ pub fn Platform.set_zero(edit self, zero: Reading) {
 }
 
 // Lets the next sample have any time. Cuts short the crossing that's under way, and returns it.
-pub fn Platform.restart(edit self) -> Crossing? {
+pub fn Platform.flush(edit self) -> Crossing? {
   var cut_short = @current.take()
   if edit cut_short is some(crossing) {
     if crossing.flaw is none { crossing.flaw = :interrupted }
@@ -192,13 +192,13 @@ pub fn Platform.restart(edit self) -> Crossing? {
   }
 
   (@last_sample, @previous_end) = (none, none)
-  @has_restarted = true
-  @restarts = proof_only(@restarts + [@crossings_begun])
+  @has_flushed = true
+  @flushes = proof_only(@flushes + [@crossings_begun])
   cut_short
 }
 
-// Only a tag read after this time can count in the current crossing or a later one.
-pub fn Platform.needs_tags_after(self) -> Int {
+// Only a read after this time can count in the current crossing or a later one, even as a rival.
+pub fn Platform.needs_reads_after(self) -> Int {
   next = (@last_sample else 0) - @settings.tag_lead_ms - 1
   if @current is some(crossing) and crossing.flaw is none {
     min(crossing.rivals_after, next)

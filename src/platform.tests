@@ -139,8 +139,8 @@ test "a crossing is spoiled if the samples begin or end in the middle of it" {
   _ = platform.hold(400_000, 1000)
   expect platform.flaws_once_empty() == [some(:interrupted)]
   _ = platform.hold(400_000, 1000)
-  expect platform.restart() is some(Crossing { number: 2, flaw: some(:interrupted), .. })
-  expect platform.restart() is none
+  expect platform.flush() is some(Crossing { number: 2, flaw: some(:interrupted), .. })
+  expect platform.flush() is none
 }
 
 test "a crossing's loads are measured from the zero, and so is what it leaves behind" {
