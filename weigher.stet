@@ -412,7 +412,7 @@ export fn Weigher.flush(edit self) {
   @reads = Reads.new()
   @judged_until = none
   if @platform.flush() is some(crossing) {
-    @ready.push_back(crossing.outcome(:rejected(crossing.flaw else :interrupted)))
+    @ready.push_back(crossing.outcome(:rejected(crossing.flaw else never)))
   }
 }
 

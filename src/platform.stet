@@ -162,12 +162,8 @@ pub fn Platform.push(edit self, at: Millis, reading: Reading) -> Crossing? {
 
   if not is_empty { crossing.end = at }
   if crossing.flaw is none {
-    crossing.flaw = crossing.record(reading, previous.map(since => at - since), @settings)
-  }
-
-  // A lead that reaches back over a flush may lack a rival's tag, or hold the last animal's.
-  if crossing.flaw is none and crossing.rivals_after < (@resumed_at else -1) {
-    crossing.flaw = :interrupted
+    elapsed_ms = previous.map(since => at - since)
+    crossing.flaw = crossing.record(reading, elapsed_ms, @resumed_at, @settings)
   }
 
   if at - crossing.end < clear_ms { return none }
@@ -185,6 +181,8 @@ pub fn Platform.set_zero(edit self, zero: Reading) {
 
 // Lets the next sample have any time. Cuts short the crossing that's under way, and returns it.
 pub fn Platform.flush(edit self) -> Crossing? {
+  claim if result is some(crossing) { crossing.flaw is not none }
+
   var cut_short = @current.take()
   if edit cut_short is some(crossing) {
     if crossing.flaw is none { crossing.flaw = :interrupted }
@@ -240,11 +238,20 @@ fn Platform.begin_crossing(edit self, at: Millis, traced_from: Millis) {
 // At two crossings a second, this would take a billion years.
 pub fn out_of_numbers() -> never { panic("there have been 2^56 crossings") }
 
-// Adds a sample to the trace, or returns the flaw that it shows.
-fn Crossing.record(edit self, reading: Reading, elapsed_ms: Int?, settings: Settings) -> Reason? {
+// Adds a sample to the trace, or returns the flaw that it shows. `elapsed_ms` is none after a gap.
+fn Crossing.record(
+  edit self,
+  reading: Reading,
+  elapsed_ms: Int?,
+  resumed_at: Millis?,
+  settings: Settings,
+) -> Reason? {
   if not settings.is_in_range(reading) { return :sensor_fault }
   ms = elapsed_ms else return :interrupted
   if @is_too_long(settings) { return :too_long }
+
+  // A lead that reaches back over a flush may lack a rival's tag, or hold the last animal's.
+  if @rivals_after < (resumed_at else -1) { return :interrupted }
 
   @trace.add(Int(reading) - @zero, ms)
   none
