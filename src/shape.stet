@@ -123,17 +123,17 @@ pub fn measure(loads: [Load], residue: Load, settings: Settings) -> Measurement 
   // A wrong zero distorts the steps, so it would be mistaken for company.
   if residue.abs() > share(grams, Tolerance.fair.zero_shift) { fail Reason.zero_shifted }
 
-  if grams > settings.max_animal_grams or has_dip(loads, grams) or stages.shows_company(grams) {
-    fail Reason.crowded
-  }
+  if grams > settings.max_animal_grams or has_dip(loads, grams) { fail Reason.crowded }
 
-  if not (has_two_feet(stages.boarding, grams) and has_two_feet(stages.leaving, grams)) {
-    fail Reason.incomplete
-  }
+  front = pauses(stages.boarding, grams)
+  hind = pauses(stages.leaving, grams)
+  swing = spread(stages.aboard)
+  if shows_company(front, hind, swing, grams) { fail Reason.crowded }
+  if not (has_two_feet(front, grams) and has_two_feet(hind, grams)) { fail Reason.incomplete }
 
   roughness = Roughness {
     slots: stages.aboard.size,
-    swing: spread(stages.aboard),
+    swing,
     drift: spread(levels),
     zero_shift: residue.abs(),
   }
@@ -191,12 +191,9 @@ fn has_dip(loads: [Load], grams: Load) -> Bool {
 }
 
 // A second animal, tagged or not, adds steps of its own to the first one's three.
-fn Stages.shows_company(self, grams: Load) -> Bool {
-  front = pauses(@boarding, grams)
-  hind = pauses(@leaving, grams)
-
+fn shows_company(front: [Load], hind: [Load], swing: Size, grams: Load) -> Bool {
   // Two feet sway about half as much as four.
-  leeway = share(grams, same_feet_percent) + spread(@aboard) / 2
+  leeway = share(grams, same_feet_percent) + swing / 2
   has_extra_step(front, grams, leeway)
     or has_extra_step(hind, grams, leeway)
     or is_unbalanced(front, hind, grams)
@@ -213,10 +210,8 @@ fn is_unbalanced(front: [Load], hind: [Load], grams: Load) -> Bool {
 
 // An animal that puts its front feet on and backs off also makes a level stretch, at half its
 // weight. Only a pause at about half the load, on each side, shows that the stretch had four feet.
-fn has_two_feet(side: [Load], grams: Load) -> Bool {
-  claim if result and grams >= 0 { has_pause(side, grams) }
-
-  pauses(side, grams).any(pause => is_two_feet(pause, grams))
+fn has_two_feet(found: [Load], grams: Load) -> Bool {
+  found.any(pause => is_two_feet(pause, grams))
 }
 
 fn is_two_feet(load: Load, grams: Load) -> Bool {
