@@ -7,6 +7,7 @@
 import ./loads { Percent, mean, median, moving_means, share, spread }
 import ./outcome { Grade, Reason }
 import ./site { Settings }
+import ./smoothing { is_fading, is_settling }
 import ./trace { slot_ms }
 import ./units { Load }
 
@@ -30,19 +31,6 @@ const pause_percent = 10
 
 // Nothing is standing on a platform that carries less than this share of the animal.
 const empty_percent = 1
-
-// Over this time, a smoothed reading that's dying away keeps at most this share of itself. Uneven
-// samples can make it seem to keep this many points more than it did at its steepest.
-const fade_slots = 200 / slot_ms
-const max_kept_percent = 60
-const kept_leeway_percent = 15
-
-// A smoothed reading that's still settling moves by over this share of the animal in this time.
-// Each of its next moves keeps between these shares of the one before.
-const settle_percent = 3
-const settle_slots = 100 / slot_ms
-const min_settle_kept_percent = 30
-const max_settle_kept_percent = 85
 
 // One animal's pauses on the same two feet agree to within this share of it, apart from its sway.
 const same_feet_percent = 5
@@ -226,58 +214,28 @@ fn pauses(side: [Load], grams: Load) -> List<Load> {
   }
 
   var found = List<Load>()
-  for end in pause_slots..=side.size {
-    run = side[end - pause_slots..end]
-    if spread(run) > share(grams, pause_percent) { continue }
-
-    // Beside a heavy animal any light load looks level, even if nothing is standing there.
-    if run.any(load => load < share(grams, empty_percent)) or is_fading(side[..end]) { continue }
-
-    // A reading that hasn't yet settled on two feet would seem to be a step of its own.
-    pause = median(run)
-    if is_two_feet(pause, grams) and is_settling(side[end - pause_slots..], grams) { continue }
-    found.push(pause)
+  for start in 0..=side.size - pause_slots {
+    run = side[start..start + pause_slots]
+    is_level = spread(run) <= share(grams, pause_percent)
+    if is_level and not is_false_pause(side, start, grams) { found.push(median(run)) }
   }
 
   found
 }
 
-// Whether the last pause in `loads` is only a smoothed reading that's dying away. That goes on
-// falling as steeply as it ever did, where a calf that's late to step off holds the fall up.
-fn is_fading(loads: [Load]) -> Bool {
-  proved require loads.size >= pause_slots
+// Whether the level run at `start` only looks like a pause.
+fn is_false_pause(side: [Load], start: Size, grams: Load) -> Bool {
+  proved require start + pause_slots <= side.size
 
-  var kept = 0
-  for start in loads.size - pause_slots..loads.size - fade_slots {
-    kept = max(kept, kept_percent(loads[start], loads[start + fade_slots]))
-  }
+  end = start + pause_slots
+  run = side[start..end]
 
-  if kept > max_kept_percent { return false }
-  for start in 0..loads.size - fade_slots {
-    if kept_percent(loads[start], loads[start + fade_slots]) < kept - kept_leeway_percent {
-      return false
-    }
-  }
+  // Beside a heavy animal any light load looks level, even if nothing is standing there.
+  is_empty = run.any(load => load < share(grams, empty_percent)) or is_fading(side, start, end)
 
-  true
-}
-
-// Whether `loads` begins by closing in on a level, as a smoothed reading does after a step.
-fn is_settling(loads: [Load], grams: Load) -> Bool {
-  if loads.size <= 3 * settle_slots { return false }
-  if (loads[settle_slots] - loads[0]).abs() <= share(grams, settle_percent) { return false }
-
-  [settle_slots, 2 * settle_slots].all(at => {
-    kept = kept_percent(loads[at] - loads[at - settle_slots], loads[at + settle_slots] - loads[at])
-    min_settle_kept_percent <= kept <= max_settle_kept_percent
-  })
-}
-
-// A load, or the difference between two.
-type Change = Int where -(1 << 33) <= it <= 1 << 33
-
-fn kept_percent(earlier: Change, later: Change) -> Int {
-  if earlier == 0 { 100 } else { 100 * later / earlier }
+  // A reading that hasn't yet settled on two feet would seem to be a step of its own. One that's
+  // settling on any other load does count, since that may be a second animal.
+  is_empty or (is_settling(side, start, grams) and is_two_feet(median(run), grams))
 }
 
 fn Roughness.grade(self, grams: Load) -> Grade {
