@@ -12,7 +12,7 @@ import ./src/outcome { Grade, Outcome, Weight }
 import ./src/platform { Crossing, Platform }
 import ./src/roll { Roll }
 import ./src/site { BadSettings, Settings }
-import ./src/tags { Read, Reads, is_only_tag, with_void }
+import ./src/tags { Read, Reads, with_void }
 import ./src/units { Millis, Reading, Tag }
 
 // Why a call was refused for its time. A refusal changes nothing.
@@ -118,12 +118,8 @@ pub type Weigher {
     crossing.flaw is not none or @reads.swept_until <= crossing.rivals_after
   }
   claim every method except [next_outcome] {
-    every outcome in @ready.items()[old @ready.size..] { has_one_tag(outcome, old @reads.heard) }
-  }
-  // Any animal that was read in the lead may be the one aboard, whatever else its read fits.
-  claim every method except [next_outcome] {
     every outcome in @ready.items()[old @ready.size..] {
-      has_no_rival(outcome, old @reads.heard, @platform.settings.tag_lead_ms)
+      has_one_tag(outcome, old @reads.heard, @platform.settings.tag_lead_ms)
     }
   }
   // **No lost weight.** A crossing that can be weighed, and has one tag that may name it, gets its
@@ -192,16 +188,15 @@ spec fn is_outcome_of(crossing: Crossing, outcome: Outcome) -> Bool {
     and outcome.zero == crossing.zero
 }
 
-spec fn has_one_tag(outcome: Outcome, heard: [Read]) -> Bool {
+// Whether a weight's tag has a read that fits and isn't void, and no other tag was read in the
+// crossing or its lead. Any animal that was read then may be the one aboard.
+spec fn has_one_tag(outcome: Outcome, heard: [Read], lead_ms: Int) -> Bool {
   :weighed(weight) = outcome.verdict else return true
-  is_only_tag(weight.tag, heard, outcome.tags_after, outcome.end) and any read in heard {
+  is_named = any read in heard {
     outcome.tags_after < read.at <= outcome.end and read.tag == weight.tag and not read.is_void
   }
-}
 
-spec fn has_no_rival(outcome: Outcome, heard: [Read], lead_ms: Int) -> Bool {
-  :weighed(weight) = outcome.verdict else return true
-  every read in heard {
+  is_named and every read in heard {
     if outcome.start - lead_ms <= read.at <= outcome.end { read.tag == weight.tag }
   }
 }

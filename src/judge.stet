@@ -36,8 +36,6 @@ pub spec fn is_right(
 pub fn verdict(crossing: Crossing, reads: Reads, herd: Herd, settings: Settings) -> Verdict {
   proved require crossing.flaw is not none or reads.swept_until <= crossing.rivals_after
   proved require crossing.is_complete() and reads.is_gathered_until(crossing.end)
-  claim if result is :weighed(weight) { may_name(weight.tag, reads.heard, crossing) }
-
   claim is_right(result, crossing, reads.heard, settings)
 
   if crossing.flaw is some(flaw) { return :rejected(flaw) }

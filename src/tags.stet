@@ -52,7 +52,7 @@ pub spec fn Reads.is_gathered_until(self, time: Int) -> Bool {
 }
 
 // Whether `tag` was read in a span of time, and no other tag was. Void reads count.
-pub spec fn is_only_tag(tag: Tag, heard: [Read], after: Int, until: Int) -> Bool {
+spec fn is_only_tag(tag: Tag, heard: [Read], after: Int, until: Int) -> Bool {
   (any read in heard { after < read.at <= until and read.tag == tag })
     and (every read in heard {
       if after < read.at <= until { read.tag == tag }
