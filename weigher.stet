@@ -1,7 +1,10 @@
 // Weighs cattle as they walk over a platform. The host keeps the hardware and the clock. It pushes
 // load samples and ear tag reads, and takes one outcome for each crossing.
+//
+// Claims are grouped by rule, under the bold names that README.md gives them and in its order.
 
-// A panic would abort a host that's a day's drive from anyone.
+// **No abort.** A panic would abort a host that's a day's drive from anyone. So each export that
+// does any work also claims that it `terminates` and `never panics`.
 must only panic explicitly
 
 import ./src/growth { is_middle_weight, outvotes_any_one }
@@ -11,6 +14,7 @@ import ./src/muster { Report }
 import ./src/outcome { Grade, Outcome, Weight }
 import ./src/platform { Crossing, Platform }
 import ./src/roll { Roll }
+import ./src/rules
 import ./src/site { BadSettings, Settings }
 import ./src/tags { Read, Reads, with_void }
 import ./src/units { Millis, Reading, Tag }
@@ -69,39 +73,25 @@ pub type Weigher {
   // The outcomes that the host has taken.
   taken: ProofOnly<List<Outcome>> = proof_only([]),
 }
-  // **One result.** Each crossing is in exactly one place: taken, ready, waiting or under way.
-  claim @platform.crossings_begun
-    == @taken.size + @ready.size + @waiting.size + (if @platform.current is none { 0 } else { 1 })
-  claim every i, outcome in @taken { outcome.number == i + 1 }
-  claim every i, outcome in @ready.items() { outcome.number == @taken.size + i + 1 }
-  claim every i, crossing in @waiting.items() {
-    crossing.number == @taken.size + @ready.size + i + 1
-  }
-  // No outcome is taken back. This is proved, as are all of the `every method` claims that follow.
-  claim every method except [next_outcome] {
-    @taken == old @taken
-      and @ready.size >= old @ready.size
-      and @ready.items()[..old @ready.size] == (old @ready).items()
-  }
-  // Each outcome has the times of its own crossing, so what Platform claims of those holds for it.
-  claim every i, outcome in @taken { is_outcome_of(@platform.ended[i], outcome) }
-  claim every i, outcome in @ready.items() {
-    is_outcome_of(@platform.ended[@taken.size + i], outcome)
-  }
-  claim every i, crossing in @waiting.items() {
-    identical(crossing, @platform.ended[@taken.size + @ready.size + i])
-  }
-  claim every method { (old @platform.ended).is_prefix_of(@platform.ended) }
-  claim every method except [flush] { @platform.flushes == old @platform.flushes }
+  // Every rule relies on these.
+  claim every method { @platform.settings == old @platform.settings }
   claim every method except [push_sample, flush, set_zero] { identical(@platform, old @platform) }
-  // Crossings wait in order of time, so none that's due is held up behind another, and none needs
-  // an older read than the first does.
-  claim every i, crossing in @waiting.items() {
-    every later in @waiting.items()[i..] {
-      crossing.end <= later.end and crossing.rivals_after <= later.rivals_after
+
+  // **One tag.** Each new weight has one. Platform's claims say which reads fit a crossing, and
+  // those go by when it was flushed.
+  claim every method except [next_outcome] {
+    every outcome in @ready.items()[old @ready.size..] {
+      rules.has_one_tag(outcome, old @reads.heard, @platform.settings.tag_lead_ms)
     }
   }
-  claim every crossing in @waiting.items() { crossing.end <= (@platform.previous_end else -1) }
+  claim every method except [flush] { @platform.flushes == old @platform.flushes }
+
+  // **No lost read.** None is altered or swept out while it could matter.
+  claim every method except [push_tag, flush, forget] { @reads.heard == old @reads.heard }
+  claim @reads.swept_until <= max(@platform.needs_reads_after(), -1)
+  claim every crossing in @waiting.items() {
+    crossing.flaw is not none or @reads.swept_until <= crossing.rivals_after
+  }
   // A read is only too late if it's no later than the end of the latest outcome.
   claim every method except [flush] {
     @judged_until
@@ -111,19 +101,9 @@ pub type Weigher {
         old @judged_until
       }
   }
-  // **One tag.** No read is lost while it could matter, and each new weight has one tag.
-  claim every method except [push_tag, flush, forget] { @reads.heard == old @reads.heard }
-  claim @reads.swept_until <= max(@platform.needs_reads_after(), -1)
-  claim every crossing in @waiting.items() {
-    crossing.flaw is not none or @reads.swept_until <= crossing.rivals_after
-  }
-  claim every method except [next_outcome] {
-    every outcome in @ready.items()[old @ready.size..] {
-      has_one_tag(outcome, old @reads.heard, @platform.settings.tag_lead_ms)
-    }
-  }
-  // **No lost weight.** A crossing that can be weighed, and has one tag that may name it, gets its
-  // weight.
+
+  // **No lost weight** and **Three steps.** A crossing gets a weight exactly if its load can be
+  // measured and one tag may name it.
   claim every method except [next_outcome] {
     every i in old @ready.size..@ready.size {
       judge.is_right(
@@ -134,18 +114,57 @@ pub type Weigher {
       )
     }
   }
+  // Each waiting crossing has the trace that weighing it needs.
+  claim every crossing in @waiting.items() { crossing.is_complete() }
+
+  // **Frozen zero.** Only a sample or `set_zero` can move it, and neither can during a crossing.
+  claim every method except [push_sample, set_zero] { @zero() == old @zero() }
+  claim every method { @platform.current is none or @zero() == old @zero() }
+
+  // **One result.** Each crossing is in exactly one place: taken, ready, waiting or under way.
+  claim @platform.crossings_begun
+    == @taken.size + @ready.size + @waiting.size + (if @platform.current is none { 0 } else { 1 })
+  claim every i, outcome in @taken { outcome.number == i + 1 }
+  claim every i, outcome in @ready.items() { outcome.number == @taken.size + i + 1 }
+  claim every i, crossing in @waiting.items() {
+    crossing.number == @taken.size + @ready.size + i + 1
+  }
+  // No outcome is taken back, and nor is a crossing that has ended.
+  claim every method except [next_outcome] {
+    @taken == old @taken
+      and @ready.size >= old @ready.size
+      and @ready.items()[..old @ready.size] == (old @ready).items()
+  }
+  claim every method { (old @platform.ended).is_prefix_of(@platform.ended) }
+  // Each outcome has the times of its own crossing, so what Platform claims of those holds for it.
+  claim every i, outcome in @taken { rules.is_outcome_of(@platform.ended[i], outcome) }
+  claim every i, outcome in @ready.items() {
+    rules.is_outcome_of(@platform.ended[@taken.size + i], outcome)
+  }
+  claim every i, crossing in @waiting.items() {
+    identical(crossing, @platform.ended[@taken.size + @ready.size + i])
+  }
+  // Crossings wait in order of time, so none that's due is held up behind another, and none needs
+  // an older read than the first does.
+  claim every i, crossing in @waiting.items() {
+    every later in @waiting.items()[i..] {
+      crossing.end <= later.end and crossing.rivals_after <= later.rivals_after
+    }
+  }
+  claim every crossing in @waiting.items() { crossing.end <= (@platform.previous_end else -1) }
+
   // **Clean history.** An animal's history only changes along with a new weight that has its tag.
   claim every method except [restore, forget] {
     every tag: Tag {
       @history(tag) == (old self).history(tag)
-        or any i in old @ready.size..@ready.size { is_weight_of(tag, @ready.items()[i]) }
+        or any i in old @ready.size..@ready.size { rules.is_weight_of(tag, @ready.items()[i]) }
     }
   }
   // Each new weight is added to its animal's history, and nothing else is.
   claim @herd.history_size == @platform.settings.history_size
   claim every method except [restore, forget, next_outcome] {
     every tag: Tag {
-      @history(tag) == history_after(
+      @history(tag) == rules.history_after(
         (old self).history(tag),
         tag,
         @ready.items()[old @ready.size..],
@@ -153,73 +172,18 @@ pub type Weigher {
       )
     }
   }
-  // Each waiting crossing has the trace that weighing it needs.
-  claim every crossing in @waiting.items() { crossing.is_complete() }
-  claim every method { @platform.settings == old @platform.settings }
-  // **Frozen zero.** Only a sample or `set_zero` can move it, and neither can during a crossing.
-  claim every method except [push_sample, set_zero] { @zero() == old @zero() }
-  claim every method { @platform.current is none or @zero() == old @zero() }
-  // No sample, crossing or flush changes the roll.
+
+  // **Whole roll.** No sample, crossing or flush changes it.
   claim every method except [push_tag, restore, set_last_seen, forget] {
     identical(@roll, old @roll)
   }
+
   // **Forgotten.** A tag that's off the roll has no history, and no read that could give it one.
   claim every tag: Tag { @roll.last_seen(tag) is not none or not @herd.has(tag) }
   claim every read in @reads.heard { read.is_void or @roll.last_seen(read.tag) is not none }
-  // **Only the roll.** Only a report looks at it, so a last-seen time can't alter anything later.
+
+  // **No side effects.** Only a report looks at the last-seen times.
   claim every method except [report] { Roll.last_seen never called and Roll.tags never called }
-
-spec fn is_same_crossing(a: Crossing, b: Crossing) -> Bool {
-  a.start == b.start and a.end == b.end and a.zero == b.zero
-}
-
-// Whether the reading that ended a crossing, and all of its last half second, were at least `grams`
-// above its zero.
-spec fn has_left(crossing: Crossing, reading: Int, grams: Int) -> Bool {
-  spec slots = crossing.trace.slots
-  reading >= crossing.zero + grams
-    and every load in slots[max(slots.size - 10, 0)..] { load >= grams }
-}
-
-spec fn is_outcome_of(crossing: Crossing, outcome: Outcome) -> Bool {
-  outcome.start == crossing.start
-    and outcome.end == crossing.end
-    and outcome.tags_after == crossing.tags_after
-    and outcome.zero == crossing.zero
-}
-
-// Whether a weight's tag has a read that fits and isn't void, and no other tag was read in the
-// crossing or its lead. Any animal that was read then may be the one aboard.
-spec fn has_one_tag(outcome: Outcome, heard: [Read], lead_ms: Int) -> Bool {
-  :weighed(weight) = outcome.verdict else return true
-  is_named = any read in heard {
-    outcome.tags_after < read.at <= outcome.end and read.tag == weight.tag and not read.is_void
-  }
-
-  is_named and every read in heard {
-    if outcome.start - lead_ms <= read.at <= outcome.end { read.tag == weight.tag }
-  }
-}
-
-// What an animal's history becomes with these outcomes.
-spec fn history_after(
-  history: [Weighing],
-  tag: Tag,
-  outcomes: [Outcome],
-  limit: Int,
-) -> [Weighing] {
-  last = outcomes.last() else return history
-  before = history_after(history, tag, outcomes[..outcomes.size - 1], limit)
-  if last.verdict is :weighed(weight) and weight.tag == tag {
-    with_entry(before, last.start, weight, limit)
-  } else {
-    before
-  }
-}
-
-spec fn is_weight_of(tag: Tag, outcome: Outcome) -> Bool {
-  outcome.verdict is :weighed(weight) and weight.tag == tag
-}
 
 // Settings for load cells that read about 0 when the platform is clean.
 export fn standard_settings() -> Settings { Settings {} }
@@ -254,84 +218,50 @@ export fn Weigher.new(settings: Settings, zero: Reading) -> Weigher fails BadSet
 export fn Weigher.push_sample(edit self, at_ms: Int, reading: Reading) -> State fails BadTime {
   claim terminates
   claim never panics except [platform.out_of_numbers]
-  claim fails == (at_ms < (old @platform.last_sample else 0))
-  claim if fails { identical(self, old self) }
+
+  spec settings = old @platform.settings
+  spec is_load = rules.is_load(old @platform, reading)
+
+  // **Sound samples.**
+  claim if succeeds { rules.finds_flaws(old @platform, @platform, at_ms, reading) }
+  claim if succeeds { rules.notes_resuming(old @platform, @platform, at_ms) }
+  claim if succeeds { @platform.last_sample == at_ms }
 
   // **Frozen zero.** It stays put from a crossing's first sample until the crossing is over.
-  spec settings = old @platform.settings
-  spec is_load = reading - old @zero() >= settings.detect_grams
-    or not settings.min_reading <= reading <= settings.max_reading
-
-  claim if succeeds and is_load { result is not :empty }
-  claim if succeeds { (result is :empty) == (@platform.current is none) }
   claim if is_load or @platform.current is not none { @zero() == old @zero() }
 
   // No glitch or gap can throw the zero off, since it only ever creeps toward the reading.
   // When a crossing is over, it may make up 200 g for each second that the crossing lasted.
+  claim min(old @zero(), reading) <= @zero() <= max(old @zero(), reading)
   claim (@zero() - old @zero()).abs() <= match old @platform.current {
     none => 40
     some(was) => (was.end - was.start) / 5
   }
 
+  // But it doesn't then fall so far that the empty platform could look like an animal.
   claim if old @platform.current is not none { old @zero() - @zero() <= settings.detect_grams / 4 }
-
-  claim min(old @zero(), reading) <= @zero() <= max(old @zero(), reading)
 
   // A crossing with a flaw makes up nothing, since its trace doesn't show what it left behind.
   claim if old @platform.current is some(was) and @zero() != old @zero() {
     @platform.ended[was.number - 1].flaw is none
   }
 
-  // **Keeps up.** A sound one makes up all that it left behind, as far as that rate allows.
-  claim if old @platform.current is some(was) and @platform.current is none {
-    spec crossing = @platform.ended[was.number - 1]
-    every grams in 0..=(was.end - was.start) / 5 {
-      if crossing.flaw is none and has_left(crossing, reading, grams) {
-        @zero() >= old @zero() + grams
-      }
-    }
-  }
+  // **Keeps up.**
+  claim rules.makes_up_mud(old @platform, @platform, reading)
 
   // **One result.** Each spell of load counts as one crossing.
+  claim if succeeds {
+    rules.tracks_crossing(old @platform, @platform, at_ms, reading)
+  }
+
   claim @platform.crossings_begun - old @platform.crossings_begun
     == if old @platform.current is none and @platform.current is not none { 1 } else { 0 }
 
-  // A crossing begins with a load, and its end moves up to each later one.
-  claim if succeeds and is_load {
-    @platform.current is some(crossing)
-      and crossing.start == (old @platform.current?.start else at_ms)
-      and crossing.end == at_ms
-  }
-
-  // It's over at the first sample that finds the platform empty half a second after that.
-  claim if succeeds and not is_load {
-    match old @platform.current {
-      none => @platform.current is none
-      some(was) if at_ms - was.end < 500 => {
-        @platform.current is some(crossing) and is_same_crossing(crossing, was)
-      }
-      some(was) =>
-        @platform.current is none and is_same_crossing(@platform.ended[was.number - 1], was)
-    }
-  }
-
-  claim if succeeds {
-    spec is_first_after_flush = @platform.flushes.size > 0 and old @platform.last_sample is none
-    (@platform.resumed_at else -1)
-      == if is_first_after_flush { at_ms } else { old @platform.resumed_at else -1 }
-  }
-
-  // Its only flaws are a reading out of range, a gap of over 200 ms, going on too long, and a lead
-  // that reaches back to a flush.
-  claim if succeeds and (is_load or old @platform.current is not none) {
-    spec crossing = @platform.current else @platform.ended[@platform.ended.size - 1]
-    (crossing.flaw is none)
-      == (old @platform.current?.flaw is none
-        and settings.min_reading <= reading <= settings.max_reading
-        and old @platform.last_sample is some(last)
-        and at_ms - last <= 200
-        and crossing.end - crossing.start <= settings.max_crossing_ms
-        and crossing.rivals_after >= (@platform.resumed_at else -1))
+  // The host is told whether one is under way, and whether it has gone on too long.
+  claim if succeeds and is_load { result is not :empty }
+  claim if succeeds { (result is :empty) == (@platform.current is none) }
+  claim if succeeds and @platform.current is some(crossing) {
+    (result is :blocked) == (crossing.end - crossing.start > settings.max_crossing_ms)
   }
 
   // One that's over has its outcome as soon as the tag delay has passed, and no sooner.
@@ -343,10 +273,9 @@ export fn Weigher.push_sample(edit self, at_ms: Int, reading: Reading) -> State 
     at_ms - outcome.end > settings.tag_delay_ms
   }
 
-  claim if succeeds { @platform.last_sample == at_ms }
-  claim if succeeds and @platform.current is some(crossing) {
-    (result is :blocked) == (crossing.end - crossing.start > settings.max_crossing_ms)
-  }
+  // **Harmless refusal.**
+  claim fails == (at_ms < (old @platform.last_sample else 0))
+  claim if fails { identical(self, old self) }
 
   at = Millis.of(at_ms) else fail :negative
   if at < (@platform.last_sample else 0) { fail :out_of_order }
@@ -399,7 +328,7 @@ export fn Weigher.flush(edit self) {
   claim @platform.last_sample is none and @judged_until is none and @reads.heard.is_empty()
   claim @platform.current is none  // So the zero can always be set after a flush.
   claim if old @platform.current is some(was) {
-    is_same_crossing(@platform.ended[was.number - 1], was)
+    rules.is_same_crossing(@platform.ended[was.number - 1], was)
       and @ready.items()[@ready.size - 1].verdict == :rejected(was.flaw else :interrupted)
   }
 
