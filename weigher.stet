@@ -196,6 +196,8 @@ export fn Weigher.new(settings: Settings, zero: Reading) -> Weigher fails BadSet
   claim succeeds
     == (settings.min_reading <= zero <= settings.max_reading
       and 0 < settings.detect_grams < settings.max_animal_grams)
+
+  // Every rule starts from this.
   claim if succeeds {
     result.platform.settings == settings
       and result.zero() == zero
@@ -295,15 +297,22 @@ export fn Weigher.push_tag(edit self, at_ms: Int, tag: Tag) fails BadTime {
   claim terminates
   claim never panics
 
-  // A read from a clock that's far ahead would lie in wait, and name some later animal's weight.
+  // **No lost read.** But one from a clock that's far ahead is refused, or it would lie in wait and
+  // name some later animal's weight.
   spec is_far_ahead = old @platform.last_sample is some(latest)
     and at_ms > latest + old @platform.settings.tag_ahead_ms
 
   claim fails == (at_ms <= (old @judged_until else -1) or is_far_ahead)
-  claim if fails { identical(self, old self) }
   claim if succeeds { @reads.heard == old @reads.heard + [Read { at: at_ms, tag }] }
-  claim if succeeds { @roll.is_after_sighting(old @roll, at_ms, tag) }
+
+  // **One result.** Only a sample or a flush brings an outcome.
   claim @ready.size == old @ready.size
+
+  // **Whole roll.**
+  claim if succeeds { @roll.is_after_sighting(old @roll, at_ms, tag) }
+
+  // **Harmless refusal.**
+  claim if fails { identical(self, old self) }
 
   at = Millis.of(at_ms) else fail :negative
   if @judged_until is some(end) and at <= end { fail :too_late }
@@ -323,10 +332,14 @@ export fn Weigher.push_tag(edit self, at_ms: Int, tag: Tag) fails BadTime {
 export fn Weigher.flush(edit self) {
   claim terminates
   claim never panics
-  claim @taken == old @taken and @taken.size + @ready.size == old @platform.crossings_begun
+
+  // **One tag.** Reads and their spans start afresh.
   claim @platform.flushes == old @platform.flushes + [@platform.crossings_begun]
   claim @platform.last_sample is none and @judged_until is none and @reads.heard.is_empty()
-  claim @platform.current is none  // So the zero can always be set after a flush.
+
+  // **One result.** No crossing is left under way, so the zero can always be set after a flush.
+  claim @taken == old @taken and @taken.size + @ready.size == old @platform.crossings_begun
+  claim @platform.current is none
   claim if old @platform.current is some(was) {
     rules.is_same_crossing(@platform.ended[was.number - 1], was)
       and @ready.items()[@ready.size - 1].verdict == :rejected(was.flaw else :interrupted)
@@ -344,6 +357,8 @@ export fn Weigher.flush(edit self) {
 export fn Weigher.next_outcome(edit self) -> Outcome? {
   claim terminates
   claim never panics
+
+  // **One result.**
   claim result == (old @ready).items().first()
   claim @ready.items() == (old @ready).items()[min(1, old @ready.size)..]
   claim @taken == if result is some(outcome) { old @taken + [outcome] } else { old @taken }
@@ -368,14 +383,17 @@ export fn Weigher.set_zero(edit self, zero: Reading) fails BadZero {
   spec settings = old @platform.settings
   spec is_in_range = settings.min_reading <= zero <= settings.max_reading
 
+  // **Frozen zero.**
   claim succeeds == (is_in_range and old @platform.current is none)
   claim (fails :out_of_range) == not is_in_range
-  claim if fails { identical(self, old self) }
 
-  // Nothing but the zero changes, so no outcome, read or history is lost or altered.
+  // **No side effects.** Nothing but the zero changes, so no outcome, read or history is altered.
   claim if succeeds {
     identical(self, Weigher { ..old self, platform: (old @platform).with_zero(zero) })
   }
+
+  // **Harmless refusal.**
+  claim if fails { identical(self, old self) }
 
   if not @platform.settings.is_in_range(zero) { fail :out_of_range }
   if @platform.current is not none { fail :crossing_under_way }
@@ -394,8 +412,9 @@ export fn Weigher.history(self, tag: Tag) -> [Weighing] {
 export fn Weigher.restore(edit self, at_ms: Int, saved: SavedWeight) fails BadWeight {
   claim terminates
   claim never panics
-  claim fails == (at_ms < 0 or saved.grams <= 0 or saved.grade > 2)
-  claim if fails { identical(self, old self) }
+
+  // **One result.** Only a sample or a flush brings an outcome.
+  claim @ready.size == old @ready.size
 
   // **Clean history.** The weight is added to its animal's history, and the others are left alone.
   claim if succeeds {
@@ -409,8 +428,12 @@ export fn Weigher.restore(edit self, at_ms: Int, saved: SavedWeight) fails BadWe
     other == saved.tag or @history(other) == (old self).history(other)
   }
 
+  // **Whole roll.**
   claim if succeeds { @roll.is_after_sighting(old @roll, at_ms, saved.tag) }
-  claim @ready.size == old @ready.size
+
+  // **Harmless refusal.**
+  claim fails == (at_ms < 0 or saved.grams <= 0 or saved.grade > 2)
+  claim if fails { identical(self, old self) }
 
   at = Millis.of(at_ms) else fail :negative_time
   if saved.grams <= 0 { fail :not_positive }
@@ -424,12 +447,16 @@ export fn Weigher.restore(edit self, at_ms: Int, saved: SavedWeight) fails BadWe
 export fn Weigher.set_last_seen(edit self, at_ms: Int, tag: Tag) fails BadTime {
   claim terminates
   claim never panics
-  claim fails == (at_ms < 0)
-  claim if fails { identical(self, old self) }
+
+  // **Whole roll.**
   claim if succeeds { @roll.is_updated(old @roll, at_ms, tag) }
 
-  // **Only the roll.**
+  // **No side effects.**
   claim identical(self, Weigher { ..old self, roll: @roll })
+
+  // **Harmless refusal.**
+  claim fails == (at_ms < 0)
+  claim if fails { identical(self, old self) }
 
   at = Millis.of(at_ms) else fail :negative
   @roll.set_last_seen(at, tag)
@@ -443,11 +470,12 @@ export fn Weigher.set_last_seen(edit self, at_ms: Int, tag: Tag) fails BadTime {
 export fn Weigher.forget(edit self, tag: Tag) {
   claim terminates
   claim never panics
+
+  // **Forgotten.**
   claim @roll.last_seen(tag) is none and @history(tag).is_empty()
   claim @reads.heard == with_void(old @reads.heard, tag)
-  claim if (old @roll).last_seen(tag) is none { identical(self, old self) }
 
-  // **Only that tag.** No other animal changes, and nor does any outcome, crossing or the zero.
+  // **No side effects.** No other animal changes, and nor does any outcome, crossing or the zero.
   claim every other: Tag {
     other == tag
       or (@roll.last_seen(other) == (old @roll).last_seen(other)
@@ -455,6 +483,7 @@ export fn Weigher.forget(edit self, tag: Tag) {
   }
 
   claim identical(self, Weigher { ..old self, roll: @roll, herd: @herd, reads: @reads })
+  claim if (old @roll).last_seen(tag) is none { identical(self, old self) }
 
   if not @roll.remove(tag) { return }
   @herd.remove(tag)
@@ -466,6 +495,8 @@ export fn Weigher.forget(edit self, tag: Tag) {
 export fn Weigher.report(self, now_ms: Int) -> Report fails BadTime {
   claim terminates
   claim never panics
+
+  // **Whole roll** and **One wrong weight.**
   claim fails == (now_ms < 0)
   claim if succeeds { result.lists(@roll) and result.adds_up() }
   claim if succeeds {

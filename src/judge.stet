@@ -8,8 +8,9 @@ import ./site { Settings }
 import ./tags { Read, Reads, may_name }
 import ./units { Tag }
 
-// The right verdict is a weight if the samples are sound, the load can be measured and one tag may
-// name it. Otherwise it's a rejection. The weight is the one measured, though it may be suspect.
+// **No lost weight.** The right verdict is a weight if the samples are sound, the load can be
+// measured and one tag may name it. Otherwise it's a rejection. The weight is the one measured,
+// though it may be suspect.
 pub spec fn is_right(
   given: Verdict,
   crossing: Crossing,

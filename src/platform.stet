@@ -94,9 +94,12 @@ pub type Platform {
   claim every count in @flushes { count <= @ended.size }
   claim @has_flushed == (@flushes.size > 0)
   claim (@previous_end else -1) == @end_before(@ended.size)
-  // **One tag** and **No borrowed tag.** Tags fit from the lead, or from the crossing before.
+
+  // **One tag.** Tags fit from the lead, or from the crossing before.
   claim every i, crossing in @ended { @has_whole_span(i, crossing) }
   claim if @current is some(crossing) { @has_whole_span(@ended.size, crossing) }
+
+  // The crossing that's under way, and the one before it, agree with the other fields.
   claim if @current is some(crossing) { @last_sample is some(now) and crossing.end <= now }
   claim if @current is some(crossing) { crossing.number == @crossings_begun }
   claim if @current is some(crossing) { crossing.tags_after >= (@previous_end else -1) }
@@ -118,7 +121,7 @@ pub spec fn Platform.has_whole_span(self, index: Int, crossing: Crossing) -> Boo
     and crossing.tags_after == max(crossing.rivals_after, @end_before(index))
 }
 
-// **No borrowed tag.** One read never fits two crossings, unless there was a flush between them.
+// **One tag.** One read never fits two crossings, unless there was a flush between them.
 pub proof fn spans_are_apart(platform: Platform, earlier: Size, later: Size) {
   require earlier < later < platform.ended.size
   require every count in platform.flushes { not earlier < count <= later }
@@ -140,7 +143,7 @@ pub fn Platform.new(settings: Settings, zero: Reading) -> Platform {
 pub fn Platform.push(edit self, at: Millis, reading: Reading) -> Crossing? {
   require at >= (@last_sample else 0)
 
-  // **No borrowed tag.** The reads that fit a crossing are all later than the crossing before.
+  // **One tag.** The reads that fit a crossing are all later than the crossing before.
   claim match result {
     some(ended) => ended.tags_after >= (old @previous_end else -1) and @previous_end == ended.end
     none => @previous_end == old @previous_end

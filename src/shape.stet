@@ -95,7 +95,7 @@ pub fn measure(loads: [Load], residue: Load, settings: Settings) -> Measurement 
     settings.detect_grams <= result.grams <= settings.max_animal_grams
   }
 
-  // **Four feet.** This can't rule out an animal that baulks hoof by hoof, which makes three steps.
+  // **Three steps.** This can't rule out an animal that baulks hoof by hoof, which makes them too.
   claim if succeeds { has_three_steps(loads, result.grams) }
 
   // Two animals that were aboard one after the other don't get one weight.
