@@ -8,25 +8,30 @@ compile() {
   cc -O2 -Wall -Wextra -Werror -iquote dist/c "hosts/c/$1.c" dist/c/libweigher.a -pthread -o "dist/$1"
 }
 
-compile week
-dist/week
-
-compile saved
-dist/saved
-
-compile muster
-dist/muster
-
-compile replay
-dist/replay
+for name in week saved muster replay; do
+  compile $name
+  dist/$name
+done
 
 compile station
-awk -f hosts/c/morning.awk | dist/station > dist/morning.out
-diff hosts/c/morning.expected dist/morning.out
+
+# Runs the station on the log on standard input, and fails unless it exits with the status $1. Its
+# standard error goes to dist/err.
+station() {
+  status=0
+  dist/station 2> dist/err || status=$?
+  if [ $status != "$1" ]; then
+    echo "the station exited with $status, and not $1" >&2
+    cat dist/err >&2
+    return 1
+  fi
+}
+
+awk -f hosts/c/morning.awk | station 0 > dist/out
+diff hosts/c/morning.expected dist/out
 
 # Bad lines are reported and skipped, and a crossing that the log cuts short still has its outcome.
-status=0
-dist/station > dist/bad.out 2> dist/bad.err <<END || status=$?
+station 1 > dist/out <<END
 load 100 0
 load 50 0
 load -1 0
@@ -37,9 +42,8 @@ moo
 load 120 400000
 tag 60121 7
 END
-test $status = 1
-echo '#1 at 0.1 s: rejected (interrupted)' | diff - dist/bad.out
-diff - dist/bad.err <<END
+echo '#1 at 0.1 s: rejected (interrupted)' | diff - dist/out
+diff - dist/err <<END
 line 2: the sample is out of order
 line 3: the time is negative
 line 4: the load doesn't fit in 32 bits
@@ -49,22 +53,31 @@ line 7: expected load, tag, zero, flush, seen, report or forget
 line 9: the tag read is too far ahead of the samples
 END
 
+# A line may end with a carriage return, but can't be empty or have too few numbers or too many.
+printf 'seen 0 7\r\n\ntag 5\nload 5 0 0\nreport 0\r\n' | station 1 > dist/out
+diff - dist/out <<END
+7: no weight, no gain, last seen at 0.0 s
+herd: 1 head, 0 overdue, no weight, no gain
+END
+diff - dist/err <<END
+line 2: expected load, tag, zero, flush, seen, report or forget
+line 3: expected two numbers
+line 4: expected two numbers
+END
+
 # The zero can't be set during a crossing, and can be once that's flushed.
-status=0
-dist/station > dist/zero.out 2> dist/zero.err <<END || status=$?
+station 1 > dist/out <<END
 load 0 25000
 zero 25000
 flush
 zero 25000
 load 20 25000
 END
-test $status = 1
-echo '#1 at 0.0 s: rejected (interrupted)' | diff - dist/zero.out
-echo 'line 2: a crossing is under way' | diff - dist/zero.err
+echo '#1 at 0.0 s: rejected (interrupted)' | diff - dist/out
+echo 'line 2: a crossing is under way' | diff - dist/err
 
 # A bad zero or flush does nothing, so the two loads are one crossing. Line 2 is 2^32 + 25000.
-status=0
-dist/station > dist/bad_zero.out 2> dist/bad_zero.err <<END || status=$?
+station 1 > dist/out <<END
 zero 3000001
 zero 4294992296
 zero 25000 0
@@ -74,9 +87,8 @@ flush 0
 flushed
 load 20 25000
 END
-test $status = 1
-echo '#1 at 0.0 s: rejected (interrupted)' | diff - dist/bad_zero.out
-diff - dist/bad_zero.err <<END
+echo '#1 at 0.0 s: rejected (interrupted)' | diff - dist/out
+diff - dist/err <<END
 line 1: the zero is outside the sensor's range
 line 2: the zero is outside the sensor's range
 line 3: expected one number
@@ -87,64 +99,47 @@ END
 
 # A second tag counts, whichever of its 64 bits are set.
 for tag in 0 9223372036854775808 18446744073709551615; do
-  { echo "tag 3000 $tag"; awk -f hosts/c/morning.awk; } | dist/station > dist/rival.out
-  grep -qx '#1 at 2.0 s: rejected (several tags)' dist/rival.out
+  { echo "tag 3000 $tag"; awk -f hosts/c/morning.awk; } | station 0 > dist/out
+  grep -qx '#1 at 2.0 s: rejected (several tags)' dist/out
 done
 
 # An outcome is sent when it's ready, so stopping the station doesn't lose it.
-: > dist/live.out
+: > dist/out
 {
   awk -f hosts/c/morning.awk
   for _ in $(seq 200); do
-    if cmp -s hosts/c/morning.expected dist/live.out; then break; fi
+    if cmp -s hosts/c/morning.expected dist/out; then break; fi
     sleep 0.1
   done
-  cp dist/live.out dist/before_end.out
+  cp dist/out dist/before_end
   echo 'load 60000 0'
-} | dist/station > dist/live.out
-diff hosts/c/morning.expected dist/before_end.out
+} | station 0 > dist/out
+diff hosts/c/morning.expected dist/before_end
 
 # An outcome that can't be sent is reported, even if it's the flush that gives it.
 for log in 'awk -f hosts/c/morning.awk' 'echo load 0 400000'; do
-  status=0
-  $log | dist/station >&- 2> dist/closed.err || status=$?
-  test $status = 1
-  grep -q '^sending an outcome: ' dist/closed.err
+  $log | station 1 >&-
+  grep -q '^sending an outcome: ' dist/err
 done
 
 # A report lists animals that were never weighed, and one at a negative time is refused.
-status=0
-dist/station > dist/roll.out 2> dist/roll.err <<END || status=$?
+station 1 > dist/out <<END
 seen 0 9
 tag 1000 7
 report -1
 report 172801000
 END
-test $status = 1
-echo 'line 3: the time is negative' | diff - dist/roll.err
-diff - dist/roll.out <<END
+echo 'line 3: the time is negative' | diff - dist/err
+diff - dist/out <<END
 7: no weight, no gain, last seen at 1.0 s
 9: no weight, no gain, last seen at 0.0 s, overdue
 herd: 2 head, 1 overdue, no weight, no gain
 END
 
-# Three 400 kg cattle cross three times on day 0, and six times on day 14. A gain always has a sign.
-awk 'BEGIN {
-  split("407000 400000 386000", later)
-  for (walk = 0; walk < 27; walk++) {
-    tag = walk % 3 + 1
-    grams = walk < 9 ? 400000 : later[tag]
-    start = walk < 9 ? walk * 8000 : 14 * 86400000 + (walk - 18) * 8000
-    for (ms = 0; ms < 8000; ms += 20) {
-      halves = (ms >= 1000 && ms < 4000) + (ms >= 2000 && ms < 5000)
-      printf "load %d %d\n", start + ms, grams * halves / 2
-      if (ms == 3000) printf "tag %d %d\n", start + ms, tag
-    }
-  }
-  print "report 1209700000"
-}' | dist/station > dist/gain.out
-grep -v '(good)$' dist/gain.out > dist/gain_report.out
-diff - dist/gain_report.out <<END
+# A report has each animal's weight and gain. A gain always has a sign.
+awk -f hosts/c/fortnight.awk | station 0 > dist/out
+grep -v '(good)$' dist/out > dist/report
+diff - dist/report <<END
 1: 407.0 kg, +500 g/day, last seen at 1209651.0 s
 2: 400.0 kg, +0 g/day, last seen at 1209659.0 s
 3: 386.0 kg, -1000 g/day, last seen at 1209667.0 s
@@ -152,8 +147,7 @@ herd: 3 head, 0 overdue, 397.7 kg, -166 g/day
 END
 
 # A bad seen or report does nothing.
-status=0
-dist/station > dist/bad_seen.out 2> dist/bad_seen.err <<END || status=$?
+station 1 > dist/out <<END
 seen -1 7
 seen 0 -7
 seen 0
@@ -163,13 +157,12 @@ report 0
 seen 0 18446744073709551615
 report 0
 END
-test $status = 1
-diff - dist/bad_seen.out <<END
+diff - dist/out <<END
 herd: 0 head, 0 overdue, no weight, no gain
 18446744073709551615: no weight, no gain, last seen at 0.0 s
 herd: 1 head, 0 overdue, no weight, no gain
 END
-diff - dist/bad_seen.err <<END
+diff - dist/err <<END
 line 1: the time is negative
 line 2: the tag is negative
 line 3: expected two numbers
@@ -178,14 +171,11 @@ line 5: expected one number
 END
 
 # A report that can't be sent is reported.
-status=0
-echo 'report 0' | dist/station >&- 2> dist/closed.err || status=$?
-test $status = 1
-grep -q '^sending a report: ' dist/closed.err
+echo 'report 0' | station 1 >&-
+grep -q '^sending a report: ' dist/err
 
 # A forgotten tag is in no report, and a bad forget does nothing.
-status=0
-dist/station > dist/forget.out 2> dist/forget.err <<END || status=$?
+station 1 > dist/out <<END
 seen 0 9
 tag 1000 18446744073709551615
 forget 18446744073709551615
@@ -193,23 +183,20 @@ forget -9
 forget 9 9
 report 1000
 END
-test $status = 1
-diff - dist/forget.out <<END
+diff - dist/out <<END
 9: no weight, no gain, last seen at 0.0 s
 herd: 1 head, 0 overdue, no weight, no gain
 END
-diff - dist/forget.err <<END
+diff - dist/err <<END
 line 4: the tag is negative
 line 5: expected one number
 END
 
 # Nor is a missing tag taken for 0, or one that's too long for the largest.
-status=0
 printf '%s\n' 'seen 0 0' 'seen 0 18446744073709551615' 'forget ' 'forget 18446744073709551616' \
-  'report 0' | dist/station > dist/bad_forget.out 2> dist/bad_forget.err || status=$?
-test $status = 1
-grep -q '^herd: 2 head' dist/bad_forget.out
-diff - dist/bad_forget.err <<END
+  'report 0' | station 1 > dist/out
+grep -q '^herd: 2 head' dist/out
+diff - dist/err <<END
 line 3: expected one number
 line 4: expected one number
 END
@@ -224,22 +211,17 @@ cut_log() {
   }'
 }
 
-status=0
-cut_log | dist/station > dist/cut.out 2> dist/cut.err || status=$?
-echo '#1 at 1.0 s: rejected (no tag)' | diff - dist/cut.out
-echo 'line 302: the line has no newline' | diff - dist/cut.err
-test $status = 1
+cut_log | station 1 > dist/out
+echo '#1 at 1.0 s: rejected (no tag)' | diff - dist/out
+echo 'line 302: the line has no newline' | diff - dist/err
 
-{ cut_log; echo; } | dist/station > dist/whole.out
-echo '#1 at 1.0 s: 98200012 weighs 500.0 kg (good)' | diff - dist/whole.out
+{ cut_log; echo; } | station 0 > dist/out
+echo '#1 at 1.0 s: 98200012 weighs 500.0 kg (good)' | diff - dist/out
 
 # A zero byte doesn't turn one tag into another.
-status=0
-printf 'seen 0 7\nseen 0 78\nforget 7\0008\nreport 0\n' |
-  dist/station > dist/zero_byte.out 2> dist/zero_byte.err || status=$?
-test $status = 1
-echo 'line 3: the line has a zero byte' | diff - dist/zero_byte.err
-diff - dist/zero_byte.out <<END
+printf 'seen 0 7\nseen 0 78\nforget 7\0008\nreport 0\n' | station 1 > dist/out
+echo 'line 3: the line has a zero byte' | diff - dist/err
+diff - dist/out <<END
 7: no weight, no gain, last seen at 0.0 s
 78: no weight, no gain, last seen at 0.0 s
 herd: 2 head, 0 overdue, no weight, no gain
@@ -250,12 +232,16 @@ END
 before='seen 0 12\nload 0 0\n'
 after='load 20 25000\nload 40 25000\nreport 40\n'
 
+# $1 is the damaged line, and $2 is the rest of the log.
+is_skipped() {
+  printf "$before$2" | station 0 > dist/undamaged &&
+    printf "$before$1$2" | station 1 > dist/out &&
+    [ "$(cut -d: -f1 dist/err)" = 'line 3' ] &&
+    cmp -s dist/undamaged dist/out
+}
+
 check_damaged() {
-  printf "$before$2" | dist/station > dist/without.out
-  status=0
-  printf "$before$1$2" | dist/station > dist/damaged.out 2> dist/damaged.err || status=$?
-  if [ $status != 1 ] || [ "$(cut -d: -f1 dist/damaged.err)" != 'line 3' ] ||
-    ! cmp -s dist/without.out dist/damaged.out; then
+  if ! is_skipped "$1" "$2"; then
     printf 'this damaged line was not skipped and reported: %s\n' "$1"
     exit 1
   fi
