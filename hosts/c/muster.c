@@ -7,16 +7,14 @@
 #include <stdlib.h>
 #include <time.h>
 
+#include "testing.h"
 #include "weigher.h"
 
 enum { herd_size = 5000, history_size = 128, hour_ms = 3600 * 1000, tries = 3 };
 
 // Each animal is weighed every `hours` hours, and gains 25 g an hour from 300 kg.
 static weigher_Weigher full_herd(int hours) {
-  weigher_Settings settings = weigher_standard_settings();
-  weigher_WeigherOrBadSettings made = weigher_Weigher_new(&settings, 0);
-  assert(made.kind == weigher_WeigherOrBadSettings_ok);
-
+  weigher_Weigher weigher = new_weigher(weigher_standard_settings());
   for (uint64_t animal = 0; animal < herd_size; animal++) {
     int64_t shuffled_hours[history_size] = {0};
     for (int i = 0; i < history_size; i++) {
@@ -29,11 +27,11 @@ static weigher_Weigher full_herd(int hours) {
     for (int i = 0; i < history_size; i++) {
       int64_t hour = shuffled_hours[i];
       weigher_SavedWeight saved = {.tag = tag, .grams = 300000 + 25 * hour};
-      weigher_Weigher_restore(&made.ok, hour * hour_ms, &saved);
+      weigher_Weigher_restore(&weigher, hour * hour_ms, &saved);
     }
-    assert(weigher_Weigher_history(&made.ok, tag).size == history_size);
+    assert(weigher_Weigher_history(&weigher, tag).size == history_size);
   }
-  return made.ok;
+  return weigher;
 }
 
 static void check_report(int hours, int32_t grams, bool has_gain) {
@@ -67,7 +65,7 @@ static void check_report(int hours, int32_t grams, bool has_gain) {
   weigher_drop_Weigher(&weigher);
 }
 
-// Each animal has a read waiting too, since forgetting one looks at them all.
+// Forgets every second animal, while each has a full history and a read that's waiting.
 static void check_sale(void) {
   weigher_Weigher weigher = full_herd(1);
   weigher_ReportOrBadTime before = weigher_Weigher_report(&weigher, 0);

@@ -6,6 +6,7 @@
 #include <stdlib.h>
 #include <time.h>
 
+#include "testing.h"
 #include "weigher.h"
 
 enum { walks = 30000, walk_ms = 86400, period_ms = 100, herd_size = 500, reads_per_walk = 10 };
@@ -57,9 +58,7 @@ static void push_sample(int walk, int ms) {
 static double replay(Order order) {
   weigher_Settings settings = weigher_standard_settings();
   if (order == samples_first) settings.tag_delay_ms = UINT32_MAX;
-  weigher_WeigherOrBadSettings made = weigher_Weigher_new(&settings, 0);
-  assert(made.kind == weigher_WeigherOrBadSettings_ok);
-  weigher = made.ok;
+  weigher = new_weigher(settings);
   outcome_count = 0;
 
   clock_t start = clock();

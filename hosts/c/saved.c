@@ -2,14 +2,8 @@
 
 #include <assert.h>
 
+#include "testing.h"
 #include "weigher.h"
-
-static weigher_Weigher new_weigher(void) {
-  weigher_Settings settings = weigher_standard_settings();
-  weigher_WeigherOrBadSettings made = weigher_Weigher_new(&settings, 0);
-  assert(made.kind == weigher_WeigherOrBadSettings_ok);
-  return made.ok;
-}
 
 enum { restored = -1 };
 
@@ -24,7 +18,7 @@ static weigher_SavedWeight saved(int32_t grams, uint8_t grade) {
 }
 
 static void check_bad_grades(void) {
-  weigher_Weigher weigher = new_weigher();
+  weigher_Weigher weigher = new_weigher(weigher_standard_settings());
   assert(restore(&weigher, 0, saved(500000, 3)) == weigher_BadWeight_unknown_grade);
   assert(restore(&weigher, 0, saved(500000, 255)) == weigher_BadWeight_unknown_grade);
   assert(restore(&weigher, 0, saved(0, 3)) == weigher_BadWeight_not_positive);
@@ -48,7 +42,7 @@ static void check_damaged_byte(size_t offset, uint8_t value) {
   ((unsigned char *)&record)[offset] = value;
   bool could_be_real = record.at >= 0 && record.weight.grams > 0 && record.weight.grade <= 2;
 
-  weigher_Weigher weigher = new_weigher();
+  weigher_Weigher weigher = new_weigher(weigher_standard_settings());
   assert((restore(&weigher, record.at, record.weight) == restored) == could_be_real);
   weigher_WeighingSlice history = weigher_Weigher_history(&weigher, record.weight.tag);
   assert(history.size == (could_be_real ? 1 : 0));

@@ -4,6 +4,7 @@
 #include <assert.h>
 #include <stdlib.h>
 
+#include "testing.h"
 #include "weigher.h"
 
 enum { herd_size = 500, rounds = 14, period_ms = 10, round_ms = 12 * 3600 * 1000 };
@@ -77,9 +78,7 @@ int main(void) {
   weigher_Settings settings = weigher_standard_settings();
   weigher_WeigherOrBadSettings made = weigher_Weigher_new(&settings, INT32_MAX);
   assert(made.kind == weigher_WeigherOrBadSettings_failed);
-  made = weigher_Weigher_new(&settings, 0);
-  assert(made.kind == weigher_WeigherOrBadSettings_ok);
-  weigher = made.ok;
+  weigher = new_weigher(settings);
 
   weigher_SavedWeight saved = {.tag = first_tag, .grams = 149000, .grade = weigher_Grade_fair};
   weigher_NothingOrBadWeight restored = weigher_Weigher_restore(&weigher, 0, &saved);
