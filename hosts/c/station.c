@@ -48,6 +48,8 @@ static const char *const bad_zeros[] = {
   [weigher_BadZero_crossing_under_way] = "a crossing is under way",
 };
 
+static const char unknown_command[] = "expected load, tag, zero, flush, seen, report or forget";
+
 static void send_outcomes(weigher_Weigher *weigher) {
   for (weigher_OutcomeOrNone next; (next = weigher_Weigher_next_outcome(weigher)).is_some;) {
     weigher_Outcome outcome = next.value;
@@ -93,6 +95,13 @@ static void send_report(const weigher_Report *report) {
   if (fflush(stdout)) perror("sending a report");
 }
 
+// Moves `text` past `word`, if it begins with that.
+static inline bool read_word(char **text, const char *word) {
+  if (strncmp(*text, word, strlen(word)) != 0) return false;
+  *text += strlen(word);
+  return true;
+}
+
 // Reads a number, and moves `text` past it.
 static bool read_number(char **text, long long *number) {
   char *start = *text;
@@ -112,24 +121,32 @@ static const char *read_tag(const char *text, uint64_t *tag, const char *if_malf
   return strchr(text, '-') ? "the tag is negative" : NULL;
 }
 
-// These six pass on what they're given, and return what was wrong with it, or NULL.
+// Reads a time, and then a tag that ends its line. Returns what was wrong with them, or NULL.
+static const char *read_time_and_tag(char *text, long long *at, uint64_t *tag) {
+  if (!read_number(&text, at)) return "expected two numbers";
+  return read_tag(text, tag, "expected two numbers");
+}
 
-static const char *push_load(weigher_Weigher *weigher, int64_t at, char *text) {
-  long long grams;
-  if (!read_number(&text, &grams) || !is_blank(text)) return "expected two numbers";
+// Each command takes the rest of its line, and returns what was wrong with it, or NULL.
+
+static const char *push_load(weigher_Weigher *weigher, char *text) {
+  long long at, grams;
+  if (!read_number(&text, &at) || !read_number(&text, &grams) || !is_blank(text)) {
+    return "expected two numbers";
+  }
   if (grams < INT32_MIN || grams > INT32_MAX) return "the load doesn't fit in 32 bits";
 
   weigher_StateOrBadTime pushed = weigher_Weigher_push_sample(weigher, at, (int32_t)grams);
   return pushed.kind == weigher_StateOrBadTime_failed ? bad_times[pushed.failed] : NULL;
 }
 
-static const char *push_tag(weigher_Weigher *weigher, int64_t at, char *text, bool is_read) {
+static const char *push_tag(weigher_Weigher *weigher, char *text) {
+  long long at;
   uint64_t tag;
-  const char *problem = read_tag(text, &tag, "expected two numbers");
+  const char *problem = read_time_and_tag(text, &at, &tag);
   if (problem) return problem;
 
-  weigher_NothingOrBadTime pushed = is_read ? weigher_Weigher_push_tag(weigher, at, tag)
-                                            : weigher_Weigher_set_last_seen(weigher, at, tag);
+  weigher_NothingOrBadTime pushed = weigher_Weigher_push_tag(weigher, at, tag);
   return pushed.kind == weigher_NothingOrBadTime_failed ? bad_times[pushed.failed] : NULL;
 }
 
@@ -140,6 +157,23 @@ static const char *set_zero(weigher_Weigher *weigher, char *text) {
 
   weigher_NothingOrBadZero set = weigher_Weigher_set_zero(weigher, (int32_t)grams);
   return set.kind == weigher_NothingOrBadZero_failed ? bad_zeros[set.failed] : NULL;
+}
+
+static const char *flush(weigher_Weigher *weigher, char *text) {
+  if (!is_blank(text)) return unknown_command;
+
+  weigher_Weigher_flush(weigher);
+  return NULL;
+}
+
+static const char *set_last_seen(weigher_Weigher *weigher, char *text) {
+  long long at;
+  uint64_t tag;
+  const char *problem = read_time_and_tag(text, &at, &tag);
+  if (problem) return problem;
+
+  weigher_NothingOrBadTime set = weigher_Weigher_set_last_seen(weigher, at, tag);
+  return set.kind == weigher_NothingOrBadTime_failed ? bad_times[set.failed] : NULL;
 }
 
 static const char *report(const weigher_Weigher *weigher, char *text) {
@@ -167,24 +201,14 @@ static const char *push_line(weigher_Weigher *weigher, char *line, size_t size) 
   if (line[size - 1] != '\n') return "the line has no newline";
   if (strlen(line) != size) return "the line has a zero byte";
 
-  if (strncmp(line, "zero ", 5) == 0) return set_zero(weigher, line + 5);
-  if (strncmp(line, "report ", 7) == 0) return report(weigher, line + 7);
-  if (strncmp(line, "forget ", 7) == 0) return forget(weigher, line + 7);
-  if (strncmp(line, "flush", 5) == 0 && is_blank(line + 5)) {
-    weigher_Weigher_flush(weigher);
-    return NULL;
-  }
-
-  bool is_load = strncmp(line, "load ", 5) == 0;
-  bool is_read = strncmp(line, "tag ", 4) == 0;
-  if (!is_load && !is_read && strncmp(line, "seen ", 5) != 0) {
-    return "expected load, tag, zero, flush, seen, report or forget";
-  }
-
-  char *rest = strchr(line, ' ');
-  long long at;
-  if (!read_number(&rest, &at)) return "expected two numbers";
-  return is_load ? push_load(weigher, at, rest) : push_tag(weigher, at, rest, is_read);
+  if (read_word(&line, "load ")) return push_load(weigher, line);
+  if (read_word(&line, "tag ")) return push_tag(weigher, line);
+  if (read_word(&line, "zero ")) return set_zero(weigher, line);
+  if (read_word(&line, "flush")) return flush(weigher, line);
+  if (read_word(&line, "seen ")) return set_last_seen(weigher, line);
+  if (read_word(&line, "report ")) return report(weigher, line);
+  if (read_word(&line, "forget ")) return forget(weigher, line);
+  return unknown_command;
 }
 
 int main(void) {
