@@ -15,18 +15,40 @@
 12. **Either order.** Whether a log's reads or its samples come first changes no outcome, so long as every read is accepted before its crossing is judged.
 
 ## Other rules
+### Crossings
 - A crossing is one unbroken spell of load, however many animals make it. It ends after half a second below `detect_grams`. Even a knock is a crossing, and gets its rejection.
 - A reading outside the sensor's range counts as a load. It holds the zero, and gives a `sensor_fault` outcome even if no animal was there.
-- A gap of over 200 ms between samples, in a crossing or at either end of it, makes it `interrupted`. So does starting or flushing with an animal aboard, or stepping on within `tag_lead_ms` of the first sample after a flush.
-- Once a crossing with sound samples is over, the zero makes up the time that it was frozen, as far as both the last half second and the latest reading bear out.
-- An animal has to pause for about 0.3 s on its front feet, and again on its hind feet. A calf under about 45 kg may be too light for that to show, with the standard `detect_grams`.
-- A pause isn't a sign of a second animal if the platform is empty during it, or it's only a smoothed reading that's settling or dying away.
-- A load that averages less than `detect_grams` gets no weight, and is `incomplete`.
+- A gap at either end of a crossing makes it `interrupted`, as one inside it does. So does stepping on within `tag_lead_ms` of the first sample after a flush.
 - If several reasons apply, trouble with the samples is reported first, then a load that's too brief or too light to measure, then a shifted zero, then the load's shape, and then the tags.
-- Samples may share a time. An older one is refused, and so is a read that's no later than the end of a crossing that already has its outcome, even if it's in the next one's lead.
-- Time only passes with samples, so without them outcomes wait and reads are kept. A flush drops the reads that are left over.
+- Samples may share a time. Time only passes with them, so without them outcomes wait and reads are kept.
+
+### The load's shape
+- An animal has to pause for about 0.3 s on its front feet, and again on its hind feet. A calf under about 45 kg may be too light for that to show, with the standard `detect_grams`.
+- A pause isn't a sign of a second animal if the load drops under 1% of the weight during it, or it's only a smoothed reading that's settling or dying away.
+- A dip makes a crossing `crowded` if on both sides the load is over half as high again, and higher by over a tenth of the weight.
+- A load that averages less than `detect_grams` is `incomplete`.
+
+### The zero
+- Once a crossing with sound samples is over, the zero makes up the time that it was frozen, as far as both the last half second and the latest reading bear out. It then falls by no more than a quarter of `detect_grams`. It makes up nothing for any other crossing, or for a gap in the samples.
+- A zero outside the sensor's range is refused.
+
+### Reads
+- A read is `too_late` if it's no later than the end of a crossing that has its outcome. It then doesn't count in the next one's lead either.
+- A read that's `too_early` may be pushed again once the samples catch up. With no sample since the start or the last flush, none is too early.
+- Reads may come in any order. So a log can be replayed with all of its reads first, or with its samples first if `tag_delay_ms` is longer than the log and a flush follows the reads.
+- A flush drops the reads that are left over, even those that were pushed ahead of their samples.
+- A crossing is `no_tag` if every read in it or its lead has since been forgotten, or is no later than the end of the crossing before. So forgetting one of two tags leaves it `several_tags`, and forgetting both makes it `no_tag`.
+
+### Histories and the report
+- A weight's time is the start of its crossing. A full history drops the weight that was added first, whatever its time.
 - An animal's recent weights are those of its last five that are within 14 days of the crossing.
-- A crossing's weight never moves last seen, so a time that the host sets back stands until the next read or restored weight.
-- A weight counts in a report once its outcome is ready, whether or not the host has taken it.
-- Forgetting one of a crossing's two tags leaves it `several_tags`, and forgetting both makes it `no_tag`.
-- A forgotten tag is enrolled as a new animal by a read, a restored weight or a last-seen time that's accepted afterward, whatever its time.
+- Every call refuses a negative time. After that, `restore` refuses a weight that isn't positive, and then a grade that doesn't exist.
+- A read is a sighting at once, even if it fits a rejected crossing or none. A read or a restored weight only moves last seen later, and a crossing's weight never moves it. A time that the host sets isn't a read, and fits no crossing.
+- A forgotten tag is enrolled again whatever the time of the read, restored weight or last seen that's accepted for it. Forgetting a tag that isn't on the roll does nothing.
+- A weight is usable in a report if it isn't `suspect` or later than the report. It counts once its outcome is ready, whether or not the host has taken it.
+- A gain is the change in median weight between two thirds, over the days between their median times, which have to be at least 14. The thirds go by time, with ties in the history's order, and their size is rounded down.
+- A report is in rising order of tag. Each of the herd's means is over the animals that have that figure, overdue or not.
+- The median of an even count is the mean of the middle two, rounded down. Gains and means are rounded toward zero.
+
+### The station
+- A line is bad if it has no newline or has a zero byte. A carriage return before the newline is allowed.
