@@ -33,16 +33,16 @@
 - A zero outside the sensor's range is refused.
 
 ### Reads
-- A read is `too_late` if it's no later than the end of a crossing that has its outcome. It then doesn't count in the next one's lead either.
+- A read that's `too_late` for one crossing doesn't count in the next one's lead either.
 - A read that's `too_early` may be pushed again once the samples catch up. With no sample since the start or the last flush, none is too early.
-- Reads may come in any order. So a log can be replayed with all of its reads first, or with its samples first if `tag_delay_ms` is longer than the log and a flush follows the reads.
+- Reads may come in any order. So a log can be replayed with all of its reads first, or with its samples first if `tag_delay_ms` is longer than the log and a flush follows the reads. What's waiting takes about 50 MB for 30,000 crossings.
 - A flush drops the reads that are left over, even those that were pushed ahead of their samples.
 - A crossing is `no_tag` if every read in it or its lead has since been forgotten, or is no later than the end of the crossing before. So forgetting one of two tags leaves it `several_tags`, and forgetting both makes it `no_tag`.
 
 ### Histories and the report
 - A weight's time is the start of its crossing. A full history drops the weight that was added first, whatever its time.
 - An animal's recent weights are those of its last five that are within 14 days of the crossing.
-- Every call refuses a negative time. After that, `restore` refuses a weight that isn't positive, and then a grade that doesn't exist.
+- Every call refuses a negative time. After that, `restore` refuses a weight that isn't positive, and then a grade that doesn't exist. Other damage goes unnoticed.
 - A read is a sighting at once, even if it fits a rejected crossing or none. A read or a restored weight only moves last seen later, and a crossing's weight never moves it. A time that the host sets isn't a read, and fits no crossing.
 - A forgotten tag is enrolled again whatever the time of the read, restored weight or last seen that's accepted for it. Forgetting a tag that isn't on the roll does nothing.
 - A weight is usable in a report if it isn't `suspect` or later than the report. It counts once its outcome is ready, whether or not the host has taken it.

@@ -72,15 +72,15 @@ A report lists every animal on the roll, with the herd's counts and means. An an
 ### Restarting
 The library saves nothing itself, and histories can only outlast a restart if your clock does, so use Unix time. Before you stop, flush and take the outcomes. Then save the zero, and the tag, last seen and history of every animal in a report, even one with no weights.
 
-To start again, make a weigher with that zero, `restore` each history oldest first, and call `set_last_seen` for each animal last. `restore` trusts your order and takes repeats, so it can keep the wrong weights or count one twice. A log that's replayed after a flush counts again too.
+To start again, make a weigher with your settings and that zero, `restore` each history oldest first, and call `set_last_seen` for each animal last. `restore` trusts your order and takes repeats, so it can keep the wrong weights or count one twice. A log that's replayed after a flush counts again too.
 
 ## What's proved
 These rules hold for any settings and calls, in any order. They count only the reads that were accepted since the last flush. Each name heads its claims in the source, where you can find them like this:
 ```sh
 grep -n 'Frozen zero' weigher.stet src/*.stet
 ```
-- **One tag.** A weight's tag was read during its crossing or in the `tag_lead_ms` before it, and no other tag was. No read fits two crossings.
-- **No lost read.** A read is only refused if its time is negative, too late or too far ahead. Any other is kept for as long as it could matter.
+- **One tag.** A weight's tag was read during its crossing or in the `tag_lead_ms` before it, and no other tag was. Between flushes, no read fits two crossings.
+- **No lost read.** A read is only refused if its time is negative, no later than the end of a crossing that has its outcome, or over `tag_ahead_ms` ahead of the samples. Any other is kept for as long as it could matter.
 - **No lost weight.** A crossing does get a weight if its samples are sound, its load passes as one animal's and it has one tag. That tag needs a read that's later than the crossing before, and hasn't been forgotten.
 - **Three steps.** A weight is from `detect_grams` to `max_animal_grams`. The recorded load stayed within a quarter of it for half a second, with a pause at a lighter load on each side, and didn't empty partway.
 - **Sound samples.** A crossing's samples are sound unless one is out of range, they have a gap of over 200 ms, or they last over `max_crossing_ms`. Starting with an animal aboard spoils them too, as does a flush in the crossing or its lead.
@@ -104,7 +104,7 @@ The header seems to disagree in two places. It lists the `every method` claims a
 - The load is recorded faithfully, and a calm animal is weighed within 2%. A lone animal's load passes with a stray sample beside it, or with up to 0.2 s of smoothing, within the limits below.
 - Each weight gets the right grade, and each rejection or refusal the right reason. That includes telling one animal from two, or from a front half.
 - No animal in a queue gets another's weight if each is read within its lead or while aboard. A flush doesn't hide a tag that was read before it, or lend one to a later crossing.
-- The zero keeps up with 150 g of mud a second, if the platform is empty for a second between crossings.
+- The zero keeps up with 150 g of mud a second, through sound crossings that each leave less than `detect_grams` and are a second apart.
 - An animal's gain and its exact median agree with a slow model, and a last-seen time alters no later outcome.
 - A log gives the same outcomes whether its reads or its samples come first, and takes at most three times as long as in order of time.
 - Old reads and endless crossings don't fill the memory, and a report on 5,000 full histories takes under 100 ms.
@@ -124,7 +124,7 @@ The thresholds come from a simulated walk, on a platform that's long enough for 
 - An animal that loses 2% a day, or whose weights alternate by over 10%, can stay `suspect` and have no reported weight.
 
 ### Mud and the zero
-- **A load that never leaves blocks the platform,** since a 20 kg clod looks like a sleeping calf. So does mud that gets that far ahead of the zero, as it can under a long mob. Clear it, or flush and then set the zero with no sample in between. **station.c never says that the platform is `blocked`, and a real host should.**
+- **A load that never leaves blocks the platform,** since a 20 kg clod looks like a sleeping calf. So does mud that gets that far ahead of the zero, as it can under a long mob, and a sensor that recovers after reading that much too low for 100 s. Clear the platform, or flush and then set the zero with no sample in between. **station.c never says that the platform is `blocked`, and a real host should.**
 - The zero moves at 200 g a second, so it takes five minutes to catch up after 60 kg of mud is cleared. Until then crossings may be `zero_shifted`, and a calf may get no outcome. `set_zero` mends that, but takes your word.
 
 ### The reader and the clock
