@@ -131,11 +131,8 @@ test "enrolling a forgotten tag again doesn't bring back its reads" {
 test "forgetting a stray doesn't give its weight to a bystander, whenever that's read" {
   var weigher = Weigher.new(standard_settings(), 0)
   is_read_first = each(false, true)
-  feed(
-    edit weigher,
-    lone_cow(0, 3500),
-    if is_read_first { [(3000, 8), (3000, 7)] } else { [(3000, 7)] },
-  )
+  reads: List<(Int, Tag)> = if is_read_first { [(3000, 8), (3000, 7)] } else { [(3000, 7)] }
+  feed(edit weigher, lone_cow(0, 3500), reads)
   weigher.forget(7)
   if not is_read_first { weigher.push_tag(3000, 8) }
   feed(edit weigher, lone_cow(3520, 8000))

@@ -76,10 +76,8 @@ test "at ten samples a second, 0.3 s is a pause on the hind feet, as it is on th
   var weigher = started()
   weigher.push_tag(2000, daisy)
   for (reading, ms) in [(275_000, 300), (500_000, 1600), (225_000, 300), (0, 3000)] {
-    feed(
-      edit weigher,
-      sampled(time_of(weigher) + 100, time_of(weigher) + ms, _ => reading, period: 100),
-    )
+    now = time_of(weigher)
+    feed(edit weigher, sampled(now + 100, now + ms, _ => reading, period: 100))
   }
 
   expect take_verdicts(edit weigher) == [good(daisy)]
